@@ -1,0 +1,19 @@
+# Notes
+
+## Open questions about the spec
+- **Which notation?** The spec names none. Rules are in ABNF (RFC 5234 and RFC 7405), which most
+  standards use, inside a Markdown file. The export is Markdown too.
+- **What if one name has two different definitions, or a rule can't be read?** There's then no one
+  rule to check against or to print. Examples that rely on it are unchecked, and the export is
+  refused until it's mended.
+- **May a draft with failing examples be exported?** Yes, since drafts circulate unfinished. The
+  export says which examples fail or are unchecked.
+
+## Rules that must always hold
+1. An example passes as valid only if the whole of it matches its named rule, and as invalid only if
+   it doesn't.
+2. No rule hangs the editor, however it recurses.
+3. An example that relies on an undefined rule is marked as unchecked. It neither passes nor fails.
+4. The appendix contains every rule exactly once.
+5. The marks that I see are about the text that I see, and never about an earlier version.
+6. I don't lose what I typed, or overwrite someone else's changes, without being asked.

@@ -1,0 +1,82 @@
+// The text that's being edited, with its cursor and the part of it that's in view.
+import extra/tui
+import ./page { Page, Row }
+
+pub type Buffer {
+  pub readonly page: Frozen<Page>,
+  editor: tui.Editor,
+  width: Size = 80,
+  height: Size = 24,
+  // A position in the first row that's in view.
+  top: Size = 0,
+  // The column that Up and Down return to after they pass a shorter row.
+  goal_column: Size? = none,
+}
+
+pub fn Buffer.new(text: Str) -> Buffer {
+  var editor = tui.Editor.with_text(text, [])
+  editor.set_cursor(0)
+  Buffer { page: Frozen.of(Page.new(text)), editor }
+}
+
+pub fn Buffer.cursor(self) -> Size { @editor.before_cursor.size }
+
+pub fn Buffer.cursor_line(self) -> Size { @page.line_at(@cursor()) }
+
+// Sets the size of the view, and scrolls no further than it takes to show the cursor.
+pub fn Buffer.fit(edit self, width: Size, height: Size) {
+  (@width, @height) = (width, height)
+  highest = @page.row_above(@cursor(), max(height - 1, 0), width)
+  @top = @top.clamp(highest.start, @cursor())
+}
+
+pub fn Buffer.visible_rows(self) -> List<Row> { @page.rows_down(@top, max(@height - 1, 0), @width) }
+
+pub fn Buffer.move_to(edit self, offset: Size) {
+  @editor.set_cursor(offset)
+  @goal_column = none
+}
+
+// Returns false if the event isn't one that edits or moves.
+pub fn Buffer.handle(edit self, event: tui.Event) -> Bool {
+  match event {
+    :key(:up, _) => @move_by_rows(-1)
+    :key(:down, _) => @move_by_rows(1)
+    :key(:page_up, _) => @move_by_rows(-@height)
+    :key(:page_down, _) => @move_by_rows(@height)
+    :key(:home, :ctrl) => @move_to(0)
+    :key(:end, :ctrl) => @move_to(@page.text.size)
+    :key(:enter, :plain) => @insert("\n")
+    :key(:tab, :plain) => @insert("    ")
+    :key(:char('z'), :ctrl) => _ = @editor.undo()
+    :key(:char('y'), :ctrl) => _ = @editor.redo()
+    else => if not @editor.handle_event(event) { return false }
+  }
+
+  if event is not :key(:up | :down | :page_up | :page_down, _) { @goal_column = none }
+  @update_page()
+  true
+}
+
+fn Buffer.insert(edit self, text: Str) {
+  _ = @editor.replace(@cursor(), @cursor(), text)
+  @editor.end_undo_step()
+}
+
+fn Buffer.update_page(edit self) {
+  text = @editor.text()
+  if text != @page.text { @page = Frozen.of(Page.new(text)) }
+}
+
+fn Buffer.move_by_rows(edit self, count: Int) {
+  column = @goal_column else @page.column_of(@page.row_at(@cursor(), @width), @cursor())
+  row = if count < 0 {
+    @page.row_above(@cursor(), -count, @width)
+  } else {
+    rows = @page.rows_down(@cursor(), count, @width)
+    rows[rows.size - 1]
+  }
+
+  @editor.set_cursor(@page.offset_at(row, column))
+  @goal_column = column
+}

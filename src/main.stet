@@ -1,0 +1,51 @@
+// specimen FILE
+//
+// An editor for technical drafts, which checks their examples against their grammar.
+import cli
+import io
+import screen_io { ScreenIo }
+import terminal
+import extra/term_ui as ui
+import ./app { App }
+import ./view
+
+// Edits a draft, and checks its examples against its grammar as you type.
+data Options { file: cli.File }
+
+Options is cli.Cli { file as "FILE" }
+
+// How long the program has to finish after a signal such as SIGTERM.
+const time_to_stop = 5s
+
+// Takes over the terminal, runs the view until it ends, and then puts the terminal back.
+fn run_on_screen(edit app: App) -> ui.Ending {
+  (ending, received) = terminal.full_screen(time_to_stop, screen => with ScreenIo = screen.io() {
+    // Without the mouse, the terminal's own selecting and copying still work.
+    options = ui.Options { uses_mouse: false }
+    ui.run(edit app, options, (edit draft, edit provider) => with ui.View = edit provider {
+      view.show(edit draft)
+    })
+  })
+
+  // If a signal stopped the program, it exits by that signal once main has returned.
+  if received is some(signal) { Signals.exit_with_signal(signal) }
+  ending
+}
+
+fn main() -> u8 {
+  options = cli.read<Options>("specimen") catch e { return cli.report(e) }
+  text = io.read_text(options.file.path()) catch e {
+    if e.reason is not :missing { return io.report(1, "specimen: {e}") }
+    ""
+  }
+
+  var app = App.new(options.file.text(), text)
+  ending = run_on_screen(edit app) catch e {
+    return io.report(1, "specimen: can't use the terminal: {e}")
+  }
+
+  match ending {
+    :quit => 0
+    :interrupted => 130  // as a shell reports Ctrl-C
+  }
+}

@@ -17,3 +17,8 @@
 4. The appendix contains every rule exactly once.
 5. The marks that I see are about the text that I see, and never about an earlier version.
 6. I don't lose what I typed, or overwrite someone else's changes, without being asked.
+
+## Other rules
+- The draft has to be UTF-8. It keeps its line endings and its byte order mark.
+- If a signal or a lost terminal ends the editor, unsaved text goes to a new file,
+  FILE.unsaved-N, or is printed if that fails.

@@ -1,6 +1,40 @@
-// The editor's state. It knows nothing about the screen or the disk.
+// The editor's state, and what the user can do to it. It knows nothing about the screen.
 import ./buffer { Buffer }
+import ./files { Stored }
 
-pub data App { name: Text, buffer: Buffer }
+// What has the keyboard.
+pub type Mode = editing | confirming_quit | confirming_overwrite
 
-pub fn App.new(name: Str, text: Str) -> App { App { name, buffer: Buffer.new(text) } }
+// The result of the last command, which is shown until the next key.
+pub type Notice = info(Text) | failure(Text)
+
+// The event loop copies this for each key, so what's large is Frozen.
+pub data App {
+  name: Text,
+  buffer: Buffer,
+  stored: Frozen<Stored>,
+  mode: Mode = :editing,
+  notice: Notice? = none,
+}
+
+pub fn App.new(name: Str, take stored: Stored) -> App {
+  App { name, buffer: Buffer.new(stored.text), stored: Frozen.of(stored) }
+}
+
+pub fn App.has_unsaved_changes(self) -> Bool { @buffer.page.text != @stored.text }
+
+pub fn App.save(edit self, path: Path, may_overwrite: Bool = false) {
+  @mode = :editing
+  stored = files.save(path, @stored.value, @buffer.page.text, may_overwrite) catch e {
+    if e.reason is :changed and not may_overwrite {
+      @mode = :confirming_overwrite
+    } else {
+      @notice = :failure("Not saved: {e.unquoted()}")
+    }
+
+    return
+  }
+
+  @stored = Frozen.of(stored)
+  @notice = :info("Saved.")
+}

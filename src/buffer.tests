@@ -1,8 +1,4 @@
-const up = "\x1b[A"
-const down = "\x1b[B"
-const right = "\x1b[C"
-const page_down = "\x1b[6~"
-const end = "\x1b[F"
+import ./keys { down, end, page_down, redo, right, undo, up }
 
 // Types in a view of 10 columns and 3 rows.
 fn after_keys(text: Str, keys: Str) -> Buffer {
@@ -23,8 +19,8 @@ fn Buffer.shown(self) -> List<Text> {
 
 test "typing, undo and redo" {
   expect after_keys("ab", "{right}x\ry").page.text == "ax\nyb"
-  expect after_keys("ab", "{right}x\x1a").page.text == "ab"
-  expect after_keys("ab", "{right}x\x1a\x19").page.text == "axb"
+  expect after_keys("ab", "{right}x{undo}").page.text == "ab"
+  expect after_keys("ab", "{right}x{undo}{redo}").page.text == "axb"
 }
 
 test "long lines wrap at spaces" {

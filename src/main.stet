@@ -7,6 +7,7 @@ import screen_io { ScreenIo }
 import terminal
 import extra/term_ui as ui
 import ./app { App }
+import ./files
 import ./view
 
 // Edits a draft, and checks its examples against its grammar as you type.
@@ -18,12 +19,12 @@ Options is cli.Cli { file as "FILE" }
 const time_to_stop = 5s
 
 // Takes over the terminal, runs the view until it ends, and then puts the terminal back.
-fn run_on_screen(edit app: App) -> ui.Ending {
+fn run_on_screen(edit app: App, path: Path) -> ui.Ending {
   (ending, received) = terminal.full_screen(time_to_stop, screen => with ScreenIo = screen.io() {
     // Without the mouse, the terminal's own selecting and copying still work.
     options = ui.Options { uses_mouse: false }
     ui.run(edit app, options, (edit draft, edit provider) => with ui.View = edit provider {
-      view.show(edit draft)
+      view.show(edit draft, path)
     })
   })
 
@@ -32,20 +33,33 @@ fn run_on_screen(edit app: App) -> ui.Ending {
   ending
 }
 
-fn main() -> u8 {
-  options = cli.read<Options>("specimen") catch e { return cli.report(e) }
-  text = io.read_text(options.file.path()) catch e {
-    if e.reason is not :missing { return io.report(1, "specimen: {e}") }
-    ""
+// Keeps the changes of a user who was cut off before she could be asked about them.
+fn rescue_changes(app: App, path: Path) {
+  if not app.has_unsaved_changes() { return }
+  text = app.buffer.page.text
+  rescued = files.rescue(path, app.stored.value, text) catch e {
+    Console.print(text)
+    return io.print_error("specimen: your text is printed above, since it can't be saved: {e}")
   }
 
-  var app = App.new(options.file.text(), text)
-  ending = run_on_screen(edit app) catch e {
+  io.print_error("specimen: your unsaved text is in {rescued.display()}")
+}
+
+fn main() -> u8 {
+  options = cli.read<Options>("specimen") catch e { return cli.report(e) }
+  path = options.file.path()
+  stored = files.load(path) catch e { return io.report(1, "specimen: {e}") }
+  var app = App.new(options.file.text(), stored)
+  ending = run_on_screen(edit app, path) catch e {
+    rescue_changes(app, path)
     return io.report(1, "specimen: can't use the terminal: {e}")
   }
 
   match ending {
     :quit => 0
-    :interrupted => 130  // as a shell reports Ctrl-C
+    :interrupted => {
+      rescue_changes(app, path)
+      1
+    }
   }
 }

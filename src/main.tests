@@ -1,7 +1,9 @@
 // These tests run the real main on a fake terminal. Time is simulated, so waiting takes no time.
 import sockets { FakeSignals }
 import system { FakeDisk, FakeEnv, FakeLog, FakeStdin, FakeStdout }
+import tasks
 import unix { FakeTerminal }
+import ./keys { ctrl_c, escape, quit, save }
 
 with Env = FakeEnv { vars: Map(), arguments: ["draft.md"] },
   Fs, Disk = FakeDisk.new(),
@@ -11,26 +13,72 @@ with Env = FakeEnv { vars: Map(), arguments: ["draft.md"] },
   Stdout, Console = FakeStdout.new(),
   Terminal = FakeTerminal.new()
 
-test "Ctrl-Q quits, and the terminal is put back" {
-  // If the key were lost, the program would rightly keep running.
-  run_as_written()
-  Fs.files["draft.md"] = copy "Introduction".bytes
-  Stdin.after(1s, "\x11")
-  expect main() == 0 and Terminal.mode is :normal
-  expect Stdout.out.contains("Introduction")
+fn file(name: Str) -> Text? { copy try (try Fs.files.get(name)).utf8() }
+
+fn write(name: Str, text: Str) { Fs.files[name] = copy text.bytes }
+
+// Types each group of keys a second after the one before it, and returns the exit code.
+fn run_with(groups: [Str]) -> u8 {
+  run_as_written()  // If a key were lost, the program would rightly keep running.
+  for second, keys in groups { Stdin.after(1s * (second + 1), keys) }
+  main()
 }
 
-test "Ctrl-C isn't a success" {
-  run_as_written()
-  Stdin.after(1s, "\x03")
-  expect main() == 130
+test "a new draft is typed and saved, and the terminal is put back" {
+  expect run_with(["one\r{save}", "two{save}{quit}"]) == 0 and Terminal.mode is :normal
+  expect file("draft.md") == "one\ntwo"
 }
 
-test "the terminal is put back after SIGTERM" {
-  run_as_written()  // If the signal were lost, the program would rightly keep running.
-  Signals.after(1s, :term)
-  _ = main()
-  expect Terminal.mode is :normal and Signals.exit_signal == :term
+test "a draft keeps its line endings and its byte order mark" {
+  write("draft.md", "\u{feff}b\r\n")
+  expect run_with(["a\r{save}{quit}"]) == 0
+  expect file("draft.md") == "\u{feff}a\r\nb\r\n"
+}
+
+test "quitting asks about unsaved changes" {
+  key = each(quit, ctrl_c)
+  (answer, expected) = each(("y", "ab"), ("n", ""))
+  write("draft.md", "")
+  expect run_with(["a{key}", escape, "b{key}", answer]) == 0
+  expect file("draft.md") == expected
+}
+
+test "a save that fails says so, and doesn't quit" {
+  write("draft.md", "old")
+  Fs.free_bytes = 0
+  expect run_with(["a{quit}", "y", "b{quit}", "n"]) == 0
+  expect Stdout.out.contains("Not saved") and file("draft.md") == "old"
+  expect Stdout.out.utf8_lossy().count("Save your changes") == 2
+}
+
+test "someone else's change is overwritten only on request" {
+  (answer, expected) = each(("o", "mine"), (escape, "theirs"))
+  write("draft.md", "")
+  _ = tasks.all(
+    () => run_with(["mine", save, answer, "{quit}n"]),
+    () => {
+      _ = tasks.sleep(1500ms)
+      write("draft.md", "theirs")
+    },
+  )
+
+  expect file("draft.md") == expected
+}
+
+test "a signal leaves unsaved text in a new file" {
+  write("draft.md", "old")
+  write("draft.md.unsaved-1", "earlier")
+  signal = each(unix.SignalKind.term, :hup)
+  Signals.after(2s, signal)
+  _ = run_with(["new "])
+  expect Terminal.mode is :normal and Signals.exit_signal == signal
+  expect file("draft.md") == "old" and file("draft.md.unsaved-1") == "earlier"
+  expect file("draft.md.unsaved-2") == "new old"
+}
+
+test "a file that isn't UTF-8 is refused" {
+  Fs.files["draft.md"] = [0xff]
+  expect main() == 1 and Log.lines.any(line => line.contains("UTF-8"))
 }
 
 test "it says so if there's no terminal" {

@@ -4,11 +4,67 @@ import extra/tui { Style }
 import ./app { App }
 import ./text_view
 
-pub fn show(edit app: App) {
-  if ui.is_pressed(:char('q'), mods: :ctrl, help: "quit") { ui.quit() }
-  ui.on_event(event => app.buffer.handle(event))
+pub fn show(edit app: App, path: Path) {
+  ui.intercept_keys(_ => {
+    app.notice = none
+    false
+  })
 
-  ui.label(" {app.name}", style: Style { bold: true })
+  title_bar(app)
   text_view.show(edit app)
-  ui.key_help()
+  status_line(app)
+  match app.mode {
+    :editing => editing_keys(edit app, path)
+    :confirming_quit => quit_dialog(edit app, path)
+    :confirming_overwrite => overwrite_dialog(edit app, path)
+  }
+}
+
+fn editing_keys(edit app: App, path: Path) {
+  if ui.is_pressed(:char('s'), mods: :ctrl, help: "save") { app.save(path) }
+  if ui.is_pressed(:char('q'), mods: :ctrl, help: "quit")
+      or ui.is_pressed(:char('c'), mods: :ctrl) {
+    if app.has_unsaved_changes() { app.mode = :confirming_quit } else { ui.quit() }
+  }
+
+  ui.on_event(event => app.buffer.handle(event))
+}
+
+fn title_bar(app: App) {
+  unsaved = if app.has_unsaved_changes() { " (unsaved)" } else { "" }
+  ui.label(" {app.name}{unsaved}", style: Style { bold: true })
+}
+
+fn status_line(app: App) {
+  match app.notice {
+    none => ui.key_help()
+    some(:info(message)) => ui.text(message, style: Style { color: :green })
+    some(:failure(message)) => ui.text(message, style: Style { color: :red, bold: true })
+  }
+}
+
+fn is_canceled() -> Bool {
+  ui.is_pressed(:escape, help: "go back") or ui.is_pressed(:char('c'), mods: :ctrl)
+}
+
+fn quit_dialog(edit app: App, path: Path) {
+  ui.dialog("quit", "Save your changes before you quit?", () => {
+    if ui.is_pressed(:char('y'), help: "save") {
+      app.save(path)
+      if not app.has_unsaved_changes() { ui.quit() }
+    }
+
+    if ui.is_pressed(:char('n'), help: "discard") { ui.quit() }
+    if is_canceled() { app.mode = :editing }
+    ui.key_help()
+  })
+}
+
+fn overwrite_dialog(edit app: App, path: Path) {
+  ui.dialog("overwrite", "The file was changed by something else", () => {
+    ui.text("Saving will replace those changes with your text.")
+    if ui.is_pressed(:char('o'), help: "overwrite") { app.save(path, may_overwrite: true) }
+    if is_canceled() { app.mode = :editing }
+    ui.key_help()
+  })
 }

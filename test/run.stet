@@ -31,6 +31,8 @@ fn main() {
   wait_for(terminal, edit screen, "draft.md")
   terminal.add("hello".bytes)
   wait_for(terminal, edit screen, "hello")
+  terminal.add("\x13".bytes)
+  wait_for(terminal, edit screen, "Saved.")
   terminal.add("\x11".bytes)
 
   // Read to the end, since it can't end while the terminal's buffer is full.

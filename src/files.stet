@@ -1,0 +1,73 @@
+// Reads and writes the draft's file, and the files beside it.
+import file_changes { Snapshot }
+import io
+
+const byte_order_mark = "\u{feff}"
+
+// What a file has that the editor hides, and puts back when it saves.
+data Encoding { has_mark: Bool, uses_crlf: Bool }
+
+// The draft's file, as it was when it was last read or saved.
+pub type Stored { pub readonly text: Text, encoding: Encoding, snapshot: Snapshot }
+
+fn decode(contents: Str) -> (Text, Encoding) {
+  text = contents.trim_prefix(byte_order_mark)
+
+  // A file with both kinds of line ending is left as it is.
+  uses_crlf = text.has('\n') and text.count("\r\n") == text.count("\n")
+  encoding = Encoding { has_mark: text.size < contents.size, uses_crlf }
+  (if uses_crlf { text.replace("\r\n", "\n") } else { copy text }, encoding)
+}
+
+fn encode(text: Str, encoding: Encoding) -> Text {
+  mark = if encoding.has_mark { byte_order_mark } else { "" }
+  if encoding.uses_crlf { mark + text.replace("\n", "\r\n") } else { mark + text }
+}
+
+// A missing file is an empty draft.
+pub fn load(path: Path) -> Stored {
+  snapshot = file_changes.snapshot(path)
+  contents = if snapshot.bytes is some(bytes) {
+    bytes.utf8() else fail io.error(path, :not_utf8)
+  } else {
+    ""
+  }
+
+  (text, encoding) = decode(contents)
+  Stored { text, encoding, snapshot }
+}
+
+// Fails with `changed` if someone else has changed the file, unless it may overwrite their work.
+pub fn save(path: Path, stored: Stored, text: Str, may_overwrite: Bool) -> Stored {
+  claim if not may_overwrite { io.save never called }
+
+  bytes = encode(text, stored.encoding).into_bytes()
+  if may_overwrite {
+    io.save(path, bytes)
+  } else {
+    stored.snapshot.replace_if_unchanged(path, bytes)
+  }
+
+  Stored { text, encoding: stored.encoding, snapshot: Snapshot { bytes } }
+}
+
+// Keeps unsaved text in a new file beside the draft, and returns that file's path.
+pub fn rescue(path: Path, stored: Stored, text: Str) -> Path {
+  var number = 1
+  loop {
+    rescued: Path = "{path}.unsaved-{number}"
+    io.save_new(rescued, encode(text, stored.encoding)) catch io.Error { reason: :exists, .. } {
+      number += 1
+      continue
+    }
+
+    return rescued
+  }
+}
+
+test "a file that isn't edited is saved byte for byte" (pieces: List<u8>) {
+  choices = ["a", "\r", "\n", "\r\n", byte_order_mark]
+  contents = pieces.map(piece => choices[piece % 5]).join("")
+  (text, encoding) = decode(contents)
+  expect encode(text, encoding) == contents
+}

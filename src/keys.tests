@@ -1,0 +1,12 @@
+// What a terminal sends for the keys that tests press.
+pub const up = "\x1b[A"
+pub const down = "\x1b[B"
+pub const right = "\x1b[C"
+pub const page_down = "\x1b[6~"
+pub const end = "\x1b[F"
+pub const escape = "\x1b"
+pub const ctrl_c = "\x03"
+pub const quit = "\x11"
+pub const save = "\x13"
+pub const redo = "\x19"
+pub const undo = "\x1a"

@@ -22,3 +22,5 @@
 - The draft has to be UTF-8. It keeps its line endings and its byte order mark.
 - If a signal or a lost terminal ends the editor, unsaved text goes to a new file,
   FILE.unsaved-N, or is printed if that fails.
+- Spaces at the end of an example's line are part of it. The fence's indentation isn't.
+- A block with no closing fence is an error, and is read as far as its first blank line.

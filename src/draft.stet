@@ -1,0 +1,88 @@
+// Finds the fenced blocks in a draft, which is written in Markdown. Lines are counted from 0.
+
+// A position in the draft. `offset` counts bytes from the start of the line.
+pub data Place { line: Size, offset: Size }
+
+// Something to mend in the draft. An error stops the export, and a warning doesn't.
+pub data Problem { place: Place, message: Text, severity: Severity = :error }
+pub type Severity = error | warning
+
+// A line of a block. `start` is where `text` begins, after the fence's indentation.
+pub data Line { start: Place, text: Text }
+
+pub data Block { fence: Fence, first_line: Size, lines: List<Line>, is_closed: Bool }
+
+// `marks` is the run of backticks or tildes, and `words` is what follows it.
+pub data Fence { indent: Size, marks: Text, words: List<Text> }
+
+pub fn Place.moved_by(self, bytes: Size) -> Place { Place { ..self, offset: @offset + bytes } }
+
+pub fn Block.start(self) -> Place { Place { line: @first_line, offset: @fence.indent } }
+
+pub fn Block.last_line(self) -> Size {
+  @first_line + @lines.size + if @is_closed { 1 } else { 0 }
+}
+
+// The first word after the fence, in lower case.
+pub fn Block.kind(self) -> Text {
+  if @fence.words.first() is some(word) { word.lower_ascii() } else { "" }
+}
+
+pub fn Block.problem(self) -> Problem? {
+  if @is_closed { return none }
+  Problem { place: @start(), message: "This block needs a closing {@fence.marks}." }
+}
+
+pub fn indentation(line: Str) -> Size { line.size - line.trim_start().size }
+
+// Unlike `Str.lines`, this keeps a last line that's empty, as the editor does.
+pub fn split_lines(text: Str) -> List<Str> { text.split('\n').map(line => line.trim_suffix("\r")) }
+
+fn read_fence(line: Str) -> Fence? {
+  text = line.trim_start()
+  if not (text.starts_with("```") or text.starts_with("~~~")) { return none }
+  size = text.bytes.find_where(byte => byte != text[0]) else text.size
+
+  // More backticks on the line make it inline code.
+  if text[0] == '`' and text[size..].has('`') { return none }
+  Fence {
+    indent: indentation(line),
+    marks: text[..size],
+    words: text[size..].words().map(word => copy word),
+  }
+}
+
+// A block that's still being typed mustn't swallow the rest of the draft. So if the next fence
+// opens another block, or there's none, this one is unclosed and ends at its first blank line.
+fn read_block(lines: [Str], first_line: Size, take fence: Fence) -> Block {
+  rest = lines[first_line + 1..]
+  next = rest.find_where(
+    line => read_fence(line) is some(other) and other.marks.starts_with(fence.marks)
+  )
+  is_closed = next is some(at) and read_fence(rest[at]) is some(other) and other.words.is_empty()
+
+  var body = List<Line>()
+  for index, line in rest[..next else rest.size] {
+    if not is_closed and line.is_blank() { break }
+    offset = min(indentation(line), fence.indent)
+    body.push(Line { start: Place { line: first_line + 1 + index, offset }, text: line[offset..] })
+  }
+
+  Block { fence, first_line, lines: body, is_closed }
+}
+
+pub fn blocks(text: Str) -> List<Block> {
+  lines = split_lines(text)
+  var found = List<Block>(), at = 0
+  while at < lines.size {
+    if read_fence(lines[at]) is some(fence) {
+      block = read_block(lines, at, fence)
+      at = block.last_line()
+      found.push(block)
+    }
+
+    at += 1
+  }
+
+  found
+}

@@ -24,3 +24,5 @@
   FILE.unsaved-N, or is printed if that fails.
 - Spaces at the end of an example's line are part of it. The fence's indentation isn't.
 - A block with no closing fence is an error, and is read as far as its first blank line.
+- A rule may be quoted again if it's the same, apart from spacing and comments.
+- Brackets in a rule nest at most 200 deep, and a value has at most 32 bits.

@@ -1,0 +1,77 @@
+// Gathers the definitions from all over a draft into one rule for each name.
+import ./abnf
+import ./definition { Definition, Reading }
+import ./draft { Block, Problem }
+
+// Every definition of one name, in the draft's order.
+pub data Rule { definitions: List<Definition> } where definitions.size > 0
+
+// `rules` is keyed by `abnf.key`, in the order that the names are first defined. `strays` are the
+// lines of grammar that belong to no rule.
+pub data Rulebook { rules: Map<Text, Rule>, strays: List<Problem> }
+
+pub fn read(blocks: [Block]) -> Rulebook {
+  var definitions = List<Definition>(), strays = List<Problem>()
+  for block in blocks {
+    if block.kind() != "abnf" { continue }
+    (found, problems) = definition.read_all(block)
+    definitions.append(found)
+    strays.append(problems)
+  }
+
+  Rulebook { rules: gather(definitions), strays }
+}
+
+fn gather(definitions: [Definition]) -> Map<Text, Rule> {
+  var rules = Map<Text, Rule>()
+  for each in definitions {
+    key = abnf.key(each.name)
+    if edit rules.get(key) is some(rule) {
+      rule.definitions.push(each)
+    } else {
+      rules[key] = Rule { definitions: [each] }
+    }
+  }
+
+  rules
+}
+
+pub fn Rule.name(self) -> Str { @definitions[0].name }
+
+// Returns the first definition with =, if there's one, and then each different one with =/. Prose
+// often quotes a rule again, so one that repeats another isn't a problem.
+pub fn Rule.parts(self) -> List<(Definition, Reading)> fails Problem {
+  var parts = List<(Definition, Reading)>()
+  for each in @definitions {
+    reading = match each.body {
+      :readable(found) => found
+      :unreadable(problem) => fail problem
+    }
+
+    if reading.is_addition {
+      if not parts.any(((_, earlier)) => earlier.expression == reading.expression) {
+        parts.push((each, reading))
+      }
+    } else if parts.first() is some((first, base)) and not base.is_addition {
+      if base.expression != reading.expression {
+        fail Problem {
+          place: each.place,
+          message: "`{each.name}` is defined differently on line {first.place.line + 1}. To add to it, use =/.",
+        }
+      }
+    } else {
+      parts.insert(0, (each, reading))
+    }
+  }
+
+  parts
+}
+
+pub fn Rulebook.errors(self) -> List<Problem> {
+  var errors = copy @strays
+  for _, rule in @rules {
+    _ = rule.parts() catch problem { errors.push(problem) }
+  }
+
+  errors
+}

@@ -26,3 +26,4 @@
 - A block with no closing fence is an error, and is read as far as its first blank line.
 - A rule may be quoted again if it's the same, apart from spacing and comments.
 - Brackets in a rule nest at most 200 deep, and a value has at most 32 bits.
+- A draft's own rule replaces a core rule of the same name, and `=/` adds to one.

@@ -1,0 +1,43 @@
+// A grammar in the form that the parser runs: numbered nodes, which refer to each other.
+import ./abnf { Case, Times }
+
+pub type Id = Size
+
+pub type Node =
+  | symbol(Symbol)
+  | sequence(List<Id>)
+  | choice(List<Id>)
+  | repeat(Id, Times)
+  | gap(Gap)
+
+// One character or byte from `low` to `high`. With `any_case`, an ASCII letter may be in either
+// case.
+pub data Symbol { low: u32, high: u32, case: Case }
+
+// Something that a rule refers to, and that the draft gives no meaning that could be checked.
+pub type Gap =
+  | undefined(Text)
+  // The draft has only =/ for this name, as when it extends another document's rule.
+  | incomplete(Text)
+  // Its definition can't be read, or two of them disagree.
+  | broken(Text)
+  | prose(Text)
+
+pub fn Symbol.accepts(self, code: u32) -> Bool {
+  @low <= code <= @high or (@case is :any_case and @low <= other_case(code) <= @high)
+}
+
+fn other_case(code: u32) -> u32 {
+  match code {
+    0x41..=0x5a => code + 0x20
+    0x61..=0x7a => code - 0x20
+    else => code
+  }
+}
+
+// Where a node comes from, for messages. `core_rule` is set in a copy of a rule such as DIGIT.
+pub data Source { rule: Text, core_rule: Text? = none }
+
+// `sources` has an entry for each node, and `roots` has each rule's node by its `abnf.key`. There
+// are no line numbers here, so editing the prose leaves the grammar equal to what it was.
+pub data Grammar { nodes: List<Node>, sources: List<Source>, roots: Map<Text, Id> }

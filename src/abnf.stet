@@ -16,6 +16,10 @@ pub type Case = any_case | exact_case
 // `most` is none if there's no limit.
 pub data Times { least: Size, most: Size? }
 
+pub fn Times.has_room_after(self, done: Size) -> Bool {
+  if @most is some(most) { done < most } else { true }
+}
+
 // `offset` counts bytes in the text that was parsed.
 pub data SyntaxError { offset: Size, message: Text }
 

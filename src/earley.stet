@@ -1,7 +1,12 @@
 // An Earley recognizer, which follows every reading of a message at once. So it takes any grammar,
 // even one that's ambiguous, left-recursive or circular. It works on ABNF's operators as they are,
 // and counts repetitions without unrolling them.
+part earley_sound
+
 import ./grammar { Id, Node }
+import ./meaning {
+  Parse, is_enough, may_follow, node_fits, part_count, parts_fit, spans, stands_for,
+}
 
 // Says that the first `done` parts of a node match the message from `origin` to the item's column.
 pub data Item { node: Id, done: Size, origin: Size }
@@ -35,26 +40,31 @@ const steps_to_wait = 16
 
 // Returns the outcome, and the steps that it took. It gives up soon after `max_steps`.
 pub fn recognize(nodes: [Node], root: Id, message: [u32], max_steps: Size) -> (Outcome, Int) {
+  claim if result.0 is :matched { meaning.matches(nodes, root, message) }
+  claim terminates
+
   var earlier = List<Waiting>(), steps = 0
   var column = Column { at: 0, items: Set.of([Item { node: root, done: 0, origin: 0 }]) }
+  proof a_start_is_true(nodes, message, Item { node: root, done: 0, origin: 0 })
   loop {
-    is_full = column.fill(nodes, earlier, max_steps - steps)
+    invariant is_sound(nodes, message, column) and are_sound(nodes, message, earlier)
+    invariant column.at == earlier.size <= message.size
+    decreases message.size - column.at
+
+    is_full = column.fill(nodes, proof_only(message), earlier, max_steps - steps)
     steps += column.steps
     if not is_full { return (:out_of_steps, steps) }
 
-    items = if message.get(column.at) is some(code) {
-      column.scan(nodes, code)
-    } else {
-      Set<Item>()
-    }
-
-    if items.is_empty() { return (column.outcome(nodes, root, message.size), steps) }
+    items = column.scan(nodes, message)
+    if items.is_empty() { return (column.outcome(nodes, root, message), steps) }
     full = replace(edit column, Column { at: column.at + 1, items })
     earlier.push(take full.waiting)
   }
 }
 
 fn is_finished(nodes: [Node], item: Item) -> Bool {
+  claim result == is_enough(nodes, item.node, item.done)
+
   match nodes[item.node] {
     :sequence(parts) => item.done == parts.size
     :choice(_) => item.done == 1
@@ -65,6 +75,10 @@ fn is_finished(nodes: [Node], item: Item) -> Bool {
 
 // Returns the nodes that the item could go on with.
 fn next_parts(nodes: [Node], item: Item) -> List<Id> {
+  claim every part: Id {
+    result.has(part) == may_follow(nodes, item.node, item.done, part)
+  }
+
   match nodes[item.node] {
     :sequence(parts) if item.done < parts.size => [parts[item.done]]
     :choice(options) if item.done == 0 => copy options
@@ -76,19 +90,39 @@ fn next_parts(nodes: [Node], item: Item) -> List<Id> {
 // Once an endless repetition has enough, its count no longer matters. It stops there, so that items
 // that differ only in their counts are merged.
 fn advanced(nodes: [Node], item: Item) -> Item {
+  claim is_advanced(nodes, item, result)
+
   is_saturated =
     nodes[item.node] is :repeat(_, times) and times.most is none and item.done >= times.least
   if is_saturated { item } else { Item { ..item, done: item.done + 1 } }
 }
 
 // Adds every item that follows from those in the column. Returns false if it runs out of steps.
-fn Column.fill(edit self, nodes: [Node], earlier: [Waiting], max_steps: Int) -> Bool {
+fn Column.fill(
+  edit self,
+  nodes: [Node],
+  message: ProofOnly<[u32]>,
+  earlier: [Waiting],
+  max_steps: Int,
+) -> Bool {
+  proved require is_sound(nodes, message, self), are_sound(nodes, message, earlier)
+  claim is_sound(nodes, message, self) and @at == old @at
+
   var next = 0
   while next < @items.size {
+    invariant is_sound(nodes, message, self) and @at == old @at
+    decreases max(max_steps - @steps, 0)
+
     if @steps >= max_steps { return false }
     item = @items.key_at(next)
-    for part in next_parts(nodes, item) { @predict(nodes, item, part) }
-    if is_finished(nodes, item) { @complete(nodes, earlier, item) }
+    spec steps_before = @steps
+    for part in next_parts(nodes, item) {
+      invariant is_sound(nodes, message, self) and @at == old @at and @steps >= steps_before
+
+      @predict(nodes, message, item, part)
+    }
+
+    if is_finished(nodes, item) { @complete(nodes, message, earlier, item) }
     @steps += 1
     next += 1
   }
@@ -96,7 +130,10 @@ fn Column.fill(edit self, nodes: [Node], earlier: [Waiting], max_steps: Int) -> 
   true
 }
 
-fn Column.predict(edit self, nodes: [Node], item: Item, part: Id) {
+fn Column.predict(edit self, nodes: [Node], message: ProofOnly<[u32]>, item: Item, part: Id) {
+  proved require is_sound(nodes, message, self), awaits(nodes, message, item, @at, part)
+  claim is_sound(nodes, message, self) and @at == old @at and @steps >= old @steps
+
   if nodes[part] is :symbol(_) {
     @expected.push(Expectation { item, symbol: part })
     @steps += 1
@@ -105,20 +142,49 @@ fn Column.predict(edit self, nodes: [Node], item: Item, part: Id) {
 
   @waiting.get_or_insert(part, []).push(item)
   @items.add(Item { node: part, done: 0, origin: @at })
+  proof a_start_is_true(nodes, message, Item { node: part, done: 0, origin: @at })
   @steps += steps_to_wait
 
   // The part may have matched the empty text before this item came to wait for it.
-  if @empty.has(part) { @items.add(past_empty(nodes, item)) }
+  if @empty.has(part) {
+    proof advancing_is_true(nodes, message, item, part, @at, @at)
+    @items.add(past_empty(nodes, item))
+  }
 }
 
-fn Column.complete(edit self, nodes: [Node], earlier: [Waiting], item: Item) {
+fn Column.complete(
+  edit self,
+  nodes: [Node],
+  message: ProofOnly<[u32]>,
+  earlier: [Waiting],
+  item: Item,
+) {
+  proved require is_sound(nodes, message, self), are_sound(nodes, message, earlier)
+  proved require is_true(nodes, message, item, @at), is_enough(nodes, item.node, item.done)
+  claim is_sound(nodes, message, self) and @at == old @at and @steps >= old @steps
+
+  proof a_finished_item_spans(nodes, message, item, @at)
+
   if item.origin < @at {
     parents = earlier[item.origin].get(item.node) else return
-    for parent in parents { @items.add(advanced(nodes, parent)) }
+    prove parents == waiters(earlier[item.origin], item.node)
+    for parent in parents {
+      invariant all_true(nodes, message, @items, @at)
+
+      proof advancing_is_true(nodes, message, parent, item.node, item.origin, @at)
+      @items.add(advanced(nodes, parent))
+    }
+
     @steps += parents.size
   } else if @empty.add(item.node) {
     parents = @waiting.get(item.node) else return
-    for parent in parents { @items.add(past_empty(nodes, parent)) }
+    prove parents == waiters(@waiting, item.node)
+    for parent in parents {
+      invariant all_true(nodes, message, @items, @at)
+
+      proof advancing_is_true(nodes, message, parent, item.node, @at, @at)
+      @items.add(past_empty(nodes, parent))
+    }
   }
 }
 
@@ -128,11 +194,20 @@ fn past_empty(nodes: [Node], item: Item) -> Item {
   if is_finished(nodes, item) { item } else { advanced(nodes, item) }
 }
 
-// Returns the items that start the next column, if this is the next symbol.
-fn Column.scan(self, nodes: [Node], code: u32) -> Set<Item> {
+// Returns the items that start the next column.
+fn Column.scan(self, nodes: [Node], message: [u32]) -> Set<Item> {
+  proved require is_sound(nodes, message, self)
+  claim all_true(nodes, message, result, @at + 1)
+  claim result.is_empty() or @at < message.size
+
   var items = Set<Item>()
+  code = message.get(@at) else return items
   for expectation in @expected {
+    invariant all_true(nodes, message, items, @at + 1)
+
     if nodes[expectation.symbol] is :symbol(symbol) and symbol.accepts(code) {
+      proof a_symbol_spans(nodes, message, expectation.symbol, @at)
+      proof advancing_is_true(nodes, message, expectation.item, expectation.symbol, @at, @at + 1)
       items.add(advanced(nodes, expectation.item))
     }
   }
@@ -141,9 +216,18 @@ fn Column.scan(self, nodes: [Node], code: u32) -> Set<Item> {
 }
 
 // Returns the outcome, given that this is the last column.
-fn Column.outcome(self, nodes: [Node], root: Id, message_size: Size) -> Outcome {
+fn Column.outcome(self, nodes: [Node], root: Id, message: [u32]) -> Outcome {
+  proved require is_sound(nodes, message, self)
+  claim if result is :matched { meaning.matches(nodes, root, message) }
+
+  prove every item in @items {
+    if is_enough(nodes, item.node, item.done) { spans(nodes, message, item.node, item.origin, @at) }
+  } by {
+    a_finished_item_spans(nodes, message, item, @at)
+  }
+
   could_end =
     @items.any(item => item.node == root and item.origin == 0 and is_finished(nodes, item))
-  if could_end and @at == message_size { return :matched }
+  if could_end and @at == message.size { return :matched }
   :stopped(Stop { at: @at, expected: @expected, could_end })
 }

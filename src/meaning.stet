@@ -1,0 +1,87 @@
+// What it means for a message to match a rule, as RFC 5234 has it. The parser is proved against
+// this.
+import ./grammar { Id, Node, Symbol }
+
+// How a node's parts cover a stretch of the message. `then(before, part, middle, inside)` says that
+// `before` covers it up to `middle`, and that `part` covers the rest, as `inside` says.
+pub spec type Parse = no_parts | then(Parse, Id, Int, Parse)
+
+// Whether the whole message matches the node.
+pub spec fn matches(nodes: [Node], node: Id, message: [u32]) -> Bool {
+  spans(nodes, message, node, 0, message.size)
+}
+
+pub spec fn spans(nodes: [Node], message: [u32], node: Id, from: Int, to: Int) -> Bool {
+  any parse: Parse { node_fits(nodes, message, node, parse, from, to) }
+}
+
+pub spec fn node_fits(
+  nodes: [Node],
+  message: [u32],
+  node: Id,
+  parse: Parse,
+  from: Int,
+  to: Int,
+) -> Bool {
+  if nodes.get(node) is some(:symbol(symbol)) {
+    0 <= from < message.size and to == from + 1 and stands_for(symbol, message[from])
+  } else {
+    is_enough(nodes, node, part_count(parse)) and parts_fit(nodes, message, node, parse, from, to)
+  }
+}
+
+pub spec fn parts_fit(
+  nodes: [Node],
+  message: [u32],
+  node: Id,
+  parse: Parse,
+  from: Int,
+  to: Int,
+) -> Bool {
+  match parse {
+    :no_parts => from == to
+    :then(before, part, middle, inside) => {
+      parts_fit(nodes, message, node, before, from, middle)
+        and may_follow(nodes, node, part_count(before), part)
+        and node_fits(nodes, message, part, inside, middle, to)
+    }
+  }
+}
+
+pub spec fn part_count(parse: Parse) -> Int {
+  claim result >= 0
+
+  match parse {
+    :no_parts => 0
+    :then(before, _, _, _) => part_count(before) + 1
+  }
+}
+
+// Whether `part` may come after `count` parts of the node.
+pub spec fn may_follow(nodes: [Node], node: Id, count: Int, part: Id) -> Bool {
+  match nodes.get(node) {
+    some(:sequence(parts)) => parts.get(count) == part
+    some(:choice(options)) => count == 0 and options.has(part)
+    some(:repeat(repeated, times)) =>
+      part == repeated and not (times.most is some(most) and count >= most)
+    else => false
+  }
+}
+
+// Whether the node may end after `count` parts.
+pub spec fn is_enough(nodes: [Node], node: Id, count: Int) -> Bool {
+  match nodes.get(node) {
+    some(:sequence(parts)) => count == parts.size
+    some(:choice(_)) => count == 1
+    some(:repeat(_, times)) => count >= times.least
+    else => false
+  }
+}
+
+pub spec fn stands_for(symbol: Symbol, code: Int) -> Bool {
+  is_capital = 0x41 <= code <= 0x5a
+  is_small = 0x61 <= code <= 0x7a
+  symbol.low <= code <= symbol.high
+    or (symbol.case is :any_case and is_capital and symbol.low <= code + 32 <= symbol.high)
+    or (symbol.case is :any_case and is_small and symbol.low <= code - 32 <= symbol.high)
+}

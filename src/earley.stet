@@ -1,7 +1,7 @@
 // An Earley recognizer, which follows every reading of a message at once. So it takes any grammar,
 // even one that's ambiguous, left-recursive or circular. It works on ABNF's operators as they are,
 // and counts repetitions without unrolling them.
-part earley_sound
+part earley_sound, earley_complete
 
 import ./grammar { Id, Node }
 import ./meaning {
@@ -40,15 +40,20 @@ const steps_to_wait = 16
 
 // Returns the outcome, and the steps that it took. It gives up soon after `max_steps`.
 pub fn recognize(nodes: [Node], root: Id, message: [u32], max_steps: Size) -> (Outcome, Int) {
+  require nodes.get(root) is not some(:symbol(_))
   claim if result.0 is :matched { meaning.matches(nodes, root, message) }
+  claim if result.0 is :stopped(_) { not meaning.matches(nodes, root, message) }
   claim terminates
 
   var earlier = List<Waiting>(), steps = 0
   var column = Column { at: 0, items: Set.of([Item { node: root, done: 0, origin: 0 }]) }
   proof a_start_is_true(nodes, message, Item { node: root, done: 0, origin: 0 })
+  spec var chart = List<Column>()
   loop {
     invariant is_sound(nodes, message, column) and are_sound(nodes, message, earlier)
     invariant column.at == earlier.size <= message.size
+    invariant is_chart(nodes, message, chart, earlier, column.items) and column.empty.is_empty()
+    invariant has_start(chart + [column], root, 0)
     decreases message.size - column.at
 
     is_full = column.fill(nodes, proof_only(message), earlier, max_steps - steps)
@@ -56,7 +61,13 @@ pub fn recognize(nodes: [Node], root: Id, message: [u32], max_steps: Size) -> (O
     if not is_full { return (:out_of_steps, steps) }
 
     items = column.scan(nodes, message)
-    if items.is_empty() { return (column.outcome(nodes, root, message), steps) }
+    proof chart_grows(nodes, message, chart, earlier, column, items)
+    spec chart += [column]
+    if items.is_empty() {
+      proof finds_match(nodes, message, chart, earlier + [column.waiting], items, root)
+      return (column.outcome(nodes, root, message), steps)
+    }
+
     full = replace(edit column, Column { at: column.at + 1, items })
     earlier.push(take full.waiting)
   }
@@ -106,33 +117,63 @@ fn Column.fill(
   max_steps: Int,
 ) -> Bool {
   proved require is_sound(nodes, message, self), are_sound(nodes, message, earlier)
-  claim is_sound(nodes, message, self) and @at == old @at
+  proved require @empty.is_empty()
+  claim is_sound(nodes, message, self) and keeps_items(old @items, @items) and @at == old @at
+  claim if result { is_filled(nodes, earlier, self) }
 
   var next = 0
   while next < @items.size {
     invariant is_sound(nodes, message, self) and @at == old @at
+    invariant keeps_items(old @items, @items)
+      and passes_empties(nodes, self)
+      and 0 <= next <= @items.size
+    invariant every index in 0..next { is_handled(nodes, earlier, self, @items.keys()[index]) }
     decreases max(max_steps - @steps, 0)
 
     if @steps >= max_steps { return false }
     item = @items.key_at(next)
-    spec steps_before = @steps
-    for part in next_parts(nodes, item) {
-      invariant is_sound(nodes, message, self) and @at == old @at and @steps >= steps_before
-
-      @predict(nodes, message, item, part)
+    spec before = self
+    @handle(nodes, message, earlier, item)
+    prove every index in 0..next { is_handled(nodes, earlier, self, @items.keys()[index]) } by {
+      handled_stays(nodes, earlier, before, self, before.items.keys()[index])
     }
 
-    if is_finished(nodes, item) { @complete(nodes, message, earlier, item) }
-    @steps += 1
     next += 1
   }
 
   true
 }
 
+fn Column.handle(
+  edit self,
+  nodes: [Node],
+  message: ProofOnly<[u32]>,
+  earlier: [Waiting],
+  item: Item,
+) {
+  proved require is_sound(nodes, message, self), are_sound(nodes, message, earlier)
+  proved require is_true(nodes, message, item, @at), passes_empties(nodes, self)
+  claim is_sound(nodes, message, self) and keeps(old self, self) and @steps > old @steps
+  claim is_handled(nodes, earlier, self, item) and passes_empties(nodes, self)
+
+  parts = next_parts(nodes, item)
+  for index, part in parts {
+    invariant is_sound(nodes, message, self) and keeps(old self, self) and @steps >= old @steps
+    invariant passes_empties(nodes, self)
+    invariant every done in parts[..index] { is_predicted(nodes, self, item, done) }
+
+    @predict(nodes, message, item, part)
+  }
+
+  if is_finished(nodes, item) { @complete(nodes, message, earlier, item) }
+  @steps += 1
+}
+
 fn Column.predict(edit self, nodes: [Node], message: ProofOnly<[u32]>, item: Item, part: Id) {
   proved require is_sound(nodes, message, self), awaits(nodes, message, item, @at, part)
-  claim is_sound(nodes, message, self) and @at == old @at and @steps >= old @steps
+  proved require passes_empties(nodes, self)
+  claim is_sound(nodes, message, self) and keeps(old self, self) and @steps >= old @steps
+  claim is_predicted(nodes, self, item, part) and passes_empties(nodes, self)
 
   if nodes[part] is :symbol(_) {
     @expected.push(Expectation { item, symbol: part })
@@ -161,15 +202,18 @@ fn Column.complete(
 ) {
   proved require is_sound(nodes, message, self), are_sound(nodes, message, earlier)
   proved require is_true(nodes, message, item, @at), is_enough(nodes, item.node, item.done)
-  claim is_sound(nodes, message, self) and @at == old @at and @steps >= old @steps
+  proved require passes_empties(nodes, self)
+  claim is_sound(nodes, message, self) and keeps(old self, self) and @steps >= old @steps
+  claim is_completed(nodes, earlier, self, item) and passes_empties(nodes, self)
 
   proof a_finished_item_spans(nodes, message, item, @at)
 
   if item.origin < @at {
     parents = earlier[item.origin].get(item.node) else return
     prove parents == waiters(earlier[item.origin], item.node)
-    for parent in parents {
-      invariant all_true(nodes, message, @items, @at)
+    for index, parent in parents {
+      invariant all_true(nodes, message, @items, @at) and keeps_items(old @items, @items)
+      invariant every done in parents[..index] { has_advanced(nodes, @items, done) }
 
       proof advancing_is_true(nodes, message, parent, item.node, item.origin, @at)
       @items.add(advanced(nodes, parent))
@@ -179,8 +223,9 @@ fn Column.complete(
   } else if @empty.add(item.node) {
     parents = @waiting.get(item.node) else return
     prove parents == waiters(@waiting, item.node)
-    for parent in parents {
-      invariant all_true(nodes, message, @items, @at)
+    for index, parent in parents {
+      invariant all_true(nodes, message, @items, @at) and keeps_items(old @items, @items)
+      invariant every done in parents[..index] { has_passed_empty(nodes, @items, done) }
 
       proof advancing_is_true(nodes, message, parent, item.node, @at, @at)
       @items.add(past_empty(nodes, parent))
@@ -198,12 +243,16 @@ fn past_empty(nodes: [Node], item: Item) -> Item {
 fn Column.scan(self, nodes: [Node], message: [u32]) -> Set<Item> {
   proved require is_sound(nodes, message, self)
   claim all_true(nodes, message, result, @at + 1)
+  claim is_scanned(nodes, message, self, result)
   claim result.is_empty() or @at < message.size
 
   var items = Set<Item>()
   code = message.get(@at) else return items
-  for expectation in @expected {
+  for index, expectation in @expected {
     invariant all_true(nodes, message, items, @at + 1)
+    invariant every done in @expected[..index] {
+      if takes(nodes, message, done.symbol, @at) { has_advanced(nodes, items, done.item) }
+    }
 
     if nodes[expectation.symbol] is :symbol(symbol) and symbol.accepts(code) {
       proof a_symbol_spans(nodes, message, expectation.symbol, @at)
@@ -219,6 +268,7 @@ fn Column.scan(self, nodes: [Node], message: [u32]) -> Set<Item> {
 fn Column.outcome(self, nodes: [Node], root: Id, message: [u32]) -> Outcome {
   proved require is_sound(nodes, message, self)
   claim if result is :matched { meaning.matches(nodes, root, message) }
+  claim if result is :stopped(_) and @at == message.size { not has_whole(nodes, @items, root) }
 
   prove every item in @items {
     if is_enough(nodes, item.node, item.done) { spans(nodes, message, item.node, item.origin, @at) }

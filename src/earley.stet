@@ -123,10 +123,6 @@ fn Column.fill(
 
   var next = 0
   while next < @items.size {
-    invariant is_sound(nodes, message, self) and @at == old @at
-    invariant keeps_items(old @items, @items)
-      and passes_empties(nodes, self)
-      and 0 <= next <= @items.size
     invariant every index in 0..next { is_handled(nodes, earlier, self, @items.keys()[index]) }
     decreases max(max_steps - @steps, 0)
 
@@ -249,13 +245,11 @@ fn Column.scan(self, nodes: [Node], message: [u32]) -> Set<Item> {
   var items = Set<Item>()
   code = message.get(@at) else return items
   for index, expectation in @expected {
-    invariant all_true(nodes, message, items, @at + 1)
     invariant every done in @expected[..index] {
       if takes(nodes, message, done.symbol, @at) { has_advanced(nodes, items, done.item) }
     }
 
     if nodes[expectation.symbol] is :symbol(symbol) and symbol.accepts(code) {
-      proof a_symbol_spans(nodes, message, expectation.symbol, @at)
       proof advancing_is_true(nodes, message, expectation.item, expectation.symbol, @at, @at + 1)
       items.add(advanced(nodes, expectation.item))
     }
@@ -269,12 +263,6 @@ fn Column.outcome(self, nodes: [Node], root: Id, message: [u32]) -> Outcome {
   proved require is_sound(nodes, message, self)
   claim if result is :matched { meaning.matches(nodes, root, message) }
   claim if result is :stopped(_) and @at == message.size { not has_whole(nodes, @items, root) }
-
-  prove every item in @items {
-    if is_enough(nodes, item.node, item.done) { spans(nodes, message, item.node, item.origin, @at) }
-  } by {
-    a_finished_item_spans(nodes, message, item, @at)
-  }
 
   could_end =
     @items.any(item => item.node == root and item.origin == 0 and is_finished(nodes, item))

@@ -144,10 +144,6 @@ proof fn chart_grows(
   require is_chart(nodes, message, chart, earlier, column.items), column.at == chart.size
   require is_filled(nodes, earlier, column), is_scanned(nodes, message, column, next)
   claim is_chart(nodes, message, chart + [column], earlier + [column.waiting], next)
-
-  prove every each in chart + [column] { is_filled(nodes, earlier + [column.waiting], each) } by {
-    prove is_filled(nodes, earlier, each)
-  }
 }
 
 proof fn follows_symbol(
@@ -164,9 +160,6 @@ proof fn follows_symbol(
   require 0 <= at < chart.size, chart[at].items.has(item)
   require may_follow(nodes, item.node, item.done, part), takes(nodes, message, part, at)
   claim at + 1 < chart.size and has_advanced(nodes, chart[at + 1].items, item)
-
-  prove is_handled(nodes, earlier, chart[at], item)
-  prove is_predicted(nodes, chart[at], item, part)
 }
 
 proof fn follows_part(
@@ -185,16 +178,6 @@ proof fn follows_part(
   require has_reached(nodes, chart, part, middle, to, count), is_enough(nodes, part, count)
   require waiters(chart[middle].waiting, part).has(item)
   claim has_advanced(nodes, chart[to].items, item) or has_passed_empty(nodes, chart[to].items, item)
-
-  prove every child in chart[to].items {
-    if stands_in(nodes, child, part, middle, count) {
-      has_advanced(nodes, chart[to].items, item) or has_passed_empty(nodes, chart[to].items, item)
-    }
-  } by {
-    prove is_handled(nodes, earlier, chart[to], child)
-    prove is_completed(nodes, earlier, chart[to], child)
-    prove passes_empties(nodes, chart[to])
-  }
 }
 
 // A finished chart follows every parse of a node that it predicted.
@@ -219,7 +202,6 @@ proof fn follows(
           .first_where(each => stands_in(nodes, each, node, from, part_count(before)))
         is some(item) {
       prove may_follow(nodes, node, item.done, part)
-      prove is_handled(nodes, earlier, chart[middle], item)
       prove is_predicted(nodes, chart[middle], item, part)
       if is_symbol(nodes, part) {
         follows_symbol(nodes, message, chart, earlier, last, item, part, middle)

@@ -63,20 +63,6 @@ proof fn a_start_is_true(nodes: [Node], message: [u32], item: Item) {
 proof fn a_finished_item_spans(nodes: [Node], message: [u32], item: Item, at: Int) {
   require is_true(nodes, message, item, at), is_enough(nodes, item.node, item.done)
   claim spans(nodes, message, item.node, item.origin, at)
-
-  prove every parse: Parse {
-    if is_shown_by(nodes, message, item, at, parse) {
-      node_fits(nodes, message, item.node, parse, item.origin, at)
-    }
-  }
-}
-
-proof fn a_symbol_spans(nodes: [Node], message: [u32], node: Id, at: Int) {
-  require 0 <= at < message.size
-  require nodes.get(node) is some(:symbol(symbol)) and stands_for(symbol, message[at])
-  claim spans(nodes, message, node, at, at + 1)
-
-  prove node_fits(nodes, message, node, :no_parts, at, at + 1)
 }
 
 proof fn advancing_is_true(

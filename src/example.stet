@@ -10,8 +10,9 @@ type Option =
   | escaped  // \r, \n, \t, \\ and \xHH stand for characters.
   | bytes    // The rule matches bytes of UTF-8, and not characters.
 
-// Whether a message matches a rule. It's all that a check needs, apart from the grammar.
-pub data Question { rule: Text, message: List<u32> }
+// Whether a message matches a rule. It's all that a check needs, apart from the grammar. `key`
+// is the rule's `abnf.key`.
+pub data Question { rule: Text, key: Text, message: List<u32> }
 
 pub data Example { label: Label, block: Block }
 
@@ -31,7 +32,7 @@ pub fn Example.question(self) -> Question fails Problem {
 
   var message = List<u32>()
   @each_symbol((symbol, _) => message.push(symbol))
-  Question { rule: @rule(), message }
+  Question { rule: @rule(), key: abnf.key(@rule()), message }
 }
 
 // Returns where the message's symbol at `index` is written, or else the end of the message.

@@ -85,3 +85,26 @@ pub spec fn stands_for(symbol: Symbol, code: Int) -> Bool {
     or (symbol.case is :any_case and is_capital and symbol.low <= code + 32 <= symbol.high)
     or (symbol.case is :any_case and is_small and symbol.low <= code - 32 <= symbol.high)
 }
+
+// The parts to follow, one after another, to get from a node to a gap.
+pub spec type Route = here | through(Id, Route)
+
+// Whether the node is a gap, or refers to one by way of any number of others.
+pub spec fn relies_on_gap(nodes: [Node], node: Id) -> Bool {
+  any route: Route { leads_to_gap(nodes, node, route) }
+}
+
+pub spec fn leads_to_gap(nodes: [Node], node: Id, route: Route) -> Bool {
+  match route {
+    :here => nodes.get(node) is some(:gap(_))
+    :through(part, rest) => refers_to(nodes, node, part) and leads_to_gap(nodes, part, rest)
+  }
+}
+
+pub spec fn refers_to(nodes: [Node], node: Id, part: Id) -> Bool {
+  match nodes.get(node) {
+    some(:sequence(parts)) | some(:choice(parts)) => parts.has(part)
+    some(:repeat(repeated, _)) => part == repeated
+    else => false
+  }
+}

@@ -27,3 +27,5 @@
 - A rule may be quoted again if it's the same, apart from spacing and comments.
 - Brackets in a rule nest at most 200 deep, and a value has at most 32 bits.
 - A draft's own rule replaces a core rule of the same name, and `=/` adds to one.
+- An example is also unchecked if it relies on `<prose>` (apart from `0<prose>`), or on a name that
+  has only `=/`. That holds even if it would match without that part of the rule.

@@ -1,0 +1,76 @@
+// All that can be read from a draft's text without running the parser.
+import ./abnf
+import ./compile
+import ./draft { Block, Problem }
+import ./example { Example, Question }
+import ./grammar { Grammar }
+import ./rulebook { Rulebook }
+
+// An example that's written wrongly has a problem, and no question.
+pub data Entry { example: Example, question: Question? }
+
+// The lists are in the draft's order.
+pub data Outline {
+  blocks: List<Block>,
+  book: Rulebook,
+  grammar: Grammar,
+  entries: List<Entry>,
+  problems: List<Problem>,
+}
+
+pub fn read(text: Str) -> Outline {
+  blocks = draft.blocks(text)
+  book = rulebook.read(blocks)
+  grammar = compile.compile(book)
+
+  var entries = List<Entry>(), problems = book.errors() + undefined_names(book, grammar)
+  for block in blocks {
+    if Example.of(block) is some(example) {
+      question: Question? = example.question() catch problem {
+        problems.push(problem)
+        none
+      }
+
+      entries.push(Entry { example, question })
+    } else if (block.problem() else misspelled_label(block, book)) is some(problem) {
+      problems.push(problem)
+    }
+  }
+
+  problems.sort_by(problem => problem.place.line)
+  Outline { blocks, book, grammar, entries, problems }
+}
+
+// These are only warnings, since a draft may take rules from another document.
+fn undefined_names(book: Rulebook, grammar: Grammar) -> List<Problem> {
+  var problems = List<Problem>(), reported = Set<(Text, Text)>()
+  for id, node in grammar.nodes {
+    :gap(:undefined(name)) = node else continue
+    user = grammar.sources[id].rule
+    if not reported.add((user, abnf.key(name))) { continue }
+    problems.push(Problem {
+      place: book.rules[abnf.key(user)].definitions[0].place,
+      message: "`{user}` uses `{name}`, which isn't defined.",
+      severity: :warning,
+    })
+  }
+
+  problems
+}
+
+// Without this, a slip such as "vaild" would quietly turn an example into plain code.
+fn misspelled_label(block: Block, book: Rulebook) -> Problem? {
+  name = try block.fence.words.get(1)
+  if block.kind() == "abnf" or not book.rules.has(abnf.key(name)) { return none }
+  Problem {
+    place: block.start(),
+    message: "To have this checked against `{name}`, label it as valid or invalid.",
+    severity: :warning,
+  }
+}
+
+test "problems of every kind are listed in the draft's order" {
+  text = "```vaild a\n```\n```valid\n```\n```abnf\na = b B\nc = (\n```\n```json\n"
+  expect read(text).problems.map(problem => (problem.place.line, problem.severity))
+    == [(0, :warning), (2, :error), (5, :warning), (6, :error), (8, :error)]
+}

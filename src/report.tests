@@ -1,0 +1,49 @@
+import ./drafts { fenced }
+import ./model
+
+fn finished(take report: Report) -> Report {
+  while not report.is_finished() { report = report.continued() }
+  report
+}
+
+test "each label meets each answer" {
+  examples = ["valid a", "invalid a"].flat_map(label => [fenced(label, "7"), fenced(label, "7x")])
+  others = [fenced("valid b", "7"), fenced("invalid b", "x"), fenced("invalid a oops", "x")]
+  report = Report.new((examples + others).join("") + fenced("abnf", "a = DIGIT\nb = a / c"))
+  expect report.verdicts()
+    == [:passed, :failed, :failed, :passed, :unchecked, :unchecked, :unchecked]
+}
+
+const slow = fenced("valid a", "x".repeat(150)) + fenced("abnf", `a = a a / "x"`)
+
+test "a slow example doesn't hold up the others, and gets its verdict later" {
+  report = Report.new(slow + fenced("valid a", "xx"))
+  expect report.verdicts() == [:checking, :passed]
+  expect finished(report).verdicts() == [:passed, :passed]
+}
+
+test "an answer is kept until the grammar or the example changes" {
+  report = finished(Report.new(slow))
+  expect Report.new("More prose.\n{slow}", report).verdicts() == [:passed]
+  expect Report.new(slow.replace("valid", "invalid"), report).verdicts() == [:failed]
+  expect Report.new(slow.replace(`"x"`, `"y"`), report).verdicts() == [:failed]
+  expect Report.new(slow.replace("x\n", "xx\n"), report).verdicts() == [:checking]
+}
+
+test "a key doesn't wait for all of a great many examples" {
+  report = Report.new(fenced("valid a", "x".repeat(200)).repeat(500) + fenced("abnf", "a = *ALPHA"))
+  expect report.verdict(0) == :passed and report.verdict(499) == :checking
+  expect finished(report).verdicts().all(verdict => verdict is :passed)
+}
+
+test "verdicts follow a plain model as the rules are edited" (versions: [[model.Pattern; 3]; 2]) {
+  texts = model.short_texts().keys().filter(text => text.size <= 3)
+  examples = texts.map(text => fenced("valid r0", text)).join("")
+  var report = Report.new(examples)
+  for rules in versions {
+    report = finished(Report.new(examples + fenced("abnf", model.write_rules(rules)), report))
+    matching = model.short_matches(rules)
+    expect report.verdicts()
+      == texts.map(text => if matching.has(text) { Verdict.passed } else { :failed })
+  }
+}

@@ -24,6 +24,12 @@ pub fn Example.rule(self) -> Str {
   if @block.fence.words.get(1) is some(name) { name } else { "" }
 }
 
+pub fn Example.is_bytes(self) -> Bool {
+  @option_words().any(word => word.equals_no_case_ascii(Option.bytes.name))
+}
+
+fn Example.option_words(self) -> [Text] { @block.fence.words[min(2, @block.fence.words.size)..] }
+
 pub fn Example.question(self) -> Question fails Problem {
   if @block.problem() is some(problem) { fail problem }
   if @rule().is_empty() or abnf.leading_name(@rule()) != @rule() {
@@ -51,7 +57,7 @@ pub fn Example.place_of(self, index: Size) -> Place {
 }
 
 fn Example.options(self) -> List<Option> fails Problem {
-  @block.fence.words[2..].map(word => Option.from_name(word.lower_ascii()) else fail Problem {
+  @option_words().map(word => Option.from_name(word.lower_ascii()) else fail Problem {
     place: @block.start(),
     message: "`{word}` isn't one of the options: {Option.all.map(option => option.name).join(", ")}.",
   })

@@ -26,7 +26,7 @@ pub fn reached_from(nodes: [Node], root: Id) -> (List<Gap>, Size) {
     visits += 1
     proof relies_through(nodes, id)
     match nodes[id] {
-      :sequence(parts) | :choice(parts) => pending.extend(parts)
+      :sequence(parts) | :choice(parts) => pending.extend(parts.reversed())
       :repeat(part, _) => pending.push(part)
       :gap(gap) => gaps.push(gap)
       :symbol(_) => {}

@@ -1,5 +1,5 @@
 // The editor's state, and what the user can do to it. It knows nothing about the screen.
-import ./buffer { Buffer }
+import ./document { Document }
 import ./files { Stored }
 
 // What has the keyboard.
@@ -11,21 +11,21 @@ pub type Notice = info(Text) | failure(Text)
 // The event loop copies this for each key, so what's large is Frozen.
 pub data App {
   name: Text,
-  buffer: Buffer,
+  document: Document,
   stored: Frozen<Stored>,
   mode: Mode = :editing,
   notice: Notice? = none,
 }
 
 pub fn App.new(name: Str, take stored: Stored) -> App {
-  App { name, buffer: Buffer.new(stored.text), stored: Frozen.of(stored) }
+  App { name, document: Document.new(stored.text), stored: Frozen.of(stored) }
 }
 
-pub fn App.has_unsaved_changes(self) -> Bool { @buffer.page.text != @stored.text }
+pub fn App.has_unsaved_changes(self) -> Bool { @document.text() != @stored.text }
 
 pub fn App.save(edit self, path: Path, may_overwrite: Bool = false) {
   @mode = :editing
-  stored = files.save(path, @stored.value, @buffer.page.text, may_overwrite) catch e {
+  stored = files.save(path, @stored.value, @document.text(), may_overwrite) catch e {
     if e.reason is :changed and not may_overwrite {
       @mode = :confirming_overwrite
     } else {

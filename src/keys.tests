@@ -10,3 +10,4 @@ pub const quit = "\x11"
 pub const save = "\x13"
 pub const redo = "\x19"
 pub const undo = "\x1a"
+pub const backspace = "\x7f"

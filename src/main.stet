@@ -36,7 +36,7 @@ fn run_on_screen(edit app: App, path: Path) -> ui.Ending {
 // Keeps the changes of a user who was cut off before she could be asked about them.
 fn rescue_changes(app: App, path: Path) {
   if not app.has_unsaved_changes() { return }
-  text = app.buffer.page.text
+  text = app.document.text()
   rescued = files.rescue(path, app.stored.value, text) catch e {
     Console.print(text)
     return io.print_error("specimen: your text is printed above, since it can't be saved: {e}")

@@ -41,6 +41,22 @@ pub fn read(text: Str) -> Outline {
   Outline { blocks, book, grammar, entries, problems }
 }
 
+pub fn Outline.block_at(self, line: Size) -> read Block? {
+  block = try @blocks.get(@blocks.partition_point(each => each.last_line() < line))
+  if block.first_line <= line { block } else { none }
+}
+
+// Returns the index of the example that has this line.
+pub fn Outline.entry_at(self, line: Size) -> Size? {
+  index = @entries.partition_point(entry => entry.example.block.last_line() < line)
+  if (try @entries.get(index)).example.block.first_line <= line { index } else { none }
+}
+
+pub fn Outline.problem_at(self, line: Size) -> read Problem? {
+  problem = try @problems.get(@problems.partition_point(each => each.place.line < line))
+  if problem.place.line == line { problem } else { none }
+}
+
 // These are only warnings, since a draft may take rules from another document.
 fn undefined_names(book: Rulebook, grammar: Grammar) -> List<Problem> {
   var problems = List<Problem>(), reported = Set<(Text, Text)>()

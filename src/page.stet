@@ -29,6 +29,8 @@ pub fn Page.line_end(self, line: Size) -> Size {
   if @line_starts.get(line + 1) is some(next) { next - 1 } else { @text.size }
 }
 
+pub fn Page.line(self, line: Size) -> Str { @text[@line_start(line)..@line_end(line)] }
+
 // Even an empty line has a row.
 fn Page.wrap_line(self, line: Size, width: Size) -> List<Row> {
   var rows = List<Row>(), start = @line_start(line)

@@ -53,7 +53,7 @@ spec fn fits(grammar: Grammar, question: Question, progress: Progress) -> Bool {
 
 // Reads the text, and checks as much as there's time for between two keys. If the grammar is the
 // same as in the earlier report, its answers are kept.
-pub fn Report.new(text: Str, earlier: Report? = none) -> Report {
+pub fn Report.new(text: Str, earlier: read Report? = none) -> Report {
   claim result.text.value == text
 
   current = outline.read(text)

@@ -2,6 +2,9 @@
 import extra/term_ui as ui
 import extra/tui { Style }
 import ./app { App }
+import ./draft { Severity }
+import ./marks
+import ./report { Verdict }
 import ./text_view
 
 pub fn show(edit app: App, path: Path) {
@@ -11,7 +14,7 @@ pub fn show(edit app: App, path: Path) {
   })
 
   title_bar(app)
-  text_view.show(edit app)
+  text_view.show(edit app.document)
   status_line(app)
   match app.mode {
     :editing => editing_keys(edit app, path)
@@ -27,12 +30,33 @@ fn editing_keys(edit app: App, path: Path) {
     if app.has_unsaved_changes() { app.mode = :confirming_quit } else { ui.quit() }
   }
 
-  ui.on_event(event => app.buffer.handle(event))
+  ui.on_event(event => app.document.handle(event))
 }
 
 fn title_bar(app: App) {
   unsaved = if app.has_unsaved_changes() { " (unsaved)" } else { "" }
-  ui.label(" {app.name}{unsaved}", style: Style { bold: true })
+  report = app.document.report
+  ui.row(gap: 2, padding: (1, 0), () => {
+    ui.label("{app.name}{unsaved}", style: Style { bold: true }, width: :fill)
+    verdicts = report.verdicts()
+    for verdict in Verdict.all {
+      count = verdicts.count(each => each == verdict)
+      mark = marks.of_verdict(verdict)
+      if count > 0 {
+        ui.label("{mark.sign} {count} {mark.word}", style: Style { color: mark.color })
+      }
+    }
+
+    for severity in Severity.all {
+      count = report.outline.problems.count(problem => problem.severity == severity)
+      mark = marks.of_severity(severity)
+      if count > 0 {
+        ui.label("{mark.sign} {count.with_noun(mark.word, "{mark.word}s")}", style: Style {
+          color: mark.color,
+        })
+      }
+    }
+  })
 }
 
 fn status_line(app: App) {

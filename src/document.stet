@@ -1,0 +1,29 @@
+// The text that's being edited, together with the verdicts on it.
+import extra/tui
+import ./buffer { Buffer }
+import ./report { Report }
+
+pub type Document { pub readonly buffer: Buffer, pub readonly report: Frozen<Report> }
+  // The verdicts are always about the text as it is now.
+  claim @report.text.value == @buffer.page.text
+
+pub fn Document.new(text: Str) -> Document {
+  buffer = Buffer.new(text)
+  Document { report: Frozen.of(Report.new(buffer.page.text)), buffer }
+}
+
+pub fn Document.text(self) -> Str { @buffer.page.text }
+
+// Every change to the buffer comes through here, and is followed by a new check if it's needed.
+pub fn Document.change(edit self, action: fn(edit Buffer)) {
+  action(edit @buffer)
+  if @report.text.value != @buffer.page.text {
+    @report = Frozen.of(Report.new(@buffer.page.text, @report.value))
+  }
+}
+
+pub fn Document.handle(edit self, event: tui.Event) -> Bool {
+  var is_handled = false
+  @change((edit buffer) => is_handled = buffer.handle(event))
+  is_handled
+}

@@ -1,5 +1,7 @@
 // The editor's state, and what the user can do to it. It knows nothing about the screen.
+import ./attention
 import ./document { Document }
+import ./draft { Place }
 import ./files { Stored }
 
 // What has the keyboard.
@@ -37,4 +39,20 @@ pub fn App.save(edit self, path: Path, may_overwrite: Bool = false) {
 
   @stored = Frozen.of(stored)
   @notice = :info("Saved.")
+}
+
+pub fn App.go_to_next_trouble(edit self) {
+  @go_to_trouble(attention.next_trouble(@document.report.value, @document.buffer.cursor_line()))
+}
+
+pub fn App.go_to_previous_trouble(edit self) {
+  @go_to_trouble(attention.previous_trouble(@document.report.value, @document.buffer.cursor_line()))
+}
+
+fn App.go_to_trouble(edit self, found: Place?) {
+  if found is some(place) {
+    @document.go_to(place)
+  } else {
+    @notice = :info("No problems have been found.")
+  }
 }

@@ -32,7 +32,15 @@ pub fn Buffer.fit(edit self, width: Size, height: Size) {
 
 pub fn Buffer.visible_rows(self) -> List<Row> { @page.rows_down(@top, max(@height - 1, 0), @width) }
 
-pub fn Buffer.move_to(edit self, offset: Size) {
+// Moves the cursor, and centers the view on it if it's gone out of sight.
+pub fn Buffer.jump_to(edit self, offset: Size) {
+  @move_to(offset)
+  if not @visible_rows().any(row => row.start <= offset <= row.end) {
+    @top = @page.row_above(offset, @height / 2, @width).start
+  }
+}
+
+fn Buffer.move_to(edit self, offset: Size) {
   @editor.set_cursor(offset)
   @goal_column = none
 }

@@ -1,6 +1,7 @@
 // The text that's being edited, together with the verdicts on it.
 import extra/tui
 import ./buffer { Buffer }
+import ./draft { Place }
 import ./report { Report }
 
 pub type Document { pub readonly buffer: Buffer, pub readonly report: Frozen<Report> }
@@ -26,4 +27,8 @@ pub fn Document.handle(edit self, event: tui.Event) -> Bool {
   var is_handled = false
   @change((edit buffer) => is_handled = buffer.handle(event))
   is_handled
+}
+
+pub fn Document.go_to(edit self, place: Place) {
+  @change((edit buffer) => buffer.jump_to(buffer.page.line_start(place.line) + place.offset))
 }

@@ -11,3 +11,5 @@ pub const save = "\x13"
 pub const redo = "\x19"
 pub const undo = "\x1a"
 pub const backspace = "\x7f"
+pub const next_problem = "\x0e"
+pub const previous_problem = "\x10"

@@ -2,6 +2,7 @@
 import extra/term_ui as ui
 import extra/tui { Style }
 import ./app { App }
+import ./details_view
 import ./draft { Severity }
 import ./marks
 import ./report { Verdict }
@@ -14,7 +15,11 @@ pub fn show(edit app: App, path: Path) {
   })
 
   title_bar(app)
-  text_view.show(edit app.document)
+  ui.with_size((columns, rows) => {
+    text_view.show(edit app.document)
+    details_view.show(app.document, columns, max_rows: rows / 3)
+  })
+
   status_line(app)
   match app.mode {
     :editing => editing_keys(edit app, path)
@@ -30,6 +35,8 @@ fn editing_keys(edit app: App, path: Path) {
     if app.has_unsaved_changes() { app.mode = :confirming_quit } else { ui.quit() }
   }
 
+  if ui.is_pressed(:char('n'), mods: :ctrl, help: "next problem") { app.go_to_next_trouble() }
+  if ui.is_pressed(:char('p'), mods: :ctrl) { app.go_to_previous_trouble() }
   ui.on_event(event => app.document.handle(event))
 }
 

@@ -1,8 +1,9 @@
 // A Session runs the view with no terminal.
 import system { FakeDisk }
+import unicode
 import ./drafts { fenced }
 import ./files
-import ./keys { backspace, down, end, undo }
+import ./keys { backspace, down, end, next_problem, previous_problem, undo }
 
 with Fs, Disk = FakeDisk.new()
 
@@ -48,4 +49,44 @@ test "the marks follow each key, in an example or in a rule" {
 test "tabs and wide characters line up with the cursor and the marks" {
   frame = frame_after(fenced("valid ALPHA", "a\t日\tb"), "{down}{end}")
   expect frame.text().lines()[2] == "  2 │ a       日      b" and frame.cursor == (23, 2)
+}
+
+// Returns the title and the rows of the panel of details.
+fn details(frame: tui.Frame) -> List<Text> {
+  text = frame.text()
+  lines = text.lines()
+  top = lines.find_last_where(line => line.starts_with("╭")) else panic("there's no panel")
+  lines[top..lines.size - 2].map(line => {
+    copy unicode.trim_where(line, char => "╭╮│─".contains("{char}")).trim_prefix(" ").trim_end()
+  })
+}
+
+test "a failing example is explained while the cursor is in a rule far away" {
+  text = fenced("abnf", "year = 4DIGIT") + "\n".repeat(100) + fenced("valid year", "20x7")
+  expect details(frame_after(text, down)) == [
+    "✗ Line 105: failing example",
+    "It's labeled valid, but it stops matching `year` at \"x\".",
+    "20x7",
+    "  ^",
+    "Could come next: DIGIT in year",
+  ]
+}
+
+test "the example at the cursor is explained, even if it passes" {
+  text = fenced("invalid year", "1") + year
+  expect details(frame_after(text, ""))[0] == "✓ Line 2: passing example"
+}
+
+test "a long line is cut down to the place that matters" {
+  text = fenced("valid a", "{"a".repeat(300)}1{"b".repeat(300)}") + fenced("abnf", "a = *ALPHA")
+  rows = details(frame_after(text, ""))
+  expect rows[2].char_list().find('1') == rows[3].find('^') and rows.size == 5
+}
+
+test "keys go to each problem in turn, and round again" {
+  text = year + fenced("invalid year", "1") + fenced("valid b", "1") + fenced("abnf", "c = a | b")
+  cursors = List.filled_by(4, count => frame_after(text, next_problem.repeat(count + 1)).cursor)
+  expect cursors == [(8, 5), (6, 10), (12, 14), (8, 5)]
+  expect frame_after(text, previous_problem.repeat(2)).cursor == (6, 10)
+  expect frame_after("", next_problem).text().contains("No problems")
 }

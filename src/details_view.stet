@@ -1,0 +1,94 @@
+// Draws the panel that explains one example or problem.
+import unicode
+import extra/term_ui as ui
+import extra/tui { Run, Style }
+import ./attention { Subject }
+import ./document { Document }
+import ./draft { Place }
+import ./explain
+import ./marks { Mark }
+
+// The panel is never shorter than this, so that the text above it seldom moves.
+const usual_rows = 4
+
+data Details { title: Text, color: tui.Color = :usual, paragraphs: List<List<Run>> }
+
+pub fn show(document: Document, columns: Size, max_rows: Size) {
+  width = max(columns - 4, 1)
+  details = if attention.subject_at(document.report.value, document.buffer.cursor_line())
+      is some(subject) {
+    describe(document, subject, width)
+  } else {
+    Details { title: "Examples", paragraphs: [plain(all_is_well(document))] }
+  }
+
+  needed = details.paragraphs.sum(runs => tui.wrap(runs, width).size)
+  rows = min(max(needed, usual_rows), max_rows)
+  ui.panel(
+    details.title,
+    height: :fixed(rows + 2),
+    padding: (1, 0),
+    border_style: Style { color: details.color },
+    () => {
+      for runs in details.paragraphs { ui.styled_text(runs) }
+    },
+  )
+}
+
+fn all_is_well(document: Document) -> Str {
+  if document.report.progress.is_empty() { return "There are no examples yet." }
+  if document.report.is_finished() {
+    "Every example agrees with the grammar."
+  } else {
+    "Some examples are still being checked."
+  }
+}
+
+fn describe(document: Document, subject: Subject, width: Size) -> Details {
+  report = document.report.value
+  place = attention.place_of(report, subject)
+  match subject {
+    :problem(problem) => {
+      mark = marks.of_severity(problem.severity)
+      pointer = if problem.severity is :error { excerpt(document, place, mark, width) } else { [] }
+      Details {
+        title: title(mark, mark.word, place),
+        color: mark.color,
+        paragraphs: [plain(problem.message)] + pointer,
+      }
+    }
+    :example(index) => {
+      mark = marks.of_verdict(report.verdict(index))
+      var paragraphs: List<List<Run>> = [plain(explain.summary(report, index))]
+      if report.progress[index] is :answered(:stops(stop)) {
+        paragraphs.append(excerpt(document, place, mark, width))
+        paragraphs.push([
+          Run { text: "Could come next: ", style: Style { bold: true } },
+          Run { text: explain.could_come_next(report.outline.grammar, stop) },
+        ])
+      }
+
+      Details { title: title(mark, "{mark.word} example", place), color: mark.color, paragraphs }
+    }
+  }
+}
+
+fn title(mark: Mark, what: Str, place: Place) -> Text {
+  "{mark.sign} Line {place.line + 1}: {what}"
+}
+
+fn plain(sentence: Str) -> List<Run> { [Run { text: sentence }] }
+
+// Returns the part of a line that's around a place, and a second row that points to it.
+fn excerpt(document: Document, place: Place, mark: Mark, width: Size) -> List<List<Run>> {
+  line = document.buffer.page.line(place.line).trim_suffix("\r")
+  split = unicode.grapheme_start(line, place.offset)
+  before = unicode.truncate_start(line[..split].replace("\t", " "), width * 2 / 3)
+  column = tui.display_width(before)
+  after = tui.truncate(line[split..].replace("\t", " "), max(width - column, 0))
+  style = Style { color: mark.color, bold: true }
+  [
+    [Run { text: before }, Run { text: after, style }],
+    [Run { text: " ".repeat(column) + "^", style }],
+  ]
+}

@@ -29,3 +29,6 @@
 - A draft's own rule replaces a core rule of the same name, and `=/` adds to one.
 - An example is also unchecked if it relies on `<prose>` (apart from `0<prose>`), or on a name that
   has only `=/`. That holds even if it would match without that part of the rule.
+- A check that takes more than about 130 million steps (a few seconds) is given up, so that it can't
+  use all the memory, and its example is unchecked. That's about a megabyte of JSON, 5,000 levels of
+  right recursion, or 700 characters under `a = a a / "x"`.

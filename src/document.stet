@@ -4,7 +4,12 @@ import ./buffer { Buffer }
 import ./draft { Place }
 import ./report { Report }
 
-pub type Document { pub readonly buffer: Buffer, pub readonly report: Frozen<Report> }
+pub type Document {
+  pub readonly buffer: Buffer,
+  pub readonly report: Frozen<Report>,
+  // This goes up with each change to the text.
+  pub readonly version: Int = 0,
+}
   // The verdicts are always about the text as it is now.
   claim @report.text.value == @buffer.page.text
 
@@ -20,7 +25,13 @@ pub fn Document.change(edit self, action: fn(edit Buffer)) {
   action(edit @buffer)
   if @report.text.value != @buffer.page.text {
     @report = Frozen.of(Report.new(@buffer.page.text, @report.value))
+    @version += 1
   }
+}
+
+// Takes a report that has got further with its checks, unless it's about another text.
+pub fn Document.adopt(edit self, take report: Frozen<Report>) {
+  if report.text.value == @buffer.page.text { @report = report }
 }
 
 pub fn Document.handle(edit self, event: tui.Event) -> Bool {

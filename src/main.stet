@@ -4,9 +4,11 @@
 import cli
 import io
 import screen_io { ScreenIo }
+import tasks
 import terminal
 import extra/term_ui as ui
 import ./app { App }
+import ./background
 import ./files
 import ./view
 
@@ -18,14 +20,27 @@ Options is cli.Cli { file as "FILE" }
 // How long the program has to finish after a signal such as SIGTERM.
 const time_to_stop = 5s
 
-// Takes over the terminal, runs the view until it ends, and then puts the terminal back.
+// Runs the view until it ends, with the slow checks beside it.
+fn run_editor(edit app: App, path: Path) -> ui.Ending {
+  (wake_worker, wake_view) = (tasks.Notify.new(), tasks.Notify.new())
+
+  // Without the mouse, the terminal's own selecting and copying still work.
+  options = ui.Options { uses_mouse: false, redraw_on: wake_view }
+  with background.Handoff = background.Tray.new(wake_worker, wake_view) {
+    tasks.cancel_when(
+      () => ui.run(edit app, options, (edit draft, edit provider) => with ui.View = edit provider {
+        background.exchange(edit draft.document)
+        view.show(edit draft, path)
+      }),
+      () => background.work(wake_worker),
+    )
+  }
+}
+
+// Takes over the terminal, runs the editor, and then puts the terminal back.
 fn run_on_screen(edit app: App, path: Path) -> ui.Ending {
   (ending, received) = terminal.full_screen(time_to_stop, screen => with ScreenIo = screen.io() {
-    // Without the mouse, the terminal's own selecting and copying still work.
-    options = ui.Options { uses_mouse: false }
-    ui.run(edit app, options, (edit draft, edit provider) => with ui.View = edit provider {
-      view.show(edit draft, path)
-    })
+    run_editor(edit app, path)
   })
 
   // If a signal stopped the program, it exits by that signal once main has returned.

@@ -1,9 +1,10 @@
 // These tests run the real main on a fake terminal. Time is simulated, so waiting takes no time.
 import sockets { FakeSignals }
 import system { FakeDisk, FakeEnv, FakeLog, FakeStdin, FakeStdout }
-import tasks
 import unix { FakeTerminal }
-import ./keys { ctrl_c, escape, quit, save }
+import extra/tui
+import ./drafts { fenced }
+import ./keys { backspace, ctrl_c, down, end, escape, quit, save }
 
 with Env = FakeEnv { vars: Map(), arguments: ["draft.md"] },
   Fs, Disk = FakeDisk.new(),
@@ -84,4 +85,27 @@ test "a file that isn't UTF-8 is refused" {
 test "it says so if there's no terminal" {
   Terminal.attached = false
   expect main() == 1 and Log.lines.any(line => line.contains("can't use the terminal"))
+}
+
+// Returns the first row of the screen, as it is now.
+fn title_bar() -> Text {
+  var pane = tui.Pane.new(80, 24, 0)
+  _ = pane.push(Stdout.out)
+  copy pane.frame(0).text().lines()[0]
+}
+
+test "slow checks finish by themselves, and keys that come meanwhile replace them" {
+  write("draft.md", fenced("valid a", "x".repeat(150)) + fenced("abnf", `a = a a / "x"`))
+  (keys, expected) =
+    each(("", "✓ 1 passing"), ("y", "✗ 1 failing"), ("y{backspace}x", "✓ 1 passing"))
+  var seen = ""
+  _ = tasks.all(
+    () => {
+      _ = tasks.sleep(1500ms)
+      seen = title_bar()
+    },
+    () => run_with(["{down}{end}x{keys}", "{quit}n"]),
+  )
+
+  expect seen.ends_with(expected)
 }

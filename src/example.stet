@@ -4,11 +4,12 @@ import ./draft { Block, Place, Problem }
 
 pub type Label = valid | invalid
 
-// The words that may follow the rule's name.
-type Option =
-  | crlf     // Every line ends with CR LF. Otherwise there's an LF between lines.
-  | escaped  // \r, \n, \t, \\ and \xHH stand for characters.
-  | bytes    // The rule matches bytes of UTF-8, and not characters.
+// The words that may follow the rule's name, and how a caption describes each.
+table Option | note: Str {
+  crlf       | "in which each line ends with CR LF"
+  escaped    | "with backslash escapes"
+  bytes      | "as bytes of UTF-8"
+}
 
 // Whether a message matches a rule. It's all that a check needs, apart from the grammar. `key`
 // is the rule's `abnf.key`.
@@ -26,6 +27,10 @@ pub fn Example.rule(self) -> Str {
 
 pub fn Example.is_bytes(self) -> Bool {
   @option_words().any(word => word.equals_no_case_ascii(Option.bytes.name))
+}
+
+pub fn Example.notes(self) -> List<Text> fails Problem {
+  @options().map(option => copy option.note)
 }
 
 fn Example.option_words(self) -> [Text] { @block.fence.words[min(2, @block.fence.words.size)..] }

@@ -21,7 +21,7 @@ pub table spell(letter: Letter) -> Str {
   :capital_x => "X"
 }
 
-fn write(pattern: Pattern) -> Text {
+pub fn write(pattern: Pattern) -> Text {
   match pattern {
     :quoted(letter) => "\"{spell(letter)}\""
     :exact(letter) => "%d{spell(letter)[0]}"

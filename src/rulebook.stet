@@ -23,8 +23,15 @@ pub fn read(blocks: [Block]) -> Rulebook {
 }
 
 fn gather(definitions: [Definition]) -> Map<Text, Rule> {
+  // Each definition is in the rule for its name, and a rule has nothing else.
+  claim every each in definitions { is_filed(result, each) }
+  claim has_only(result, definitions)
+
   var rules = Map<Text, Rule>()
-  for each in definitions {
+  for index, each in definitions {
+    invariant every done in definitions[..index] { is_filed(rules, done) }
+    invariant has_only(rules, definitions)
+
     key = abnf.key(each.name)
     if edit rules.get(key) is some(rule) {
       rule.definitions.push(each)
@@ -34,6 +41,16 @@ fn gather(definitions: [Definition]) -> Map<Text, Rule> {
   }
 
   rules
+}
+
+spec fn is_filed(rules: Map<Text, Rule>, each: Definition) -> Bool {
+  rules.get(abnf.key(each.name)) is some(rule) and rule.definitions.has(each)
+}
+
+spec fn has_only(rules: Map<Text, Rule>, definitions: [Definition]) -> Bool {
+  every key, rule in rules {
+    every each in rule.definitions { definitions.has(each) and abnf.key(each.name) == key }
+  }
 }
 
 pub fn Rule.name(self) -> Str { @definitions[0].name }

@@ -1,0 +1,108 @@
+// Writes the draft for its readers: with a caption on each example, and the grammar in an appendix.
+import ./abnf
+import ./core_rules
+import ./draft { Problem }
+import ./explain
+import ./outline { Outline }
+import ./report { Report }
+import ./rulebook { Rule, Rulebook }
+
+// One rule as the appendix prints it.
+data Listing { key: Text, text: Text }
+
+// Fails with the draft's first error, since the appendix could otherwise miss a rule or misstate
+// one.
+pub fn markdown(report: Report) -> Text fails Problem {
+  if report.outline.problems.first_where(problem => problem.severity is :error) is some(error) {
+    fail error
+  }
+
+  "{body(report)}\n\n{appendix(report.outline.value)}"
+}
+
+fn body(report: Report) -> Text fails Problem {
+  var lines = draft.split_lines(report.text.value).map(line => copy line)
+  for index, entry in report.outline.entries {
+    block = entry.example.block
+    indent: Text = lines[block.first_line][..block.fence.indent]
+    follows_text = lines.get(block.first_line - 1) is some(before) and not before.is_blank()
+    gap = if follows_text { "\n" } else { "" }
+    lines[block.first_line] = "{gap}{indent}{caption(report, index)}\n\n{indent}{block.fence.marks}"
+  }
+
+  lines.join("\n").trim_end()
+}
+
+fn caption(report: Report, index: Size) -> Text fails Problem {
+  example = report.outline.entries[index].example
+  label = if example.label is :valid { "Valid" } else { "Invalid" }
+  notes = example.notes().map(note => ", {note}").join("")
+  title = "{label} example of `{example.rule()}`{notes}"
+  match report.verdict(index) {
+    :passed => "{title}:"
+    :failed => "{title}. **Failing:** {explain.summary(report, index)}"
+    :unchecked | :checking => "{title}. **Unchecked:** {explain.summary(report, index)}"
+  }
+}
+
+fn appendix(outline: Outline) -> Text fails Problem {
+  rules = listings(outline.book).map(listing => "{listing.text}\n").join("\n")
+  var text = "## Appendix: Collected grammar\n\n```abnf\n{rules}```\n"
+
+  core = used_core_rules(outline)
+  if not core.is_empty() {
+    text.add("\nThese rules are defined in RFC 5234, Appendix B: {core.join(", ")}.\n")
+  }
+
+  undefined = undefined_names(outline)
+  if not undefined.is_empty() {
+    text.add("\nThese rules aren't defined in this document: {undefined.join(", ")}.\n")
+  }
+
+  text
+}
+
+fn listings(book: Rulebook) -> List<Listing> fails Problem {
+  // Every rule is listed exactly once, and nothing else is.
+  claim if succeeds { result.map(listing => listing.key) == book.rules.keys() }
+  claim if succeeds {
+    every key, _ in book.rules { result.count(listing => listing.key == key) == 1 }
+  }
+
+  book.rules.keys().map(key => Listing { key, text: merged(book.rules[key]) })
+}
+
+// Each =/ becomes one more alternative, lined up under the first sign.
+fn merged(rule: Rule) -> Text fails Problem {
+  parts = rule.parts()
+  (first, reading) = parts[0]
+  column = reading.sign
+    - if first.text[..reading.sign].find_last('\n') is some(at) { at + 1 } else { 0 }
+
+  var text = copy first.text
+  for (addition, added) in parts[1..] {
+    text.add("\n{" ".repeat(column)}/{addition.text[added.sign + "=/".size..]}")
+  }
+
+  text
+}
+
+// The grammar has every core rule, but only the draft's own uses count.
+fn used_core_rules(outline: Outline) -> List<Text> {
+  used = outline.grammar.sources.filter_map(source => {
+    if outline.book.rules.has(abnf.key(source.rule)) { source.core_rule } else { none }
+  })
+
+  core_rules.all.map(rule => rule.name).filter(name => used.has(name))
+}
+
+fn undefined_names(outline: Outline) -> List<Text> {
+  var names = Map<Text, Text>()
+  for node in outline.grammar.nodes {
+    if node is :gap(:undefined(name) | :incomplete(name)) {
+      _ = names.get_or_insert(abnf.key(name), name)
+    }
+  }
+
+  names.values()
+}

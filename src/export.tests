@@ -1,0 +1,107 @@
+import ./drafts { fenced }
+import ./model
+
+fn exported(text: Str) -> Text { markdown(Report.new(text)) }
+
+// Returns the rules in the export's last block.
+fn appendix_rules(text: Str) -> Text {
+  block = draft.blocks(exported(text)).last() else panic("there's no appendix")
+  block.lines.map(line => line.text).join("\n")
+}
+
+test "the export has the prose, captioned examples and the appendix" {
+  text = [
+    "# Votes\n",
+    fenced("abnf", `vote = "yes" CRLF ; the usual one`),
+    fenced("valid vote crlf", "yes"),
+    "\n",
+    fenced("invalid vote crlf", "no"),
+    fenced("valid ballot", "x"),
+    fenced("abnf", "ballot = 1*vote seal\nVOTE =/ \"no\" CRLF"),
+  ].join("")
+
+  expect exported(text) == """
+    # Votes
+    ```abnf
+    vote = "yes" CRLF ; the usual one
+    ```
+
+    Valid example of `vote`, in which each line ends with CR LF:
+
+    ```
+    yes
+    ```
+
+    Invalid example of `vote`, in which each line ends with CR LF. **Failing:** It's labeled invalid, but all of it matches `vote`.
+
+    ```
+    no
+    ```
+
+    Valid example of `ballot`. **Unchecked:** It relies on `seal`, which isn't defined.
+
+    ```
+    x
+    ```
+    ```abnf
+    ballot = 1*vote seal
+    VOTE =/ "no" CRLF
+    ```
+
+    ## Appendix: Collected grammar
+
+    ```abnf
+    vote = "yes" CRLF ; the usual one
+         / "no" CRLF
+
+    ballot = 1*vote seal
+    ```
+
+    These rules are defined in RFC 5234, Appendix B: CRLF.
+
+    These rules aren't defined in this document: seal.
+
+    """
+}
+
+test "a rule is listed once, even if it's quoted again, unused or only added to" {
+  rules = "a =/ z\n  a = b\n       c\nA = b c\nunused = a\nd =/ a\nd =/ b"
+  expect appendix_rules(fenced("abnf", rules))
+    == "a = b\n     c\n  / z\n\nunused = a\n\nd =/ a\n  / b"
+}
+
+test "an error stops the export" {
+  text = each(
+    fenced("abnf", "a = b\na = c"),
+    fenced("abnf", "a = ("),
+    fenced("abnf", "= b"),
+    "```abnf\na = b\n\nc = d",
+  )
+  expect exported(text) fails Problem { .. }
+}
+
+type RuleNumber = Int where 0 <= it <= 2
+
+test "the appendix defines each rule once, and means what the draft means" (
+  bases: [model.Pattern; 3],
+  additions: List<(RuleNumber, model.Pattern, Bool)>,
+) {
+  var whole = copy bases, text = fenced("abnf", model.write_rules(bases)).repeat(2)
+  for (number, pattern, comes_first) in additions.first_items(4) {
+    block = fenced("abnf", "R{number} =/ {model.write(pattern)} ; more")
+    text = if comes_first { block + text } else { text + block }
+    whole[number] = :either(whole[number], pattern)
+  }
+
+  rules = appendix_rules(text)
+  expect rules.count("=") == 3 and ["r0 =", "r1 =", "r2 ="].all(start => rules.count(start) == 1)
+
+  matching = model.short_matches(whole)
+  examples = model.short_texts().keys().filter(each => each.size <= 3).map(each => {
+    fenced(if matching.has(each) { "valid r0" } else { "invalid r0" }, each)
+  })
+
+  var report = Report.new(fenced("abnf", rules) + examples.join(""))
+  while not report.is_finished() { report = report.continued() }
+  expect report.verdicts().all(verdict => verdict is :passed)
+}

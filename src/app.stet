@@ -1,8 +1,10 @@
 // The editor's state, and what the user can do to it. It knows nothing about the screen.
+import io
 import ./attention
 import ./document { Document }
 import ./draft { Place }
-import ./files { Stored }
+import ./export
+import ./files { Paths, Stored }
 
 // What has the keyboard.
 pub type Mode = editing | confirming_quit | confirming_overwrite
@@ -39,6 +41,33 @@ pub fn App.save(edit self, path: Path, may_overwrite: Bool = false) {
 
   @stored = Frozen.of(stored)
   @notice = :info("Saved.")
+}
+
+// Exports the text as it is now, whether or not it's saved.
+pub fn App.export(edit self, paths: Paths) {
+  text = export.markdown(@document.report.value) catch problem {
+    @document.go_to(problem.place)
+    @notice = :failure("Not exported: mend the error on line {problem.place.line + 1} first.")
+    return
+  }
+
+  files.export(paths, text) catch e {
+    @notice = :failure(match e {
+      io.Error(error) => "Not exported: {error.unquoted()}"
+      files.ExportIsDraft(_) => "Not exported: {paths.export.display()} is the draft itself."
+    })
+
+    return
+  }
+
+  doubtful = @document.report.verdicts().count(verdict => verdict is not :passed)
+  remark = if doubtful > 0 {
+    ", with {doubtful.with_noun("example", "examples")} marked as failing or unchecked"
+  } else {
+    ""
+  }
+
+  @notice = :info("Exported to {paths.export.display()}{remark}.")
 }
 
 pub fn App.go_to_next_trouble(edit self) {

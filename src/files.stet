@@ -4,6 +4,10 @@ import io
 
 const byte_order_mark = "\u{feff}"
 
+pub data Paths { draft: Path, export: Path }
+
+pub data ExportIsDraft {}
+
 // What a file has that the editor hides, and puts back when it saves.
 data Encoding { has_mark: Bool, uses_crlf: Bool }
 
@@ -49,6 +53,14 @@ pub fn save(path: Path, stored: Stored, text: Str, may_overwrite: Bool) -> Store
   }
 
   Stored { text, encoding: stored.encoding, snapshot: Snapshot { bytes } }
+}
+
+pub fn export(paths: Paths, text: Str) {
+  claim before io.save(_, _, _) { io.is_same_file returned false }
+
+  // One of them could be a link to the other.
+  if io.is_same_file(paths.draft, paths.export) { fail ExportIsDraft {} }
+  io.save(paths.export, text)
 }
 
 // Keeps unsaved text in a new file beside the draft, and returns that file's path.

@@ -13,3 +13,4 @@ pub const undo = "\x1a"
 pub const backspace = "\x7f"
 pub const next_problem = "\x0e"
 pub const previous_problem = "\x10"
+pub const export = "\x05"

@@ -9,7 +9,7 @@ import terminal
 import extra/term_ui as ui
 import ./app { App }
 import ./background
-import ./files
+import ./files { Paths }
 import ./view
 
 // Edits a draft, and checks its examples against its grammar as you type.
@@ -21,7 +21,7 @@ Options is cli.Cli { file as "FILE" }
 const time_to_stop = 5s
 
 // Runs the view until it ends, with the slow checks beside it.
-fn run_editor(edit app: App, path: Path) -> ui.Ending {
+fn run_editor(edit app: App, paths: Paths) -> ui.Ending {
   (wake_worker, wake_view) = (tasks.Notify.new(), tasks.Notify.new())
 
   // Without the mouse, the terminal's own selecting and copying still work.
@@ -30,7 +30,7 @@ fn run_editor(edit app: App, path: Path) -> ui.Ending {
     tasks.cancel_when(
       () => ui.run(edit app, options, (edit draft, edit provider) => with ui.View = edit provider {
         background.exchange(edit draft.document)
-        view.show(edit draft, path)
+        view.show(edit draft, paths)
       }),
       () => background.work(wake_worker),
     )
@@ -38,9 +38,9 @@ fn run_editor(edit app: App, path: Path) -> ui.Ending {
 }
 
 // Takes over the terminal, runs the editor, and then puts the terminal back.
-fn run_on_screen(edit app: App, path: Path) -> ui.Ending {
+fn run_on_screen(edit app: App, paths: Paths) -> ui.Ending {
   (ending, received) = terminal.full_screen(time_to_stop, screen => with ScreenIo = screen.io() {
-    run_editor(edit app, path)
+    run_editor(edit app, paths)
   })
 
   // If a signal stopped the program, it exits by that signal once main has returned.
@@ -63,9 +63,13 @@ fn rescue_changes(app: App, path: Path) {
 fn main() -> u8 {
   options = cli.read<Options>("specimen") catch e { return cli.report(e) }
   path = options.file.path()
+  export = options.file.setting().with_extension("export.md")
+    else return cli.report(cli.invalid("specimen", "FILE has to name a file"))
+
+  paths = Paths { draft: path, export: "{export}" }
   stored = files.load(path) catch e { return io.report(1, "specimen: {e}") }
   var app = App.new(options.file.text(), stored)
-  ending = run_on_screen(edit app, path) catch e {
+  ending = run_on_screen(edit app, paths) catch e {
     rescue_changes(app, path)
     return io.report(1, "specimen: can't use the terminal: {e}")
   }

@@ -4,10 +4,10 @@ import system { FakeDisk, FakeEnv, FakeLog, FakeStdin, FakeStdout }
 import unix { FakeTerminal }
 import extra/tui
 import ./drafts { fenced }
-import ./keys { backspace, ctrl_c, down, end, escape, quit, save }
+import ./keys { backspace, ctrl_c, down, end, escape, export, quit, save }
 
 with Env = FakeEnv { vars: Map(), arguments: ["draft.md"] },
-  Fs, Disk = FakeDisk.new(),
+  Fs, Disk, FileInfo, FileControl = FakeDisk.new(),
   Log = FakeLog.new(),
   Signals = FakeSignals.new(),
   Stdin = FakeStdin { input: [], stays_open: true },
@@ -108,4 +108,22 @@ test "slow checks finish by themselves, and keys that come meanwhile replace the
   )
 
   expect seen.ends_with(expected)
+}
+
+test "the export is written beside the draft, from the text on the screen" {
+  draft = fenced("abnf", "a = DIGIT") + fenced("valid a", "x")
+  write("draft.md", draft)
+  expect run_with(["Title\r{export}", "{quit}n"]) == 0
+  expect file("draft.export.md") is some(text)
+    and text.starts_with("Title\n")
+    and text.contains("Appendix")
+  expect file("draft.md") == draft
+  expect Stdout.out.contains("1 example marked as failing")
+}
+
+test "an export that's refused leaves the last one alone" {
+  write("draft.md", fenced("abnf", "a = DIGIT\na = ALPHA"))
+  write("draft.export.md", "earlier")
+  expect run_with([export, quit]) == 0
+  expect file("draft.export.md") == "earlier" and Stdout.out.contains("error on line 3")
 }

@@ -4,11 +4,12 @@ import extra/tui { Style }
 import ./app { App }
 import ./details_view
 import ./draft { Severity }
+import ./files { Paths }
 import ./marks
 import ./report { Verdict }
 import ./text_view
 
-pub fn show(edit app: App, path: Path) {
+pub fn show(edit app: App, paths: Paths) {
   ui.intercept_keys(_ => {
     app.notice = none
     false
@@ -22,14 +23,15 @@ pub fn show(edit app: App, path: Path) {
 
   status_line(app)
   match app.mode {
-    :editing => editing_keys(edit app, path)
-    :confirming_quit => quit_dialog(edit app, path)
-    :confirming_overwrite => overwrite_dialog(edit app, path)
+    :editing => editing_keys(edit app, paths)
+    :confirming_quit => quit_dialog(edit app, paths)
+    :confirming_overwrite => overwrite_dialog(edit app, paths)
   }
 }
 
-fn editing_keys(edit app: App, path: Path) {
-  if ui.is_pressed(:char('s'), mods: :ctrl, help: "save") { app.save(path) }
+fn editing_keys(edit app: App, paths: Paths) {
+  if ui.is_pressed(:char('s'), mods: :ctrl, help: "save") { app.save(paths.draft) }
+  if ui.is_pressed(:char('e'), mods: :ctrl, help: "export") { app.export(paths) }
   if ui.is_pressed(:char('q'), mods: :ctrl, help: "quit")
       or ui.is_pressed(:char('c'), mods: :ctrl) {
     if app.has_unsaved_changes() { app.mode = :confirming_quit } else { ui.quit() }
@@ -78,10 +80,10 @@ fn is_canceled() -> Bool {
   ui.is_pressed(:escape, help: "go back") or ui.is_pressed(:char('c'), mods: :ctrl)
 }
 
-fn quit_dialog(edit app: App, path: Path) {
+fn quit_dialog(edit app: App, paths: Paths) {
   ui.dialog("quit", "Save your changes before you quit?", () => {
     if ui.is_pressed(:char('y'), help: "save") {
-      app.save(path)
+      app.save(paths.draft)
       if not app.has_unsaved_changes() { ui.quit() }
     }
 
@@ -91,10 +93,10 @@ fn quit_dialog(edit app: App, path: Path) {
   })
 }
 
-fn overwrite_dialog(edit app: App, path: Path) {
+fn overwrite_dialog(edit app: App, paths: Paths) {
   ui.dialog("overwrite", "The file was changed by something else", () => {
     ui.text("Saving will replace those changes with your text.")
-    if ui.is_pressed(:char('o'), help: "overwrite") { app.save(path, may_overwrite: true) }
+    if ui.is_pressed(:char('o'), help: "overwrite") { app.save(paths.draft, may_overwrite: true) }
     if is_canceled() { app.mode = :editing }
     ui.key_help()
   })

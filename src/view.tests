@@ -8,10 +8,11 @@ import ./keys { backspace, down, end, next_problem, previous_problem, undo }
 with Fs, Disk = FakeDisk.new()
 
 fn frame_after(text: Str, keys: Str) -> tui.Frame {
+  paths = Paths { draft: "draft.md", export: "draft.export.md" }
   Fs.files["draft.md"] = copy text.bytes
   var app = App.new("draft.md", files.load("draft.md")), session = ui.Session.new((80, 24))
   session.send_keys(keys)
-  session.render((edit provider) => with ui.View = edit provider { show(edit app, "draft.md") })
+  session.render((edit provider) => with ui.View = edit provider { show(edit app, paths) })
 }
 
 test "the screen shows the text as it's typed, with line numbers and the cursor" {

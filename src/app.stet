@@ -7,7 +7,7 @@ import ./export
 import ./files { Paths, Stored }
 
 // What has the keyboard.
-pub type Mode = editing | confirming_quit | confirming_overwrite
+pub type Mode = editing | finding | confirming_quit | confirming_overwrite
 
 // The result of the last command, which is shown until the next key.
 pub type Notice = info(Text) | failure(Text)
@@ -19,6 +19,7 @@ pub data App {
   stored: Frozen<Stored>,
   mode: Mode = :editing,
   notice: Notice? = none,
+  search: Text = "",
 }
 
 pub fn App.new(name: Str, take stored: Stored) -> App {
@@ -84,4 +85,11 @@ fn App.go_to_trouble(edit self, found: Place?) {
   } else {
     @notice = :info("No problems have been found.")
   }
+}
+
+pub fn App.find(edit self) {
+  var is_found = false
+  search = copy @search
+  @document.change((edit buffer) => is_found = buffer.find(search))
+  if not is_found { @notice = :failure("The draft doesn't have that text.") }
 }

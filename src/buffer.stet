@@ -11,6 +11,9 @@ pub type Buffer {
   top: Size = 0,
   // The column that Up and Down return to after they pass a shorter row.
   goal_column: Size? = none,
+  // The lines that were last cut, and whether the next cut adds to them.
+  clipboard: Text = "",
+  is_cutting: Bool = false,
 }
 
 pub fn Buffer.new(text: Str) -> Buffer {
@@ -42,7 +45,7 @@ pub fn Buffer.jump_to(edit self, offset: Size) {
 
 fn Buffer.move_to(edit self, offset: Size) {
   @editor.set_cursor(offset)
-  @goal_column = none
+  (@goal_column, @is_cutting) = (none, false)
 }
 
 // Returns false if the event isn't one that edits or moves.
@@ -56,12 +59,15 @@ pub fn Buffer.handle(edit self, event: tui.Event) -> Bool {
     :key(:end, :ctrl) => @move_to(@page.text.size)
     :key(:enter, :plain) => @insert("\n")
     :key(:tab, :plain) => @insert("    ")
+    :key(:char('k'), :ctrl) => @cut_line()
+    :key(:char('u'), :ctrl) => @insert(@clipboard)
     :key(:char('z'), :ctrl) => _ = @editor.undo()
     :key(:char('y'), :ctrl) => _ = @editor.redo()
     else => if not @editor.handle_event(event) { return false }
   }
 
   if event is not :key(:up | :down | :page_up | :page_down, _) { @goal_column = none }
+  @is_cutting = event is :key(:char('k'), :ctrl)
   @update_page()
   true
 }
@@ -69,6 +75,24 @@ pub fn Buffer.handle(edit self, event: tui.Event) -> Bool {
 fn Buffer.insert(edit self, text: Str) {
   _ = @editor.replace(@cursor(), @cursor(), text)
   @editor.end_undo_step()
+}
+
+fn Buffer.cut_line(edit self) {
+  line = @cursor_line()
+  end = min(@page.line_end(line) + 1, @page.text.size)
+  removed = @editor.replace(@page.line_start(line), end, "")
+  @editor.end_undo_step()
+  if @is_cutting { @clipboard.add(removed) } else if not removed.is_empty() { @clipboard = removed }
+}
+
+// Goes to the next place that has the text, in either case of ASCII, and round again at the end.
+// Returns false if there's none.
+pub fn Buffer.find(edit self, wanted: Str) -> Bool {
+  (text, part) = (@page.text.lower_ascii(), wanted.lower_ascii())
+  from = min(@cursor() + 1, text.size)
+  found = text.bytes[from..].find_bytes(part).map(at => from + at) else text.bytes.find_bytes(part)
+  @jump_to(found else return false)
+  true
 }
 
 fn Buffer.update_page(edit self) {

@@ -1,4 +1,4 @@
-import ./keys { down, end, page_down, redo, right, undo, up }
+import ./keys { cut, down, end, page_down, paste, redo, right, undo, up }
 
 // Types in a view of 10 columns and 3 rows.
 fn after_keys(text: Str, keys: Str) -> Buffer {
@@ -46,4 +46,18 @@ test "the cursor is always in view" (text: Text, events: List<tui.Event>, width:
     expect buffer.visible_rows().any(row => row.start <= buffer.cursor() <= row.end)
     expect buffer.page.text == buffer.editor.text()
   }
+}
+
+test "lines that are cut one after another are pasted together" {
+  expect after_keys("1\n2\n3\n", "{cut}{cut}{down}{paste}").page.text == "3\n1\n2\n"
+  expect after_keys("1\n2\n3\n", "{cut}{down}{cut}{paste}{paste}").page.text == "2\n3\n3\n"
+  expect after_keys("1\n2", "{cut}{cut}{cut}{undo}").page.text == "2"
+}
+
+test "a search goes round, and ignores case" {
+  var buffer = Buffer.new("éa Éb éB")
+  expect buffer.find("b") and buffer.cursor() == 6
+  expect buffer.find("éb") and buffer.cursor() == 8
+  expect buffer.find("é") and buffer.cursor() == 0
+  expect not buffer.find("c") and buffer.cursor() == 0
 }

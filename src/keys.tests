@@ -14,3 +14,6 @@ pub const backspace = "\x7f"
 pub const next_problem = "\x0e"
 pub const previous_problem = "\x10"
 pub const export = "\x05"
+pub const find = "\x06"
+pub const cut = "\x0b"
+pub const paste = "\x15"

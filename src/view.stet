@@ -24,6 +24,7 @@ pub fn show(edit app: App, paths: Paths) {
   status_line(app)
   match app.mode {
     :editing => editing_keys(edit app, paths)
+    :finding => find_bar(edit app)
     :confirming_quit => quit_dialog(edit app, paths)
     :confirming_overwrite => overwrite_dialog(edit app, paths)
   }
@@ -39,6 +40,7 @@ fn editing_keys(edit app: App, paths: Paths) {
 
   if ui.is_pressed(:char('n'), mods: :ctrl, help: "next problem") { app.go_to_next_trouble() }
   if ui.is_pressed(:char('p'), mods: :ctrl) { app.go_to_previous_trouble() }
+  if ui.is_pressed(:char('f'), mods: :ctrl) { app.mode = :finding }
   ui.on_event(event => app.document.handle(event))
 }
 
@@ -74,6 +76,17 @@ fn status_line(app: App) {
     some(:info(message)) => ui.text(message, style: Style { color: :green })
     some(:failure(message)) => ui.text(message, style: Style { color: :red, bold: true })
   }
+}
+
+fn find_bar(edit app: App) {
+  ui.row(gap: 1, () => {
+    ui.label("Find:", style: Style { bold: true })
+    if ui.text_input("find", edit app.search, placeholder: "Enter goes to the next match") {
+      app.find()
+    }
+  })
+
+  if is_canceled() { app.mode = :editing }
 }
 
 fn is_canceled() -> Bool {

@@ -3,7 +3,7 @@ import system { FakeDisk }
 import unicode
 import ./drafts { fenced }
 import ./files
-import ./keys { backspace, down, end, next_problem, previous_problem, undo }
+import ./keys { backspace, ctrl_c, down, end, find, next_problem, previous_problem, undo }
 
 with Fs, Disk = FakeDisk.new()
 
@@ -90,4 +90,9 @@ test "keys go to each problem in turn, and round again" {
   expect cursors == [(8, 5), (6, 10), (12, 14), (8, 5)]
   expect frame_after(text, previous_problem.repeat(2)).cursor == (6, 10)
   expect frame_after("", next_problem).text().contains("No problems")
+}
+
+test "a search moves the cursor, and typing goes on from there" {
+  expect frame_after("a x b x", "{find}x\r\r{ctrl_c}!").text().contains("a x b !x")
+  expect frame_after("a", "{find}x\r").text().contains("doesn't have that text")
 }

@@ -77,6 +77,16 @@ fn Buffer.insert(edit self, text: Str) {
   @editor.end_undo_step()
 }
 
+// Adds text below a line, and leaves the cursor between `before` and `after`.
+pub fn Buffer.insert_below(edit self, line: Size, before: Str, after: Str) {
+  @move_to(@page.line_end(line))
+  gap = if @page.line(line).is_blank() { "\n" } else { "\n\n" }
+  opening = if @page.text.is_empty() { "" } else { gap }
+  @insert("{opening}{before}{after}")
+  @move_to(@cursor() - after.size)
+  @update_page()
+}
+
 fn Buffer.cut_line(edit self) {
   line = @cursor_line()
   end = min(@page.line_end(line) + 1, @page.text.size)

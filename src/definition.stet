@@ -6,7 +6,6 @@ import ./draft { Block, Line, Place, Problem }
 pub data Definition {
   name: Text,
   place: Place,
-  last_line: Size,
   // As it's written, with its comments but without its indentation.
   text: Text,
   body: Body,
@@ -64,13 +63,7 @@ fn read(group: [Line]) -> Definition {
     }
   }
 
-  Definition {
-    name,
-    place: lines[0].start,
-    last_line: lines[lines.size - 1].start.line,
-    text,
-    body,
-  }
+  Definition { name, place: lines[0].start, text, body }
 }
 
 fn read_body(text: Str, name_size: Size) -> Reading fails abnf.SyntaxError {

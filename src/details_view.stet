@@ -36,7 +36,10 @@ pub fn show(document: Document, columns: Size, max_rows: Size) {
 }
 
 fn all_is_well(document: Document) -> Str {
-  if document.report.progress.is_empty() { return "There are no examples yet." }
+  if document.report.progress.is_empty() {
+    return "There are no examples yet. F2 starts a block of rules, F3 a valid example, and F4 an invalid one."
+  }
+
   if document.report.is_finished() {
     "Every example agrees with the grammar."
   } else {

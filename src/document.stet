@@ -2,6 +2,7 @@
 import extra/tui
 import ./buffer { Buffer }
 import ./draft { Place }
+import ./example { Label }
 import ./report { Report }
 
 pub type Document {
@@ -42,4 +43,28 @@ pub fn Document.handle(edit self, event: tui.Event) -> Bool {
 
 pub fn Document.go_to(edit self, place: Place) {
   @change((edit buffer) => buffer.jump_to(buffer.page.line_start(place.line) + place.offset))
+}
+
+pub fn Document.start_rules(edit self) { @start_block("```abnf\n", "\n```") }
+
+// An example is most often of the rule that's just above it. If there's none, the cursor is left
+// where the rule's name goes.
+pub fn Document.start_example(edit self, label: Label) {
+  if @report.outline.book.last_defined_by(@buffer.cursor_line()) is some(name) {
+    @start_block("```{label} {name}\n", "\n```")
+  } else {
+    @start_block("```{label} ", "\n\n```")
+  }
+}
+
+// The new block goes below the cursor's line, or below the block that has it.
+fn Document.start_block(edit self, before: Str, after: Str) {
+  cursor_line = @buffer.cursor_line()
+  line = if @report.outline.block_at(cursor_line) is some(block) {
+    block.last_line()
+  } else {
+    cursor_line
+  }
+
+  @change((edit buffer) => buffer.insert_below(line, before, after))
 }

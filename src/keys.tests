@@ -17,3 +17,7 @@ pub const export = "\x05"
 pub const find = "\x06"
 pub const cut = "\x0b"
 pub const paste = "\x15"
+pub const f1 = "\x1bOP"
+pub const f2 = "\x1bOQ"
+pub const f3 = "\x1bOR"
+pub const f4 = "\x1bOS"

@@ -92,3 +92,10 @@ pub fn Rulebook.errors(self) -> List<Problem> {
 
   errors
 }
+
+// Returns the name in the last definition that starts on this line or above it.
+pub fn Rulebook.last_defined_by(self, line: Size) -> Text? {
+  above =
+    @rules.filter_map((_, rule) => rule.definitions.last_where(each => each.place.line <= line))
+  (try above.max_by(each => each.place.line)).name
+}

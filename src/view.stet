@@ -5,6 +5,7 @@ import ./app { App }
 import ./details_view
 import ./draft { Severity }
 import ./files { Paths }
+import ./help_view
 import ./marks
 import ./report { Verdict }
 import ./text_view
@@ -25,12 +26,17 @@ pub fn show(edit app: App, paths: Paths) {
   match app.mode {
     :editing => editing_keys(edit app, paths)
     :finding => find_bar(edit app)
+    :reading_help => if help_view.show() { app.mode = :editing }
     :confirming_quit => quit_dialog(edit app, paths)
     :confirming_overwrite => overwrite_dialog(edit app, paths)
   }
 }
 
 fn editing_keys(edit app: App, paths: Paths) {
+  if ui.is_pressed(:function(1), help: "help") { app.mode = :reading_help }
+  if ui.is_pressed(:function(2)) { app.document.start_rules() }
+  if ui.is_pressed(:function(3)) { app.document.start_example(:valid) }
+  if ui.is_pressed(:function(4)) { app.document.start_example(:invalid) }
   if ui.is_pressed(:char('s'), mods: :ctrl, help: "save") { app.save(paths.draft) }
   if ui.is_pressed(:char('e'), mods: :ctrl, help: "export") { app.export(paths) }
   if ui.is_pressed(:char('q'), mods: :ctrl, help: "quit")

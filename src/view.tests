@@ -3,9 +3,11 @@ import system { FakeDisk }
 import unicode
 import ./drafts { fenced }
 import ./files
-import ./keys { backspace, ctrl_c, down, end, find, next_problem, previous_problem, undo }
+import ./keys {
+  backspace, ctrl_c, down, end, f1, f2, f3, f4, find, next_problem, previous_problem, undo,
+}
 
-with Fs, Disk = FakeDisk.new()
+with Fs, Disk, FileInfo, FileControl = FakeDisk.new()
 
 fn frame_after(text: Str, keys: Str) -> tui.Frame {
   paths = Paths { draft: "draft.md", export: "draft.export.md" }
@@ -95,4 +97,69 @@ test "keys go to each problem in turn, and round again" {
 test "a search moves the cursor, and typing goes on from there" {
   expect frame_after("a x b x", "{find}x\r\r{ctrl_c}!").text().contains("a x b !x")
   expect frame_after("a", "{find}x\r").text().contains("doesn't have that text")
+}
+
+test "a draft is written from nothing with the keys that start blocks" {
+  text = frame_after("", "{f2}year = 4DIGIT{f3}2027{f4}27").text()
+  expect text.contains("✓ 2 passing") and text.contains("  9 ✓ ```invalid year")
+  expect frame_after("Prose", "{f3}BIT{down}1").text().contains("  3 ✓ ```valid BIT")
+}
+
+test "the help fits a standard terminal, and takes the keys until it's closed" {
+  expect frame_after("", f1).text().contains("and not characters.")
+  expect frame_after("", "{f1}lost{f1}kept").text().contains("  1   kept\n")
+}
+
+const pieces = [
+  "x",
+  "é",
+  "\u{301}",
+  "日",
+  " ",
+  "\t",
+  "\r",
+  "```",
+  "abnf",
+  "valid a",
+  "a = ",
+  "\"x\"",
+  " / ",
+  "*a",
+  "(",
+  "\x1b[200~\x0c\u{feff}\u{2028}\x1b[201~",
+  backspace,
+  down,
+  end,
+  undo,
+  keys.up,
+  keys.right,
+  keys.cut,
+  keys.paste,
+  keys.redo,
+  keys.export,
+  keys.page_down,
+  next_problem,
+  previous_problem,
+  find,
+  f1,
+  f2,
+  f3,
+  f4,
+]
+
+test "any keys on any screen leave the verdicts as a fresh check would" (
+  start: Text,
+  picks: List<u8>,
+  columns: u8,
+  rows: u8,
+) {
+  paths = Paths { draft: "draft.md", export: "draft.export.md" }
+  Fs.files["draft.md"] = copy (start + "\n" + year).bytes
+  var app = App.new("draft.md", files.load(paths.draft))
+  var session = ui.Session.new((columns % 100, rows % 30))
+  for pick in picks.first_items(60) {
+    session.send_keys(pieces[pick % pieces.size])
+    _ = session.render((edit provider) => with ui.View = edit provider { show(edit app, paths) })
+    expect app.document.report.verdicts() == report.Report.new(app.document.text()).verdicts()
+  }
 }

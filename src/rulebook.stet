@@ -1,5 +1,5 @@
 // Gathers the definitions from all over a draft into one rule for each name.
-import ./abnf
+import ./abnf { Expression }
 import ./definition { Definition, Reading }
 import ./draft { Block, Problem }
 
@@ -58,7 +58,7 @@ pub fn Rule.name(self) -> Str { @definitions[0].name }
 // Returns the first definition with =, if there's one, and then each different one with =/. Prose
 // often quotes a rule again, so one that repeats another isn't a problem.
 pub fn Rule.parts(self) -> List<(Definition, Reading)> fails Problem {
-  var parts = List<(Definition, Reading)>()
+  var parts = List<(Definition, Reading)>(), added = Set<Expression>()
   for each in @definitions {
     reading = match each.body {
       :readable(found) => found
@@ -66,9 +66,7 @@ pub fn Rule.parts(self) -> List<(Definition, Reading)> fails Problem {
     }
 
     if reading.is_addition {
-      if not parts.any(((_, earlier)) => earlier.expression == reading.expression) {
-        parts.push((each, reading))
-      }
+      if added.add(reading.expression) { parts.push((each, reading)) }
     } else if parts.first() is some((first, base)) and not base.is_addition {
       if base.expression != reading.expression {
         fail Problem {

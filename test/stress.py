@@ -1,0 +1,87 @@
+#!/usr/bin/env python3
+"""Types into the built program, PROGRAM, with a huge draft and with rules that are slow to check."""
+import fcntl, os, pathlib, pty, re, select, signal, struct, termios, time
+
+PROGRAM = os.environ["PROGRAM"]
+REDRAW, EXPORT, SAVE, QUIT, DOWN, END = "\x0c", "\x05", "\x13", "\x11", "\x1b[B", "\x1b[F"
+
+
+def fenced(label, body):
+    return f"```{label}\n{body}\n```\n"
+
+
+def visible(output):
+    """Leaves out escape sequences, and spaces, which the program may skip over with the cursor."""
+    return re.sub(rb"\x1b\[[0-9;?]*[a-zA-Z]| ", b"", output)
+
+
+class Editor:
+    def __init__(self, name, text):
+        pathlib.Path(name).write_text(text)
+        self.pid, self.terminal = pty.fork()
+        if self.pid == 0:
+            fcntl.ioctl(0, termios.TIOCSWINSZ, struct.pack("HHHH", 24, 100, 0, 0))
+            os.execve(PROGRAM, [PROGRAM, name], {**os.environ, "TERM": "xterm"})
+        self.press("", name)
+
+    def press(self, keys, expected, limit=10):
+        """Types the keys, and waits for the screen to show the text. Only what has changed is
+        drawn, so this keeps asking for the whole screen."""
+        os.write(self.terminal, keys.encode())
+        start, output = time.monotonic(), b""
+        while visible(expected.encode()) not in visible(output):
+            assert time.monotonic() - start < limit, f"no {expected!r} in {visible(output)[-2000:]!r}"
+            if select.select([self.terminal], [], [], 0.05)[0]:
+                output += os.read(self.terminal, 1 << 16)
+            else:
+                os.write(self.terminal, REDRAW.encode())
+        print(f"{time.monotonic() - start:6.3f} s  {expected}")
+
+    def wait(self):
+        try:
+            while select.select([self.terminal], [], [], 10)[0] and os.read(self.terminal, 1 << 16):
+                pass
+        except OSError:
+            pass  # The program has closed the terminal.
+        return os.waitstatus_to_exitcode(os.waitpid(self.pid, 0)[1])
+
+
+def huge_draft():
+    count = 2000
+    sections = (
+        "Some prose about this message. " * 14 + "\n"
+        + fenced("abnf", f'm{n} = "M{n}" 1*(SP 1*ALPHA) [";" m{n // 2}]')
+        + fenced(f"valid m{n}", f"M{n} hello world;M{n // 2} again")
+        for n in range(count)
+    )
+    editor = Editor("huge.md", "\n" + "".join(sections))
+    editor.press("", f"{count} passing", limit=30)
+    editor.press("twenty keys of prose", "twenty keys of prose")
+
+    # Every other rule leads to the first one.
+    editor.press(DOWN * 7 + END + " oops", f"{count} unchecked", limit=30)
+    editor.press("\x7f" * 5, f"{count} passing", limit=30)
+    editor.press(EXPORT + SAVE, "Saved.")
+    os.write(editor.terminal, QUIT.encode())
+    assert editor.wait() == 0
+    appendix = pathlib.Path("huge.export.md").read_text().split("## Appendix")[1]
+    assert re.findall(r"^m(\d+) =", appendix, re.M) == [str(n) for n in range(count)]
+
+
+def slow_rules():
+    rules = 'ambiguous = ambiguous ambiguous / "x"\nright = "x" right / "x"'
+    text = "\n" + fenced("valid ambiguous", "x" * 3000) + fenced("valid right", "x" * 1000)
+    editor = Editor("slow.md", text + fenced("abnf", rules))
+    editor.press("", "1 passing  … 1 checking")
+    editor.press("still typing", "still typing", limit=3)
+    editor.press("", "1 passing  ? 1 unchecked", limit=60)
+
+    # A check that's under way doesn't hold up the end, or the rescue of unsaved text.
+    editor.press(DOWN * 2 + "x", "1 checking")
+    os.kill(editor.pid, signal.SIGHUP)
+    assert editor.wait() == -signal.SIGHUP
+    assert pathlib.Path("slow.md.unsaved-1").read_text().startswith("still typing\n")
+
+
+huge_draft()
+slow_rules()

@@ -47,3 +47,40 @@ test "verdicts follow a plain model as the rules are edited" (versions: [[model.
       == texts.map(text => if matching.has(text) { Verdict.passed } else { :failed })
   }
 }
+
+const sample: [u8] = embed "../examples/parcel.md"
+
+test "the sample draft has the verdicts that its prose promises" {
+  report = Report.new(sample.utf8_lossy())
+  expect report.verdicts() == [:passed, :passed, :passed, :failed, :unchecked]
+}
+
+// This needs backtracking all through, and is known to defeat parsers that take the first choice.
+const ip_addresses = """
+  IPv6address =                            6( h16 ":" ) ls32
+              /                       "::" 5( h16 ":" ) ls32
+              / [               h16 ] "::" 4( h16 ":" ) ls32
+              / [ *1( h16 ":" ) h16 ] "::" 3( h16 ":" ) ls32
+              / [ *2( h16 ":" ) h16 ] "::" 2( h16 ":" ) ls32
+              / [ *3( h16 ":" ) h16 ] "::"    h16 ":"   ls32
+              / [ *4( h16 ":" ) h16 ] "::"              ls32
+              / [ *5( h16 ":" ) h16 ] "::"              h16
+              / [ *6( h16 ":" ) h16 ] "::"
+  h16         = 1*4HEXDIG
+  ls32        = ( h16 ":" h16 ) / IPv4address
+  IPv4address = dec-octet "." dec-octet "." dec-octet "." dec-octet
+  dec-octet   = DIGIT                 ; 0-9
+              / %x31-39 DIGIT         ; 10-99
+              / "1" 2DIGIT            ; 100-199
+              / "2" %x30-34 DIGIT     ; 200-249
+              / "25" %x30-35          ; 250-255
+  """
+
+test "the addresses of RFC 3986" {
+  valid = ["::", "2001:db8::7", "1:2:3:4:5:6:7:8", "::FFFF:192.0.2.255", "1:2:3:4:5:6:7::"]
+  invalid = ["", ":::", "1::2::3", "1:2:3:4:5:6:7", "12345::", "::1.2.3.256", "1:2:3:4::5:6:7:8"]
+  text = fenced("abnf", ip_addresses)
+    + valid.map(each => fenced("valid IPv6address", each)).join("")
+    + invalid.map(each => fenced("invalid IPv6address", each)).join("")
+  expect Report.new(text).verdicts() == List.filled(12, Verdict.passed)
+}

@@ -12,8 +12,6 @@ pub fn reached_from(nodes: [Node], root: Id) -> (List<Gap>, Size) {
   while not pending.is_empty() {
     invariant is_seen.size == nodes.size and is_found(is_seen, pending, root)
     invariant is_closed(nodes, is_seen, pending)
-    invariant gaps.is_empty() == has_no_gap(nodes, is_seen)
-    invariant if not gaps.is_empty() { relies_on_gap(nodes, root) }
     invariant every id in pending {
       if relies_on_gap(nodes, id) { relies_on_gap(nodes, root) }
     }

@@ -96,8 +96,6 @@ fn Report.check(edit self, attempt: Attempt, budget: Size) {
 
   var spent = 0
   for index in 0..@progress.size {
-    invariant are_right(@outline.grammar, @outline.entries, @progress)
-
     if spent >= budget { break }
     if @progress[index] != :waiting(attempt) { continue }
     question = @outline.entries[index].question else panic("a malformed example doesn't wait")

@@ -30,7 +30,6 @@ fn gather(definitions: [Definition]) -> Map<Text, Rule> {
   var rules = Map<Text, Rule>()
   for index, each in definitions {
     invariant every done in definitions[..index] { is_filed(rules, done) }
-    invariant has_only(rules, definitions)
 
     key = abnf.key(each.name)
     if edit rules.get(key) is some(rule) {

@@ -11,6 +11,27 @@ pub type Expression =
   | choice(List<Expression>)
   | repeat(Expression, Times)
 
+// A number that's lower for each part than for the whole, which shows that a walk over it ends.
+pub spec fn weight(expression: Expression) -> Int {
+  claim result >= 0
+
+  match expression {
+    :sequence(parts) | :choice(parts) => 1 + parts.sum(part => weight(part))
+    :repeat(part, _) => 1 + weight(part)
+    else => 0
+  }
+}
+
+// Whether it refers to any rule.
+pub spec fn has_name(expression: Expression) -> Bool {
+  match expression {
+    :name(_) => true
+    :sequence(parts) | :choice(parts) => parts.any(part => has_name(part))
+    :repeat(part, _) => has_name(part)
+    else => false
+  }
+}
+
 pub type Case = any_case | exact_case
 
 // `most` is none if there's no limit.
@@ -66,15 +87,25 @@ fn unexpected(input: Scanner) -> SyntaxError {
 
 fn alternation(edit input: Scanner) -> Expression {
   max_depth 200  // This keeps every walk over an Expression well within the stack.
+  claim if succeeds { input.remaining() < old input.remaining() }
 
   var options: List<Expression> = [concatenation(edit input)]
-  while input.eat_token("/") { options.push(concatenation(edit input)) }
+  while input.eat_token("/") {
+    decreases input.remaining()
+
+    options.push(concatenation(edit input))
+  }
+
   if options.size == 1 { options.remove(0) } else { :choice(options) }
 }
 
 fn concatenation(edit input: Scanner) -> Expression {
+  claim if succeeds { input.remaining() < old input.remaining() }
+
   var parts = List<Expression>()
   while input.skip_to_token() is some(next) and element_starts.has(next) {
+    decreases input.remaining()
+
     parts.push(repetition(edit input))
   }
 
@@ -83,6 +114,8 @@ fn concatenation(edit input: Scanner) -> Expression {
 }
 
 fn repetition(edit input: Scanner) -> Expression {
+  claim if succeeds { input.remaining() < old input.remaining() }
+
   least = count(edit input)
   times = if input.eat("*") {
     Times { least: least else 0, most: count(edit input) }
@@ -108,6 +141,8 @@ fn count(edit input: Scanner) -> Size? {
 }
 
 fn element(edit input: Scanner) -> Expression {
+  claim if succeeds { input.remaining() < old input.remaining() }
+
   if input.eat("(") { return group(edit input, ")") }
   if input.eat("[") {
     return :repeat(group(edit input, "]"), Times { least: 0, most: 1 })
@@ -128,6 +163,8 @@ fn element(edit input: Scanner) -> Expression {
 }
 
 fn group(edit input: Scanner, closing: Str) -> Expression {
+  claim if succeeds { input.remaining() < old input.remaining() }
+
   inner = alternation(edit input)
   if input.eat_token(closing) { return inner }
   fail if input.is_at_end() { error(input, "a {closing} is missing") } else { unexpected(input) }

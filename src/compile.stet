@@ -52,10 +52,14 @@ fn rule_node(edit grammar: Grammar, rule: Rule) -> Node {
 
 // Each use of a core rule gets a copy, so that a message can say "DIGIT in year".
 fn add_core_rule(edit grammar: Grammar, core: CoreRule, used_in: Str) -> Id {
+  decreases (0, abnf.weight(core.expression) + 1)
+
   add_expression(edit grammar, core.expression, Source { rule: used_in, core_rule: core.name })
 }
 
 fn add_expression(edit grammar: Grammar, expression: Expression, source: Source) -> Id {
+  decreases (if abnf.has_name(expression) { 1 } else { 0 }, abnf.weight(expression))
+
   node: Node = match expression {
     :name(name) => {
       if grammar.roots.get(abnf.key(name)) is some(id) { return id }

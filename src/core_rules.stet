@@ -1,9 +1,10 @@
 // The rules of RFC 5234's Appendix B, which every draft may use without defining them.
 import ./abnf { Expression }
 
-pub data CoreRule { name: Text, expression: Expression }
-
 // None refers to another, so a draft that defines its own `digit` doesn't change HEXDIG.
+pub type CoreRule { pub readonly name: Text, pub readonly expression: Expression }
+  claim not abnf.has_name(@expression)
+
 const written: List<(Text, Text)> = [
   ("ALPHA", "%x41-5A / %x61-7A"),
   ("BIT", "%x30-31"),
@@ -23,10 +24,24 @@ const written: List<(Text, Text)> = [
   ("WSP", "%x20 / %x09"),
 ]
 
-pub const all: List<CoreRule> = written.map(((name, text)) => CoreRule {
-  name,
-  expression: abnf.parse(text) catch _ { panic("a core rule is well formed") },
-})
+pub const all: List<CoreRule> = written.map(((name, text)) => read(name, text))
+
+fn read(name: Str, text: Str) -> CoreRule {
+  expression = abnf.parse(text) catch _ { panic("a core rule is well formed") }
+  if uses_rule(expression) { panic("a core rule refers to no other") }
+  CoreRule { name, expression }
+}
+
+fn uses_rule(expression: Expression) -> Bool {
+  claim result == abnf.has_name(expression)
+
+  match expression {
+    :name(_) => true
+    :sequence(parts) | :choice(parts) => parts.any(part => uses_rule(part))
+    :repeat(part, _) => uses_rule(part)
+    else => false
+  }
+}
 
 pub fn find(name: Str) -> read CoreRule? {
   all.first_where(rule => rule.name.equals_no_case_ascii(name))

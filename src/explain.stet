@@ -7,12 +7,16 @@ import ./report { Report }
 
 // Returns where the example stops matching, if it does.
 pub fn stop_place(report: Report, index: Size) -> Place? {
+  claim terminates
+
   :answered(:stops(stop)) = report.progress[index] else return none
   report.outline.entries[index].example.place_of(stop.at)
 }
 
 // Returns one sentence.
 pub fn summary(report: Report, index: Size) -> Text {
+  claim terminates
+
   entry = report.outline.entries[index]
   rule = entry.example.rule()
   label = entry.example.label
@@ -51,6 +55,8 @@ fn describe_gap(gap: Gap) -> Text {
 
 // Lists what could come next at a stop, by the rule that it's written in.
 pub fn could_come_next(grammar: Grammar, stop: Stop) -> Text {
+  claim terminates
+
   var by_rule = Map<Text, Set<Text>>()
   for expectation in stop.expected {
     rule = grammar.sources[expectation.symbol].rule

@@ -13,6 +13,8 @@ data Listing { key: Text, text: Text }
 // Fails with the draft's first error, since the appendix could otherwise miss a rule or misstate
 // one.
 pub fn markdown(report: Report) -> Text fails Problem {
+  claim terminates
+
   if report.outline.problems.first_where(problem => problem.severity is :error) is some(error) {
     fail error
   }

@@ -19,6 +19,8 @@ pub data Outline {
 }
 
 pub fn read(text: Str) -> Outline {
+  claim terminates
+
   blocks = draft.blocks(text)
   book = rulebook.read(blocks)
   grammar = compile.compile(book)

@@ -55,6 +55,7 @@ spec fn fits(grammar: Grammar, question: Question, progress: Progress) -> Bool {
 // same as in the earlier report, its answers are kept.
 pub fn Report.new(text: Str, earlier: read Report? = none) -> Report {
   claim result.text.value == text
+  claim terminates
 
   current = outline.read(text)
   var known = Map<Question, Progress>()
@@ -82,6 +83,7 @@ pub fn Report.is_finished(self) -> Bool { not @progress.any(each => each is :wai
 // Does some more checking, which may take seconds.
 pub fn Report.continued(take self) -> Report {
   claim result.text == old @text
+  claim terminates
 
   if Attempt.all.first_where(attempt => @progress.has(:waiting(attempt))) is some(attempt) {
     @check(attempt, steps_per_round)

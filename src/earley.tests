@@ -45,9 +45,9 @@ test "it gives up when it runs out of steps" {
   expect run(`a = 4000000000["x"]`, "", max_steps: 100_000) is :out_of_steps
 }
 
-test "it agrees with a plain model on every short text" (rules: [model.Pattern; 3]) {
+test "it agrees with a plain model on every short text" (rules: model.Rules) {
   grammar = grammar_of(model.write_rules(rules))
-  expected = model.short_matches(rules)
+  expected = model.short_matches(rules, :r0)
   for text in model.short_texts() {
     (outcome, _) = recognize(grammar.nodes, grammar.roots["r0"], symbols(text), 10_000_000)
     expect outcome is not :out_of_steps and (outcome is :matched) == expected.has(text)

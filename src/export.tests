@@ -1,5 +1,6 @@
 import ./drafts { fenced }
 import ./model
+import ./report { Verdict }
 
 fn exported(text: Str) -> Text { markdown(Report.new(text)) }
 
@@ -86,22 +87,24 @@ test "the appendix defines each rule once, and means what the draft means" (
   bases: [model.Pattern; 3],
   additions: List<(RuleNumber, model.Pattern, Bool)>,
 ) {
-  var whole = copy bases, text = fenced("abnf", model.write_rules(bases)).repeat(2)
+  var whole = model.Rules { own: bases, other: :absent, digit: :absent }
+  var text = fenced("abnf", model.write_rules(whole)).repeat(2)
   for (number, pattern, comes_first) in additions.first_items(4) {
     block = fenced("abnf", "R{number} =/ {model.write(pattern)} ; more")
     text = if comes_first { block + text } else { text + block }
-    whole[number] = :either(whole[number], pattern)
+    whole.own[number] = :either(whole.own[number], pattern)
   }
 
   rules = appendix_rules(text)
   expect rules.count("=") == 3 and ["r0 =", "r1 =", "r2 ="].all(start => rules.count(start) == 1)
 
-  matching = model.short_matches(whole)
+  matching = model.short_matches(whole, :r0)
   examples = model.short_texts().keys().filter(each => each.size <= 3).map(each => {
     fenced(if matching.has(each) { "valid r0" } else { "invalid r0" }, each)
   })
 
   var report = Report.new(fenced("abnf", rules) + examples.join(""))
   while not report.is_finished() { report = report.continued() }
-  expect report.verdicts().all(verdict => verdict is :passed)
+  expected: Verdict = if model.is_unchecked(whole, :r0) { :unchecked } else { :passed }
+  expect report.verdicts().all(verdict => verdict == expected)
 }

@@ -1,32 +1,67 @@
 // A slow, plain reading of RFC 5234, for small grammars. It calls none of the program's code.
 type Small = Int where 0 <= it <= 2
 
-pub type Letter = x | y | capital_x
+// These are in the order of their codes.
+pub table Letter | text: Str {
+  seven          | "7"
+  capital_x      | "X"
+  x              | "x"
+  y              | "y"
+}
 
-// A grammar is three of these, which are the rules r0, r1 and r2.
+type Word = List<Letter> where 1 <= it.size <= 3
+
+// Of these, only DIGIT and ALPHA are core rules.
+pub type Name = r0 | r1 | r2 | other | digit | alpha
+
 pub type Pattern =
-  | quoted(Letter)
-  | exact(Letter)
+  | quoted(Word)
+  | exact(Word)
+  | codes(Word)
+  | range(Letter, Letter)
   | nothing
-  | rule(Small)
+  | prose
+  | rule(Name)
   | both(Pattern, Pattern)
   | either(Pattern, Pattern)
   | optional(Pattern)
   | at_least(Small, Pattern)
   | between(Small, Small, Pattern)
 
-pub table spell(letter: Letter) -> Str {
-  :x         => "x"
-  :y         => "y"
-  :capital_x => "X"
+// What a draft says about a name.
+pub type Treatment = absent | defined(Pattern) | added_to(Pattern) | unreadable | contradicted
+
+// `own` has r0, r1 and r2.
+pub data Rules { own: [Pattern; 3], other: Treatment, digit: Treatment }
+
+pub fn Rules.treatment(self, name: Name) -> Treatment {
+  match name {
+    :r0 | :r1 | :r2 => :defined(@own[Int(name)])
+    :other => @other
+    :digit => @digit
+    :alpha => :absent
+  }
+}
+
+fn spell(word: [Letter]) -> Text { word.map(letter => letter.text).join("") }
+
+// Returns the letters from one to the other, whichever comes first.
+fn span(one: Letter, other: Letter) -> [Letter] {
+  Letter.all[min(Int(one), Int(other))..=max(Int(one), Int(other))]
 }
 
 pub fn write(pattern: Pattern) -> Text {
   match pattern {
-    :quoted(letter) => "\"{spell(letter)}\""
-    :exact(letter) => "%d{spell(letter)[0]}"
+    :quoted(word) => "\"{spell(word)}\""
+    :exact(word) => "%s\"{spell(word)}\""
+    :codes(word) => "%d{word.map(letter => "{letter.text[0]}").join(".")}"
+    :range(one, other) => {
+      codes = span(one, other).map(letter => letter.text[0].hex(2))
+      "%x{codes[0]}-{codes[codes.size - 1]}"
+    }
     :nothing => `""`
-    :rule(number) => "R{number}"
+    :prose => "<some words>"
+    :rule(name) => name.name.upper_ascii()
     :both(first, second) => "({write(first)} {write(second)})"
     :either(first, second) => "({write(first)} / {write(second)})"
     :optional(part) => "[{write(part)}]"
@@ -35,20 +70,68 @@ pub fn write(pattern: Pattern) -> Text {
   }
 }
 
-pub fn write_rules(rules: [Pattern]) -> Text {
-  List.filled_by(rules.size, number => "r{number} = {write(rules[number])}").join("\n")
+pub fn write_rules(rules: Rules) -> Text {
+  Name.all
+    .map(name => match rules.treatment(name) {
+      :absent => ""
+      :defined(pattern) => "{name} = {write(pattern)}\n"
+      :added_to(pattern) => "{name} =/ {write(pattern)}\n"
+      :unreadable => "{name} = \"x\" /\n"
+      :contradicted => "{name} = \"x\"\n{name} = \"y\"\n"
+    })
+    .join("")
+}
+
+// Returns what a name stands for, or none if the draft gives it no meaning.
+pub fn Rules.meaning(self, name: Name) -> Pattern? {
+  core: Pattern? = match name {
+    :digit => :exact([:seven])
+    :alpha => :range(:capital_x, :y)
+    else => none
+  }
+
+  match @treatment(name) {
+    :absent => core
+    :defined(pattern) => pattern
+    :added_to(pattern) => :either(try core, pattern)
+    :unreadable | :contradicted => none
+  }
+}
+
+fn is_unclear(pattern: Pattern, unclear: [Bool]) -> Bool {
+  match pattern {
+    :prose => true
+    :between(0, 0, :prose) => false
+    :rule(name) => unclear[Int(name)]
+    :both(first, second) | :either(first, second) =>
+      is_unclear(first, unclear) or is_unclear(second, unclear)
+    :optional(part) | :at_least(_, part) | :between(_, _, part) => is_unclear(part, unclear)
+    else => false
+  }
+}
+
+// Whether the rule relies on prose, or on a name that has no meaning.
+pub fn is_unchecked(rules: Rules, name: Name) -> Bool {
+  var unclear = List.filled(Name.all.size, false)
+  for _ in Name.all {
+    unclear = Name.all.map(each => is_unclear(rules.meaning(each) else :prose, unclear))
+  }
+
+  unclear[Int(name)]
 }
 
 // The texts of at most `longest` letters that a pattern matches.
 type Language = Set<Text>
 
-const longest = 4
+pub const longest = 4
 
 fn joined(firsts: Language, seconds: Language) -> Language {
   var texts = Language()
+  shortest_first = seconds.keys().sorted_by(second => second.size)
   for first in firsts {
-    for second in seconds {
-      if first.size + second.size <= longest { texts.add(first + second) }
+    for second in shortest_first {
+      if first.size + second.size > longest { break }
+      texts.add(first + second)
     }
   }
 
@@ -67,12 +150,24 @@ fn repeated(part: Language, least: Int, most: Int) -> Language {
 
 fn only(text: Str) -> Language { Set.of([copy text]) }
 
+fn one_of(letters: [Letter]) -> Language { Set.of(letters.map(letter => copy letter.text)) }
+
 fn language(pattern: Pattern, known: [Language]) -> Language {
   match pattern {
-    :quoted(letter) => only(spell(letter).lower_ascii()).union(only(spell(letter).upper_ascii()))
-    :exact(letter) => only(spell(letter))
+    :quoted(word) => {
+      var texts = only("")
+      for letter in word {
+        texts =
+          joined(texts, one_of(if letter is :x | :capital_x { [:x, :capital_x] } else { [letter] }))
+      }
+
+      texts
+    }
+    :exact(word) | :codes(word) => only(spell(word))
+    :range(one, other) => one_of(span(one, other))
     :nothing => only("")
-    :rule(number) => known[number]
+    :prose => Language()
+    :rule(name) => known[Int(name)]
     :both(first, second) => joined(language(first, known), language(second, known))
     :either(first, second) => language(first, known).union(language(second, known))
     :optional(part) => language(part, known).union(only(""))
@@ -81,16 +176,17 @@ fn language(pattern: Pattern, known: [Language]) -> Language {
   }
 }
 
-// Returns the short texts that r0 matches, by applying the rules until they give nothing new.
-pub fn short_matches(rules: [Pattern]) -> Set<Text> {
-  var known = List.filled(rules.size, Language())
+// Returns the short texts that each name matches, by applying the rules until they give nothing
+// new.
+fn languages(rules: Rules) -> List<Language> {
+  var known = List.filled(Name.all.size, Language())
   loop {
-    next = rules.map(rule => language(rule, known))
-    if next == known { return next[0] }
+    next = Name.all.map(name => language(rules.meaning(name) else :prose, known))
+    if next == known { return next }
     known = next
   }
 }
 
-pub fn short_texts() -> Set<Text> {
-  repeated(Set.of(Letter.all.map(letter => copy spell(letter))), 0, longest)
-}
+pub fn short_matches(rules: Rules, name: Name) -> Set<Text> { languages(rules)[Int(name)] }
+
+pub fn short_texts() -> Set<Text> { repeated(one_of(Letter.all), 0, longest) }

@@ -36,15 +36,27 @@ test "a key doesn't wait for all of a great many examples" {
   expect finished(report).verdicts().all(verdict => verdict is :passed)
 }
 
-test "verdicts follow a plain model as the rules are edited" (versions: [[model.Pattern; 3]; 2]) {
+test "verdicts follow a plain model as the rules are edited" (
+  versions: [model.Rules; 2],
+  name: model.Name,
+  label: example.Label,
+) {
   texts = model.short_texts().keys().filter(text => text.size <= 3)
-  examples = texts.map(text => fenced("valid r0", text)).join("")
+  examples = [model.Name.r0, name]
+    .flat_map(rule => texts.map(text => fenced("{label} {rule}", text)))
+    .join("")
   var report = Report.new(examples)
   for rules in versions {
     report = finished(Report.new(examples + fenced("abnf", model.write_rules(rules)), report))
-    matching = model.short_matches(rules)
-    expect report.verdicts()
-      == texts.map(text => if matching.has(text) { Verdict.passed } else { :failed })
+    expect report.verdicts() == [model.Name.r0, name].flat_map(rule => {
+      if model.is_unchecked(rules, rule) { return List.filled(texts.size, Verdict.unchecked) }
+      matching = model.short_matches(rules, rule)
+      texts.map(text => if matching.has(text) == (label is :valid) {
+        Verdict.passed
+      } else {
+        :failed
+      })
+    })
   }
 }
 

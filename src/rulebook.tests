@@ -1,3 +1,5 @@
+import ./spelling { Form, Writer }
+
 fn book(rules: Str) -> Rulebook { read(draft.blocks("```abnf\n{rules}\n```")) }
 
 // Returns the text of each part of each rule.
@@ -32,4 +34,21 @@ test "a mistake is reported where it is" {
   expect errors("a ::= b") == ["1:2 In `a`, an = has to follow the name."]
   expect errors("a = b\n/ c") == ["2:0 Indent this line to continue `a`."]
   expect errors("= b\na = b") == ["1:0 A rule has to start with its name."]
+}
+
+test "rules read back as they were meant, however they're written" (
+  forms: List<(Form, Bool)>,
+  picks: List<u8>,
+) {
+  var writer = Writer { picks }, definitions = List<Text>()
+  for number, (form, is_addition) in forms {
+    definitions.push(writer.definition("r{number}", if is_addition { "=/" } else { "=" }, form))
+  }
+
+  found = read(draft.blocks(writer.draft(definitions)))
+  expect found.errors() == [] and found.rules.size == forms.size
+  for number, (form, is_addition) in forms {
+    expect found.rules["r{number}"].parts().map(((_, each)) => (each.expression, each.is_addition))
+      == [(spelling.meaning(form), is_addition)]
+  }
 }

@@ -11,8 +11,13 @@ pub data Rule { definitions: List<Definition> } where definitions.size > 0
 pub data Rulebook { rules: Map<Text, Rule>, strays: List<Problem> }
 
 pub fn read(blocks: [Block]) -> Rulebook {
+  // No block of rules is overlooked, and no other block is taken for one.
+  claim has_exactly(result.rules, blocks.flat_map(block => definitions_in(block)))
+
   var definitions = List<Definition>(), strays = List<Problem>()
-  for block in blocks {
+  for index, block in blocks {
+    invariant definitions == blocks[..index].flat_map(done => definitions_in(done))
+
     if block.kind() != "abnf" { continue }
     (found, problems) = definition.read_all(block)
     definitions.append(found)
@@ -20,6 +25,14 @@ pub fn read(blocks: [Block]) -> Rulebook {
   }
 
   Rulebook { rules: gather(definitions), strays }
+}
+
+spec fn definitions_in(block: Block) -> [Definition] {
+  if block.kind() == "abnf" { definition.read_all(block).0 } else { [] }
+}
+
+spec fn has_exactly(rules: Map<Text, Rule>, definitions: [Definition]) -> Bool {
+  has_only(rules, definitions) and every each in definitions { is_filed(rules, each) }
 }
 
 fn gather(definitions: [Definition]) -> Map<Text, Rule> {
@@ -54,11 +67,60 @@ spec fn has_only(rules: Map<Text, Rule>, definitions: [Definition]) -> Bool {
 
 pub fn Rule.name(self) -> Str { @definitions[0].name }
 
+// Whether every definition can be read, and those with = all say the same.
+pub spec fn Rule.is_clear(self) -> Bool {
+  every one in @definitions {
+    one.body is :readable(reading) and every other in @definitions {
+      if other.body is :readable(again) and not reading.is_addition and not again.is_addition {
+        reading.expression == again.expression
+      }
+    }
+  }
+}
+
+// Whether it has a definition with =.
+pub spec fn Rule.has_base(self) -> Bool {
+  any each in @definitions { each.body is :readable(reading) and not reading.is_addition }
+}
+
+// Whether one of its definitions has this right-hand side.
+pub spec fn Rule.says(self, expression: Expression) -> Bool {
+  any each in @definitions {
+    each.body is :readable(reading) and reading.expression == expression
+  }
+}
+
+// Whether the two have the same sign and the same right-hand side.
+pub spec fn is_alike(one: Reading, other: Reading) -> Bool {
+  one.is_addition == other.is_addition and one.expression == other.expression
+}
+
+// Whether `parts` has these definitions and no others, with repeats left out and the = first.
+pub spec fn are_parts(parts: [(Definition, Reading)], definitions: [Definition]) -> Bool {
+  (every (each, reading) in parts { definitions.has(each) and each.body == :readable(reading) })
+    and (every each in definitions {
+      each.body is :readable(reading) and any (_, kept) in parts { is_alike(kept, reading) }
+    })
+    and every later in 1..parts.size {
+      parts[later].1.is_addition
+        and every earlier in 0..later { not is_alike(parts[earlier].1, parts[later].1) }
+    }
+}
+
 // Returns the first definition with =, if there's one, and then each different one with =/. Prose
 // often quotes a rule again, so one that repeats another isn't a problem.
 pub fn Rule.parts(self) -> List<(Definition, Reading)> fails Problem {
+  claim succeeds == @is_clear()
+  claim if succeeds { are_parts(result, @definitions) }
+
   var parts = List<(Definition, Reading)>(), added = Set<Expression>()
-  for each in @definitions {
+  for index, each in @definitions {
+    invariant are_parts(parts, @definitions[..index])
+    invariant every expression: Expression {
+      added.has(expression)
+        == any (_, kept) in parts { kept.is_addition and kept.expression == expression }
+    }
+
     reading = match each.body {
       :readable(found) => found
       :unreadable(problem) => fail problem

@@ -24,7 +24,9 @@ const written: List<(Text, Text)> = [
   ("WSP", "%x20 / %x09"),
 ]
 
-pub const all: List<CoreRule> = written.map(((name, text)) => read(name, text))
+// This is keyed by `abnf.key`.
+pub const all: Map<Text, CoreRule> =
+  Map.of(written, ((name, text)) => (abnf.key(name), read(name, text)))
 
 fn read(name: Str, text: Str) -> CoreRule {
   expression = abnf.parse(text) catch _ { panic("a core rule is well formed") }
@@ -41,8 +43,4 @@ fn uses_rule(expression: Expression) -> Bool {
     :repeat(part, _) => uses_rule(part)
     else => false
   }
-}
-
-pub fn find(name: Str) -> read CoreRule? {
-  all.first_where(rule => rule.name.equals_no_case_ascii(name))
 }

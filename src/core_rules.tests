@@ -28,7 +28,7 @@ fn matches(grammar: Grammar, name: Str, message: [u32]) -> Bool {
 
 test "the core rules match what the RFC's do" {
   names = appendix_b.lines().map(line => copy abnf.leading_name(line))
-  expect all.map(rule => rule.name) == names
+  expect all.map((_, rule) => rule.name) == names
 
   // Every code, and every run of up to four that could be white space.
   var messages: List<List<u32>> = [[]]

@@ -95,7 +95,7 @@ fn used_core_rules(outline: Outline) -> List<Text> {
     if outline.book.rules.has(abnf.key(source.rule)) { source.core_rule } else { none }
   })
 
-  core_rules.all.map(rule => rule.name).filter(name => used.has(name))
+  core_rules.all.map((_, rule) => rule.name).filter(name => used.has(name))
 }
 
 fn undefined_names(outline: Outline) -> List<Text> {

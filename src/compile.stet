@@ -1,11 +1,12 @@
 // Turns a rulebook into the nodes that the parser runs.
-part compile_shape
+part compile_shape, compile_matches
 
 import ./abnf { Case, Expression }
 import ./core_rules { CoreRule }
 import ./grammar { Grammar, Id, Node, Source, Symbol }
+import ./meaning { Parse }
 import ./rulebook { Rule, Rulebook }
-import ./written
+import ./written { Derivation }
 
 pub fn compile(book: Rulebook) -> Grammar {
   claim is_compiled(book, result)

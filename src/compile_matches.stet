@@ -1,0 +1,318 @@
+// The proof that a rule's node matches just what the written rule does.
+part of compile
+
+pub proof fn matches_as_written(book: Rulebook, grammar: Grammar, name: Text, message: [u32]) {
+  require is_compiled(book, grammar)
+  claim written.matches(book, name, message)
+    == (grammar.roots.get(abnf.key(name)) is some(root)
+      and meaning.matches(grammar.nodes, root, message))
+
+  if grammar.roots.get(abnf.key(name)) is some(root) {
+    prove every parse: Parse {
+      if meaning.node_fits(grammar.nodes, message, root, parse, 0, message.size) {
+        written.matches(book, name, message)
+      }
+    } by {
+      node_to_written(book, grammar, message, root, :name(name), parse, 0, message.size)
+    }
+
+    prove every derivation: Derivation {
+      if written.fits(book, message, :name(name), derivation, 0, message.size) {
+        meaning.matches(grammar.nodes, root, message)
+      }
+    } by {
+      written_to_node(book, grammar, message, root, :name(name), derivation, 0, message.size)
+    }
+  } else {
+    prove every derivation: Derivation {
+      not written.fits(book, message, :name(name), derivation, 0, message.size)
+    }
+  }
+}
+
+// A use of a core rule has no node of its own, so this is what its node stands for instead.
+spec fn copied_rule(grammar: Grammar, id: Id, expression: Expression) -> Expression? {
+  :name(name) = expression else return none
+  if grammar.roots.get(abnf.key(name)) == id { return none }
+  (try core_rules.all.get(abnf.key(name))).expression
+}
+
+// Whether the node has a part for each of the expression's.
+spec fn has_same_parts(book: Rulebook, grammar: Grammar, id: Id, expression: Expression) -> Bool {
+  is_compiled(book, grammar)
+    and stands_for(book, grammar, id, expression)
+    and expression is not :literal(..) | :range(..)
+    and copied_rule(grammar, id, expression) is none
+}
+
+proof fn part_is_written(
+  book: Rulebook,
+  grammar: Grammar,
+  id: Id,
+  expression: Expression,
+  count: Int,
+  part: Id,
+) {
+  require has_same_parts(book, grammar, id, expression),
+    meaning.may_follow(grammar.nodes, id, count, part)
+  claim any each: Expression {
+    written.may_follow(book, expression, count, each) and stands_for(book, grammar, part, each)
+  }
+}
+
+proof fn part_is_compiled(
+  book: Rulebook,
+  grammar: Grammar,
+  id: Id,
+  expression: Expression,
+  count: Int,
+  part: Expression,
+) {
+  require has_same_parts(book, grammar, id, expression),
+    written.may_follow(book, expression, count, part)
+  claim any each: Id {
+    meaning.may_follow(grammar.nodes, id, count, each) and stands_for(book, grammar, each, part)
+  }
+}
+
+spec fn written_covers(
+  book: Rulebook,
+  message: [u32],
+  expression: Expression,
+  count: Int,
+  from: Int,
+  to: Int,
+) -> Bool {
+  any derivation: Derivation {
+    written.part_count(derivation) == count
+      and written.parts_fit(book, message, expression, derivation, from, to)
+  }
+}
+
+spec fn node_covers(nodes: [Node], message: [u32], id: Id, count: Int, from: Int, to: Int) -> Bool {
+  any parse: Parse {
+    meaning.part_count(parse) == count and meaning.parts_fit(nodes, message, id, parse, from, to)
+  }
+}
+
+proof fn node_to_written(
+  book: Rulebook,
+  grammar: Grammar,
+  message: [u32],
+  id: Id,
+  expression: Expression,
+  parse: Parse,
+  from: Int,
+  to: Int,
+) {
+  require is_compiled(book, grammar), stands_for(book, grammar, id, expression)
+  require meaning.node_fits(grammar.nodes, message, id, parse, from, to)
+  claim written.spans(book, message, expression, from, to)
+  decreases (parse_size(parse), if expression is :name(_) { 2 } else { 1 })
+
+  if copied_rule(grammar, id, expression) is some(core) {
+    node_to_written(book, grammar, message, id, core, parse, from, to)
+    prove every inside: Derivation {
+      if written.fits(book, message, core, inside, from, to) {
+        written.spans(book, message, expression, from, to)
+      }
+    } by {
+      prove written.fits(book, message, expression, :then(:no_parts, core, from, inside), from, to)
+    }
+  } else if expression is :literal(..) | :range(..) {
+    if expression is :literal(text, case) and grammar.nodes[id] is :sequence(_) {
+      characters_to_text(grammar.nodes, message, id, text, case, parse, from, to)
+    }
+
+    prove written.fits(book, message, expression, :no_parts, from, to)
+  } else {
+    parts_to_written(book, grammar, message, id, expression, parse, from, to)
+  }
+}
+
+proof fn parts_to_written(
+  book: Rulebook,
+  grammar: Grammar,
+  message: [u32],
+  id: Id,
+  expression: Expression,
+  parse: Parse,
+  from: Int,
+  to: Int,
+) {
+  require has_same_parts(book, grammar, id, expression)
+  require meaning.parts_fit(grammar.nodes, message, id, parse, from, to)
+  claim written_covers(book, message, expression, meaning.part_count(parse), from, to)
+  decreases (parse_size(parse), 0)
+
+  if parse is :then(before, part, middle, inside) {
+    count = meaning.part_count(before)
+    parts_to_written(book, grammar, message, id, expression, before, from, middle)
+    part_is_written(book, grammar, id, expression, count, part)
+    prove every each: Expression {
+      if stands_for(book, grammar, part, each) { written.spans(book, message, each, middle, to) }
+    } by {
+      node_to_written(book, grammar, message, part, each, inside, middle, to)
+    }
+
+    prove every first: Derivation, each: Expression, last: Derivation {
+      if written.part_count(first) == count
+          and written.parts_fit(book, message, expression, first, from, middle)
+          and written.may_follow(book, expression, count, each)
+          and written.fits(book, message, each, last, middle, to) {
+        written_covers(book, message, expression, count + 1, from, to)
+      }
+    } by {
+      prove written.parts_fit(book, message, expression, :then(first, each, middle, last), from, to)
+    }
+  } else {
+    prove written.parts_fit(book, message, expression, :no_parts, from, to)
+  }
+}
+
+proof fn written_to_node(
+  book: Rulebook,
+  grammar: Grammar,
+  message: [u32],
+  id: Id,
+  expression: Expression,
+  derivation: Derivation,
+  from: Int,
+  to: Int,
+) {
+  require is_compiled(book, grammar), stands_for(book, grammar, id, expression)
+  require written.fits(book, message, expression, derivation, from, to)
+  claim meaning.spans(grammar.nodes, message, id, from, to)
+  decreases (derivation_size(derivation), 1)
+
+  if copied_rule(grammar, id, expression) is not none {
+    if derivation is :then(_, core, _, inside) {
+      written_to_node(book, grammar, message, id, core, inside, from, to)
+    }
+  } else if expression is :literal(text, case) and grammar.nodes[id] is :sequence(_) {
+    text_to_characters(grammar.nodes, message, id, text, case, text.size, from)
+  } else if expression is :literal(..) | :range(..) {
+    prove meaning.node_fits(grammar.nodes, message, id, :no_parts, from, to)
+  } else {
+    parts_to_node(book, grammar, message, id, expression, derivation, from, to)
+  }
+}
+
+proof fn parts_to_node(
+  book: Rulebook,
+  grammar: Grammar,
+  message: [u32],
+  id: Id,
+  expression: Expression,
+  derivation: Derivation,
+  from: Int,
+  to: Int,
+) {
+  require has_same_parts(book, grammar, id, expression)
+  require written.parts_fit(book, message, expression, derivation, from, to)
+  claim node_covers(grammar.nodes, message, id, written.part_count(derivation), from, to)
+  decreases (derivation_size(derivation), 0)
+
+  if derivation is :then(before, part, middle, inside) {
+    count = written.part_count(before)
+    parts_to_node(book, grammar, message, id, expression, before, from, middle)
+    part_is_compiled(book, grammar, id, expression, count, part)
+    prove every each: Id {
+      if meaning.may_follow(grammar.nodes, id, count, each)
+          and stands_for(book, grammar, each, part) {
+        node_covers(grammar.nodes, message, id, count + 1, from, to)
+      }
+    } by {
+      written_to_node(book, grammar, message, each, part, inside, middle, to)
+      one_more_part(grammar.nodes, message, id, count, each, from, middle, to)
+    }
+  } else {
+    prove meaning.parts_fit(grammar.nodes, message, id, :no_parts, from, to)
+  }
+}
+
+proof fn one_more_part(
+  nodes: [Node],
+  message: [u32],
+  id: Id,
+  count: Int,
+  part: Id,
+  from: Int,
+  middle: Int,
+  to: Int,
+) {
+  require node_covers(nodes, message, id, count, from, middle)
+  require meaning.may_follow(nodes, id, count, part),
+    meaning.spans(nodes, message, part, middle, to)
+  claim node_covers(nodes, message, id, count + 1, from, to)
+
+  prove every before: Parse, inside: Parse {
+    if meaning.part_count(before) == count
+        and meaning.parts_fit(nodes, message, id, before, from, middle)
+        and meaning.node_fits(nodes, message, part, inside, middle, to) {
+      node_covers(nodes, message, id, count + 1, from, to)
+    }
+  } by {
+    prove meaning.parts_fit(nodes, message, id, :then(before, part, middle, inside), from, to)
+  }
+}
+
+proof fn characters_to_text(
+  nodes: [Node],
+  message: [u32],
+  id: Id,
+  text: [u8],
+  case: Case,
+  parse: Parse,
+  from: Int,
+  to: Int,
+) {
+  require nodes.get(id) is some(:sequence(ids)) and are_characters(nodes, 0, ids, text, case)
+  require meaning.parts_fit(nodes, message, id, parse, from, to)
+  claim to - from == meaning.part_count(parse) <= text.size
+    and written.spells(message, from, text[..to - from], case)
+
+  if parse is :then(before, _, middle, _) {
+    characters_to_text(nodes, message, id, text, case, before, from, middle)
+  }
+}
+
+proof fn text_to_characters(
+  nodes: [Node],
+  message: [u32],
+  id: Id,
+  text: [u8],
+  case: Case,
+  count: Int,
+  from: Int,
+) {
+  require nodes.get(id) is some(:sequence(ids)) and are_characters(nodes, 0, ids, text, case)
+  require written.spells(message, from, text, case), 0 <= count <= text.size
+  claim node_covers(nodes, message, id, count, from, from + count)
+  decreases count
+
+  if count == 0 {
+    prove meaning.parts_fit(nodes, message, id, :no_parts, from, from)
+  } else if nodes[id] is :sequence(ids) {
+    to = from + count
+    text_to_characters(nodes, message, id, text, case, count - 1, from)
+    prove meaning.node_fits(nodes, message, ids[count - 1], :no_parts, to - 1, to)
+    one_more_part(nodes, message, id, count - 1, ids[count - 1], from, to - 1, to)
+  }
+}
+
+spec fn parse_size(parse: Parse) -> Int {
+  claim result >= 0
+
+  if parse is :then(before, _, _, inside) { parse_size(before) + parse_size(inside) + 1 } else { 0 }
+}
+
+spec fn derivation_size(derivation: Derivation) -> Int {
+  claim result >= 0
+
+  if derivation is :then(before, _, _, inside) {
+    derivation_size(before) + derivation_size(inside) + 1
+  } else {
+    0
+  }
+}

@@ -1,12 +1,13 @@
 // Turns a rulebook into the nodes that the parser runs.
-part compile_shape, compile_matches
+part compile_shape, compile_matches, compile_gaps
 
 import ./abnf { Case, Expression }
 import ./core_rules { CoreRule }
+import ./gaps
 import ./grammar { Grammar, Id, Node, Source, Symbol }
-import ./meaning { Parse }
+import ./meaning { Parse, Route }
 import ./rulebook { Rule, Rulebook }
-import ./written { Derivation }
+import ./written { Derivation, Trail }
 
 pub fn compile(book: Rulebook) -> Grammar {
   claim is_compiled(book, result)

@@ -56,7 +56,7 @@ spec fn has_no_gap(nodes: [Node], is_seen: [Bool]) -> Bool {
   every id, seen in is_seen { not (seen and nodes.get(id) is some(:gap(_))) }
 }
 
-proof fn relies_through(nodes: [Node], id: Id) {
+pub proof fn relies_through(nodes: [Node], id: Id) {
   claim if nodes.get(id) is some(:gap(_)) { relies_on_gap(nodes, id) }
   claim every part: Id {
     if refers_to(nodes, id, part) and relies_on_gap(nodes, part) { relies_on_gap(nodes, id) }

@@ -118,3 +118,34 @@ pub spec fn spells(message: [u32], from: Int, text: [u8], case: Case) -> Bool {
 spec fn folded(code: Int) -> Int {
   if 0x41 <= code <= 0x5a { code + 0x20 } else { code }
 }
+
+// Whether checking the rule with this name would need prose, or a name that has no meaning, by way
+// of any number of other rules.
+pub spec fn relies_on_undefined(book: Rulebook, name: Text) -> Bool {
+  reaches_undefined(book, :name(name))
+}
+
+// The parts to follow, one after another, to get from an expression to something undefined.
+pub spec type Trail = here | through(Expression, Trail)
+
+pub spec fn reaches_undefined(book: Rulebook, expression: Expression) -> Bool {
+  any trail: Trail { leads_to_undefined(book, expression, trail) }
+}
+
+pub spec fn leads_to_undefined(book: Rulebook, expression: Expression, trail: Trail) -> Bool {
+  match trail {
+    :here => expression is :prose(_)
+      or (expression is :name(name) and not is_defined(book, abnf.key(name)))
+    :through(part, rest) =>
+      refers_to(book, expression, part) and leads_to_undefined(book, part, rest)
+  }
+}
+
+pub spec fn refers_to(book: Rulebook, expression: Expression, part: Expression) -> Bool {
+  match expression {
+    :name(name) => is_option(book, abnf.key(name), part)
+    :sequence(parts) | :choice(parts) => parts.has(part)
+    :repeat(repeated, _) => part == repeated
+    :literal(..) | :range(..) | :prose(_) => false
+  }
+}

@@ -36,6 +36,8 @@ pub fn Example.notes(self) -> List<Text> fails Problem {
 fn Example.option_words(self) -> [Text] { @block.fence.words[min(2, @block.fence.words.size)..] }
 
 pub fn Example.question(self) -> Question fails Problem {
+  claim if succeeds { result.rule == @rule() and result.key == abnf.key(@rule()) }
+
   if @block.problem() is some(problem) { fail problem }
   if @rule().is_empty() or abnf.leading_name(@rule()) != @rule() {
     fail Problem { place: @block.start(), message: "A rule's name has to follow `{@label}`." }

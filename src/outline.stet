@@ -10,15 +10,30 @@ import ./rulebook { Rulebook }
 pub data Entry { example: Example, question: Question? }
 
 // The lists are in the draft's order.
-pub data Outline {
-  blocks: List<Block>,
-  book: Rulebook,
-  grammar: Grammar,
-  entries: List<Entry>,
-  problems: List<Problem>,
+pub type Outline {
+  pub readonly blocks: List<Block>,
+  pub readonly book: Rulebook,
+  pub readonly grammar: Grammar,
+  pub readonly entries: List<Entry>,
+  pub readonly problems: List<Problem>,
+}
+  claim compile.is_compiled(@book, @grammar)
+  claim every entry in @entries { is_faithful(entry) }
+
+// Whether the entry asks about its example's own rule and message.
+spec fn is_faithful(entry: Entry) -> Bool {
+  question = entry.question else return not (entry.example.question() returns _)
+  question.rule == entry.example.rule()
+    and question.key == abnf.key(question.rule)
+    and if entry.example.question() returns asked { question == asked } else { true }
 }
 
 pub fn read(text: Str) -> Outline {
+  claim result.blocks == draft.blocks(text) and identical(result.book, rulebook.read(result.blocks))
+
+  // No example is overlooked.
+  claim result.entries.map(entry => entry.example)
+    == result.blocks.filter_map(block => Example.of(block))
   claim terminates
 
   blocks = draft.blocks(text)

@@ -3,9 +3,11 @@
 // A check of an ambiguous rule can take very long. So each gets a few steps at first, and more on
 // each later attempt, and the quick ones never wait for the slow ones.
 import ./answer { Answer, is_checkable, is_match, is_right }
+import ./compile
 import ./example { Question }
 import ./grammar { Grammar }
 import ./outline { Entry, Outline }
+import ./written
 
 // A million steps take some 20 ms. The last attempt ends before memory runs out.
 table Attempt | max_steps: Size | next: Attempt? {
@@ -115,28 +117,48 @@ pub fn Report.verdict(self, index: Size) -> Verdict {
   require index < @progress.size
 
   // An example passes or fails only if all that it relies on is defined. It passes if it's labeled
-  // valid and the whole of it matches, or if it's labeled invalid and it doesn't.
+  // valid and the whole of it matches its rule as that's written, or if it's labeled invalid and it
+  // doesn't.
   claim if result is :passed | :failed {
     entry = @outline.entries[index]
+    rule = entry.example.rule()
     entry.question is some(question)
-      and is_checkable(@outline.grammar, question)
+      and not written.relies_on_undefined(@outline.book, rule)
       and (result is :passed)
-        == (is_match(@outline.grammar, question) == (entry.example.label is :valid))
+        == (written.matches(@outline.book, rule, question.message)
+          == (entry.example.label is :valid))
   }
 
   // One that could be checked is left unchecked only if the parser gave up.
   claim if result is :unchecked and @outline.entries[index].question is some(question) {
-    not is_checkable(@outline.grammar, question) or @progress[index] is :answered(:out_of_steps)
+    written.relies_on_undefined(@outline.book, question.rule)
+      or @progress[index] is :answered(:out_of_steps)
   }
 
   claim (result is :checking) == (@progress[index] is :waiting(_))
 
+  proof as_written(@outline.value, index)
   is_valid = @outline.entries[index].example.label is :valid
   match @progress[index] {
     :waiting(_) => :checking
     :answered(:matches) => if is_valid { :passed } else { :failed }
     :answered(:stops(_)) => if is_valid { :failed } else { :passed }
     :answered(:relies_on(_) | :out_of_steps) | :malformed => :unchecked
+  }
+}
+
+proof fn as_written(outline: Outline, index: Size) {
+  require index < outline.entries.size
+  claim if outline.entries[index].question is some(question) {
+    is_checkable(outline.grammar, question)
+        != written.relies_on_undefined(outline.book, question.rule)
+      and is_match(outline.grammar, question)
+        == written.matches(outline.book, question.rule, question.message)
+  }
+
+  if outline.entries[index].question is some(question) {
+    compile.gaps_as_written(outline.book, outline.grammar, question.rule)
+    compile.matches_as_written(outline.book, outline.grammar, question.rule, question.message)
   }
 }
 

@@ -19,7 +19,9 @@ pub spec fn is_match(grammar: Grammar, question: Question) -> Bool {
 pub spec fn is_right(grammar: Grammar, question: Question, answer: Answer) -> Bool {
   match answer {
     :matches => is_checkable(grammar, question) and is_match(grammar, question)
-    :stops(_) => is_checkable(grammar, question) and not is_match(grammar, question)
+    :stops(stop) => is_checkable(grammar, question)
+      and not is_match(grammar, question)
+      and earley.is_exact(grammar.nodes, grammar.roots[question.key], question.message, stop)
     :relies_on(_) => not is_checkable(grammar, question)
     :out_of_steps => is_checkable(grammar, question)
   }

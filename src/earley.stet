@@ -1,11 +1,12 @@
 // An Earley recognizer, which follows every reading of a message at once. So it takes any grammar,
 // even one that's ambiguous, left-recursive or circular. It works on ABNF's operators as they are,
 // and counts repetitions without unrolling them.
-part earley_sound, earley_complete
+part earley_sound, earley_complete, earley_stop
 
 import ./grammar { Id, Node }
 import ./meaning {
-  Parse, is_enough, may_follow, node_fits, part_count, parts_fit, spans, stands_for,
+  Nesting, Parse, comes_in, is_enough, may_come, may_follow, node_fits, part_count, parts_fit,
+  spans, stands_for,
 }
 
 // Says that the first `done` parts of a node match the message from `origin` to the item's column.
@@ -17,6 +18,25 @@ pub data Expectation { item: Item, symbol: Id }
 // No reading of the message gets past its first `at` symbols. `could_end` says whether those match
 // by themselves.
 pub data Stop { at: Size, expected: List<Expectation>, could_end: Bool }
+
+// Whether the stop is neither too late nor too early, and lists just the symbols that could come
+// next.
+pub spec fn is_exact(nodes: [Node], root: Id, message: [u32], stop: Stop) -> Bool {
+  (stop.at == 0 or gets_past(nodes, message, root, stop.at - 1))
+    and not gets_past(nodes, message, root, stop.at)
+    and stop.could_end == spans(nodes, message, root, 0, stop.at)
+    and every node: Id {
+      stop.expected.any(each => each.symbol == node)
+        == (is_symbol(nodes, node) and may_come(nodes, message, root, node, stop.at))
+    }
+}
+
+// Whether some reading takes the message's symbol at this position, and all those before it.
+spec fn gets_past(nodes: [Node], message: [u32], root: Id, at: Int) -> Bool {
+  any node: Id {
+    may_come(nodes, message, root, node, at) and takes(nodes, message, node, at)
+  }
+}
 
 pub type Outcome = matched | stopped(Stop) | out_of_steps
 
@@ -43,28 +63,33 @@ pub fn recognize(nodes: [Node], root: Id, message: [u32], max_steps: Size) -> (O
   require nodes.get(root) is not some(:symbol(_))
   claim if result.0 is :matched { meaning.matches(nodes, root, message) }
   claim if result.0 is :stopped(_) { not meaning.matches(nodes, root, message) }
+  claim if result.0 is :stopped(stop) { is_exact(nodes, root, message, stop) }
   claim terminates
 
   var earlier = List<Waiting>(), steps = 0
   var column = Column { at: 0, items: Set.of([Item { node: root, done: 0, origin: 0 }]) }
   proof a_start_is_true(nodes, message, Item { node: root, done: 0, origin: 0 })
+  prove comes_in(nodes, message, root, root, 0, :outermost)
   spec var chart = List<Column>()
   loop {
     invariant is_sound(nodes, message, column) and are_sound(nodes, message, earlier)
     invariant column.at == earlier.size <= message.size
     invariant is_chart(nodes, message, chart, earlier, column.items) and column.empty.is_empty()
     invariant has_start(chart + [column], root, 0)
+    invariant is_rooted(nodes, message, root, column) and are_rooted(nodes, message, root, earlier)
+    invariant column.at == 0 or gets_past(nodes, message, root, column.at - 1)
     decreases message.size - column.at
 
-    is_full = column.fill(nodes, proof_only(message), earlier, max_steps - steps)
+    is_full = column.fill(nodes, proof_only(message), proof_only(root), earlier, max_steps - steps)
     steps += column.steps
     if not is_full { return (:out_of_steps, steps) }
 
-    items = column.scan(nodes, message)
+    items = column.scan(nodes, message, proof_only(root))
     proof chart_grows(nodes, message, chart, earlier, column, items)
     spec chart += [column]
     if items.is_empty() {
       proof finds_match(nodes, message, chart, earlier + [column.waiting], items, root)
+      proof stop_is_exact(nodes, message, chart, earlier + [column.waiting], items, root)
       return (column.outcome(nodes, root, message), steps)
     }
 
@@ -113,11 +138,14 @@ fn Column.fill(
   edit self,
   nodes: [Node],
   message: ProofOnly<[u32]>,
+  root: ProofOnly<Id>,
   earlier: [Waiting],
   max_steps: Int,
 ) -> Bool {
   proved require is_sound(nodes, message, self), are_sound(nodes, message, earlier)
   proved require @empty.is_empty()
+  proved require is_rooted(nodes, message, root, self), are_rooted(nodes, message, root, earlier)
+  claim is_rooted(nodes, message, root, self)
   claim is_sound(nodes, message, self) and keeps_items(old @items, @items) and @at == old @at
   claim if result { is_filled(nodes, earlier, self) }
 
@@ -129,7 +157,7 @@ fn Column.fill(
     if @steps >= max_steps { return false }
     item = @items.key_at(next)
     spec before = self
-    @handle(nodes, message, earlier, item)
+    @handle(nodes, message, root, earlier, item)
     prove every index in 0..next { is_handled(nodes, earlier, self, @items.keys()[index]) } by {
       handled_stays(nodes, earlier, before, self, before.items.keys()[index])
     }
@@ -144,11 +172,15 @@ fn Column.handle(
   edit self,
   nodes: [Node],
   message: ProofOnly<[u32]>,
+  root: ProofOnly<Id>,
   earlier: [Waiting],
   item: Item,
 ) {
   proved require is_sound(nodes, message, self), are_sound(nodes, message, earlier)
   proved require is_true(nodes, message, item, @at), passes_empties(nodes, self)
+  proved require is_rooted(nodes, message, root, self), are_rooted(nodes, message, root, earlier)
+  proved require is_wanted(nodes, message, root, item)
+  claim is_rooted(nodes, message, root, self)
   claim is_sound(nodes, message, self) and keeps(old self, self) and @steps > old @steps
   claim is_handled(nodes, earlier, self, item) and passes_empties(nodes, self)
 
@@ -158,19 +190,29 @@ fn Column.handle(
     invariant passes_empties(nodes, self)
     invariant every done in parts[..index] { is_predicted(nodes, self, item, done) }
 
-    @predict(nodes, message, item, part)
+    @predict(nodes, message, root, item, part)
   }
 
-  if is_finished(nodes, item) { @complete(nodes, message, earlier, item) }
+  if is_finished(nodes, item) { @complete(nodes, message, root, earlier, item) }
   @steps += 1
 }
 
-fn Column.predict(edit self, nodes: [Node], message: ProofOnly<[u32]>, item: Item, part: Id) {
+fn Column.predict(
+  edit self,
+  nodes: [Node],
+  message: ProofOnly<[u32]>,
+  root: ProofOnly<Id>,
+  item: Item,
+  part: Id,
+) {
   proved require is_sound(nodes, message, self), awaits(nodes, message, item, @at, part)
   proved require passes_empties(nodes, self)
+  proved require is_rooted(nodes, message, root, self), is_wanted(nodes, message, root, item)
+  claim is_rooted(nodes, message, root, self)
   claim is_sound(nodes, message, self) and keeps(old self, self) and @steps >= old @steps
   claim is_predicted(nodes, self, item, part) and passes_empties(nodes, self)
 
+  proof an_awaited_part_may_come(nodes, message, root, item, @at, part)
   if nodes[part] is :symbol(_) {
     @expected.push(Expectation { item, symbol: part })
     @steps += 1
@@ -193,12 +235,15 @@ fn Column.complete(
   edit self,
   nodes: [Node],
   message: ProofOnly<[u32]>,
+  root: ProofOnly<Id>,
   earlier: [Waiting],
   item: Item,
 ) {
   proved require is_sound(nodes, message, self), are_sound(nodes, message, earlier)
   proved require is_true(nodes, message, item, @at), is_enough(nodes, item.node, item.done)
   proved require passes_empties(nodes, self)
+  proved require is_rooted(nodes, message, root, self), are_rooted(nodes, message, root, earlier)
+  claim is_rooted(nodes, message, root, self)
   claim is_sound(nodes, message, self) and keeps(old self, self) and @steps >= old @steps
   claim is_completed(nodes, earlier, self, item) and passes_empties(nodes, self)
 
@@ -236,8 +281,10 @@ fn past_empty(nodes: [Node], item: Item) -> Item {
 }
 
 // Returns the items that start the next column.
-fn Column.scan(self, nodes: [Node], message: [u32]) -> Set<Item> {
-  proved require is_sound(nodes, message, self)
+fn Column.scan(self, nodes: [Node], message: [u32], root: ProofOnly<Id>) -> Set<Item> {
+  proved require is_sound(nodes, message, self), is_rooted(nodes, message, root, self)
+  claim every item in result { is_wanted(nodes, message, root, item) }
+  claim result.is_empty() or gets_past(nodes, message, root, @at)
   claim all_true(nodes, message, result, @at + 1)
   claim is_scanned(nodes, message, self, result)
   claim result.is_empty() or @at < message.size
@@ -263,6 +310,11 @@ fn Column.outcome(self, nodes: [Node], root: Id, message: [u32]) -> Outcome {
   proved require is_sound(nodes, message, self)
   claim if result is :matched { meaning.matches(nodes, root, message) }
   claim if result is :stopped(_) and @at == message.size { not has_whole(nodes, @items, root) }
+  claim if result is :stopped(stop) {
+    stop.at == @at
+      and stop.expected == @expected
+      and stop.could_end == has_whole(nodes, @items, root)
+  }
 
   could_end =
     @items.any(item => item.node == root and item.origin == 0 and is_finished(nodes, item))

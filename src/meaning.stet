@@ -86,6 +86,34 @@ pub spec fn stands_for(symbol: Symbol, code: Int) -> Bool {
     or (symbol.case is :any_case and is_small and symbol.low <= code - 32 <= symbol.high)
 }
 
+// The unfinished nodes that a reading is inside. `within(outer, parent, from, before)` says that
+// `parent` began at `from`, as `outer` says, and has come this far, as `before` says.
+pub spec type Nesting = outermost | within(Nesting, Id, Int, Parse)
+
+// Whether some reading of the root takes the first `at` symbols, and could go on with this node.
+// It doesn't ask whether that reading can be finished.
+pub spec fn may_come(nodes: [Node], message: [u32], root: Id, node: Id, at: Int) -> Bool {
+  any nesting: Nesting { comes_in(nodes, message, root, node, at, nesting) }
+}
+
+pub spec fn comes_in(
+  nodes: [Node],
+  message: [u32],
+  root: Id,
+  node: Id,
+  at: Int,
+  nesting: Nesting,
+) -> Bool {
+  match nesting {
+    :outermost => node == root and at == 0
+    :within(outer, parent, from, before) => {
+      comes_in(nodes, message, root, parent, from, outer)
+        and parts_fit(nodes, message, parent, before, from, at)
+        and may_follow(nodes, parent, part_count(before), node)
+    }
+  }
+}
+
 // The parts to follow, one after another, to get from a node to a gap.
 pub spec type Route = here | through(Id, Route)
 

@@ -8,6 +8,9 @@
   refused until it's mended.
 - **May a draft with failing examples be exported?** Yes, since drafts circulate unfinished. The
   export says which examples fail or are unchecked.
+- **Where does an example stop in a recursion that has no way out,** such as `list = item "," list`?
+  It's followed as far as the rules go, and what could come next is what they ask for there, though
+  no message could ever finish. That names the faulty rule, where stopping before it wouldn't.
 
 ## Rules that must always hold
 1. An example passes as valid only if the whole of it matches its named rule, and as invalid only if

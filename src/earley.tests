@@ -48,6 +48,7 @@ test "it gives up when it runs out of steps" {
 test "it agrees with a plain model on every short text" (rules: model.Rules) {
   grammar = grammar_of(model.write_rules(rules))
   expected = model.short_matches(rules, :r0)
+  starts = Set.of(model.Name.all.flat_map(name => model.short_starts(rules, name).keys()))
   for text in model.short_texts() {
     (outcome, _) = recognize(grammar.nodes, grammar.roots["r0"], symbols(text), 10_000_000)
     expect outcome is not :out_of_steps and (outcome is :matched) == expected.has(text)
@@ -61,6 +62,16 @@ test "it agrees with a plain model on every short text" (rules: model.Rules) {
         expect other[stop.at] != text.get(stop.at)
         expect stop.expected.any(each => {
           grammar.nodes[each.symbol] is :symbol(symbol) and symbol.accepts(other[stop.at])
+        })
+      }
+
+      // Nor does it go on after the last reading has ended, or name a letter that none takes.
+      expect start.is_empty() or starts.has(start)
+      expect stop.at == text.size or not starts.has(text[..=stop.at])
+      if start.size == model.longest { continue }
+      for letter in model.Letter.all {
+        expect starts.has(start + letter.text) == stop.expected.any(each => {
+          grammar.nodes[each.symbol] is :symbol(symbol) and symbol.accepts(letter.text[0])
         })
       }
     }

@@ -80,11 +80,11 @@ fn describe_expectation(grammar: Grammar, expectation: Expectation) -> Text {
     [expectation.symbol]
   }
 
-  // Halfway through a CRLF, it's LF that comes next.
-  is_inside_core_rule = item.done > 0 and grammar.sources[item.node].core_rule == "CRLF"
-  if grammar.sources[expectation.symbol].core_rule is some(name) and not is_inside_core_rule {
-    return name
-  }
+  // A core rule's name is only right at its start. Halfway through a CRLF, it's LF that comes next,
+  // and an item doesn't show how far an LWSP has got.
+  core_rule = grammar.sources[expectation.symbol].core_rule
+  is_inside_crlf = item.done > 0 and grammar.sources[item.node].core_rule == "CRLF"
+  if core_rule is some(name) and name != "LWSP" and not is_inside_crlf { return name }
 
   :symbol(first) = grammar.nodes[expectation.symbol] else panic("only symbols are expected")
   if first.low != first.high { return "%x{hex(first.low)}-{hex(first.high)}" }
@@ -98,7 +98,7 @@ fn describe_expectation(grammar: Grammar, expectation: Expectation) -> Text {
       break
     }
 
-    if grammar.sources[part].core_rule is not none { break }
+    if part != expectation.symbol and grammar.sources[part].core_rule is not none { break }
     word.push_char(Char(u8(symbol.low)))
   }
 

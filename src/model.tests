@@ -190,3 +190,47 @@ fn languages(rules: Rules) -> List<Language> {
 pub fn short_matches(rules: Rules, name: Name) -> Set<Text> { languages(rules)[Int(name)] }
 
 pub fn short_texts() -> Set<Text> { repeated(one_of(Letter.all), 0, longest) }
+
+// Returns the texts that a pattern with no names matches.
+pub fn texts_of(pattern: Pattern) -> Set<Text> { language(pattern, []) }
+
+// Returns the short texts that a reading of r0 can start with, and whose last letter it takes by
+// something that's written in the rule `by`. A core rule counts as written where it's used.
+pub fn short_starts(rules: Rules, by: Name) -> Set<Text> {
+  var search = Search {
+    rules,
+    whole: languages(rules),
+    starts: List.filled(Name.all.size, Language()),
+  }
+
+  loop {
+    next = Name.all.map(name => search.starts_of(rules.meaning(name) else :prose, name == by))
+    if next == search.starts { return next[0] }
+    search.starts = next
+  }
+}
+
+// The lists have what's known so far for each name.
+data Search { rules: Rules, whole: List<Language>, starts: List<Language> }
+
+fn Search.starts_of(self, pattern: Pattern, is_counted: Bool) -> Language {
+  match pattern {
+    :rule(name) if @rules.treatment(name) is not :absent => @starts[Int(name)]
+    :both(first, second) => @starts_of(first, is_counted)
+      .union(joined(language(first, @whole), @starts_of(second, is_counted)))
+    :either(first, second) => @starts_of(first, is_counted).union(@starts_of(second, is_counted))
+    :optional(part) => @starts_of(part, is_counted)
+    :at_least(_, part) => @repeated_starts(part, longest, is_counted)
+    :between(least, extra, part) => @repeated_starts(part, least + extra, is_counted)
+    _ if not is_counted => Language()
+    else => Set.of(
+      language(pattern, @whole)
+        .keys()
+        .flat_map(text => List.filled_by(text.size, last => copy text[..=last]))
+    )
+  }
+}
+
+fn Search.repeated_starts(self, part: Pattern, most: Int, is_counted: Bool) -> Language {
+  joined(repeated(language(part, @whole), 0, most - 1), @starts_of(part, is_counted))
+}

@@ -86,12 +86,23 @@ fn plain(sentence: Str) -> List<Run> { [Run { text: sentence }] }
 fn excerpt(document: Document, place: Place, mark: Mark, width: Size) -> List<List<Run>> {
   line = document.buffer.page.line(place.line).trim_suffix("\r")
   split = unicode.grapheme_start(line, place.offset)
-  before = unicode.truncate_start(line[..split].replace("\t", " "), width * 2 / 3)
+  before = unicode.truncate_start(flattened(line[..split]), width * 2 / 3)
   column = tui.display_width(before)
-  after = tui.truncate(line[split..].replace("\t", " "), max(width - column, 0))
+  after = tui.truncate(flattened(line[split..]), max(width - column, 0))
   style = Style { color: mark.color, bold: true }
   [
     [Run { text: before }, Run { text: after, style }],
     [Run { text: " ".repeat(column) + "^", style }],
   ]
+}
+
+// A tab has no fixed width, and the panel starts a new row at each of the others. Either would part
+// a symbol from its caret.
+fn flattened(text: Str) -> Text {
+  var row = copy text
+  for blank in ["\t", "\r", "\x0b", "\x0c", "\u{85}", "\u{2028}", "\u{2029}"] {
+    row = row.replace(blank, " ")
+  }
+
+  row
 }

@@ -36,3 +36,57 @@ test "each symbol has a place in the draft" {
     List.filled_by(9, index => found.place_of(index)).map(place => (place.line, place.offset))
   expect places == [(1, 0), (1, 2), (1, 4), (1, 5), (1, 5), (2, 0), (2, 1), (2, 1), (2, 1)]
 }
+
+// Each piece as it's written, its characters, and its bytes.
+const pieces: List<(Text, List<u32>, List<u32>)> = [
+  ("a", [0x61], [0x61]),
+  (" ", [0x20], [0x20]),
+  ("\t", [0x09], [0x09]),
+  ("\0", [0], [0]),
+  ("é", [0xe9], [0xc3, 0xa9]),
+  ("😀", [0x1f600], [0xf0, 0x9f, 0x98, 0x80]),
+  ("\\n", [0x5c, 0x6e], [0x5c, 0x6e]),
+]
+
+test "the message is the whole of the block, and each symbol is found where it's written" (
+  lines: List<List<u8>>,
+  options: Set<Option>,
+  is_indented: Bool,
+) {
+  indent = if is_indented { "  " } else { "" }
+  var body = "", expected = List<(u32, Place)>()
+  for number, picks in lines.first_items(5) {
+    var text = copy indent
+    for pick in picks.first_items(8) {
+      (written, characters, bytes) = pieces[pick % pieces.size]
+      place = Place { line: number + 1, offset: text.size }
+      text.add(written)
+      if written != "\\n" {
+        for code in if options.has(:bytes) { bytes } else { characters } {
+          expected.push((code, place))
+        }
+      } else if options.has(:escaped) {
+        expected.push((0x0a, place))
+      } else {
+        expected.append([(0x5c, place), (0x6e, place.moved_by(1))])
+      }
+    }
+
+    end = Place { line: number + 1, offset: text.size }
+    if options.has(:crlf) { expected.push((0x0d, end)) }
+    expected.push((0x0a, end))
+    body.add("{text}\n")
+  }
+
+  if not options.has(:crlf) { _ = expected.pop() }
+  words = options.map(option => option.name).join(" ")
+  found = Example.of(draft.blocks("{indent}```valid a {words}\n{body}{indent}```")[0])
+    else panic("it isn't an example")
+  message = found.question().message
+  expect List.filled_by(message.size, index => (message[index], found.place_of(index))) == expected
+}
+
+test "an example with no closing fence isn't checked" {
+  found = Example.of(draft.blocks("```valid a\nx")[0]) else panic("it isn't an example")
+  expect found.question() fails Problem { .. }
+}

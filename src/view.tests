@@ -9,10 +9,10 @@ import ./keys {
 
 with Fs, Disk, FileInfo, FileControl = FakeDisk.new()
 
-fn frame_after(text: Str, keys: Str) -> tui.Frame {
+fn frame_after(text: Str, keys: Str, columns: Size = 80) -> tui.Frame {
   paths = Paths { draft: "draft.md", export: "draft.export.md" }
   Fs.files["draft.md"] = copy text.bytes
-  var app = App.new("draft.md", files.load("draft.md")), session = ui.Session.new((80, 24))
+  var app = App.new("draft.md", files.load("draft.md")), session = ui.Session.new((columns, 24))
   session.send_keys(keys)
   session.render((edit provider) => with ui.View = edit provider { show(edit app, paths) })
 }
@@ -84,6 +84,71 @@ test "a long line is cut down to the place that matters" {
   text = fenced("valid a", "{"a".repeat(300)}1{"b".repeat(300)}") + fenced("abnf", "a = *ALPHA")
   rows = details(frame_after(text, ""))
   expect rows[2].char_list().find('1') == rows[3].find('^') and rows.size == 5
+}
+
+// What may be around the "!" that an example stops at.
+const fillers = [
+  "a",
+  " ",
+  "\t",
+  "é",
+  "e\u{301}",
+  "日",
+  "😀",
+  "\x0c",
+  "\rb",
+  "\u{200b}",
+  "\u{2028}",
+  "\x1b",
+  "\\t",
+  "\\x41",
+  "\n",
+  "some longer words ",
+  "                    ",
+]
+
+fn filler(picks: [u8]) -> Text {
+  picks.first_items(20).map(pick => fillers[pick % fillers.size]).join("")
+}
+
+// Returns the screen's column for the first such character in a row.
+fn column_of(row: Str, sign: Str) -> Size { tui.display_width(row.cut_text(sign).0) }
+
+type Columns = Size where 40 <= it <= 120
+
+test "the caret, the highlight and the cursor are all on the symbol that stops an example" (
+  before: List<u8>,
+  after: List<u8>,
+  options: [Bool; 3],
+  is_indented: Bool,
+  columns: Columns,
+) {
+  words = ["crlf", "escaped", "bytes"]
+  label = "valid a "
+    + List.filled_by(3, index => if options[index] { words[index] } else { "" }).join(" ")
+  block = fenced(label, "{filler(before)}!{filler(after)}")
+  indent = if is_indented { "  " } else { "" }
+  rules = fenced("abnf", "a = *(%x00-20 / %x22-10FFFF)")
+  frame = frame_after(rules + indent + block.replace("\n", "\n{indent}"), next_problem, columns)
+
+  panel = details(frame)
+  expect panel[0] == "✗ Line {5 + filler(before).count("\n")}: failing example"
+  expect panel.join(" ").contains(`at "!".`)
+
+  text = frame.text()
+  rows = text.lines()
+  caret =
+    rows.find_where(row => row.starts_with("│") and row.has('^')) else panic("there's no caret")
+  expect rows[caret - 1].has('!') and column_of(rows[caret - 1], "!") == column_of(rows[caret], "^")
+
+  (x, y) = frame.cursor else panic("there's no cursor")
+  expect highlighted(frame) == ["!"] and rows[y].has('!') and column_of(rows[y], "!") == x
+}
+
+test "a character that breaks a row doesn't part a symbol from its caret" {
+  blank = each("\r", "\x0b", "\x0c", "\u{85}", "\u{2028}", "\u{2029}")
+  text = fenced("valid a", "a{blank}!{blank}b") + fenced("abnf", "a = *(%x00-20 / %x22-FFFF)")
+  expect details(frame_after(text, ""))[2..4] == ["a ! b", "  ^"]
 }
 
 test "keys go to each problem in turn, and round again" {

@@ -1,6 +1,8 @@
+import ./abnf { Expression }
 import ./drafts { fenced }
 import ./model
 import ./report { Verdict }
+import ./spelling { Form, Writer }
 
 fn exported(text: Str) -> Text { markdown(Report.new(text)) }
 
@@ -107,4 +109,55 @@ test "the appendix defines each rule once, and means what the draft means" (
   while not report.is_finished() { report = report.continued() }
   expected: Verdict = if model.is_unchecked(whole, :r0) { :unchecked } else { :passed }
   expect report.verdicts().all(verdict => verdict == expected)
+}
+
+// Returns what's between the slashes at the top of a rule.
+fn alternatives(expression: Expression) -> List<Expression> {
+  if expression is :choice(options) { options } else { [expression] }
+}
+
+type NameNumber = Int where 0 <= it < 5
+type FormNumber = Int where 0 <= it < 3
+
+// A name's definitions with = all have its first form, and those with =/ may repeat any.
+data Mention { name: NameNumber, is_upper_case: Bool, addition: FormNumber? }
+
+test "the appendix has each rule once, with all of its alternatives, however it was written" (
+  forms: [[Form; 3]; 5],
+  mentions: List<Mention>,
+  picks: List<u8>,
+) {
+  var writer = Writer { picks }, definitions = List<Text>()
+  var by_name = Map<NameNumber, List<FormNumber?>>()
+  for mention in mentions.first_items(12) {
+    name = spelling.names[mention.name]
+    written_name = if mention.is_upper_case { name.upper_ascii() } else { copy name }
+    sign = if mention.addition is none { "=" } else { "=/" }
+    definitions.push(
+      writer.definition(written_name, sign, forms[mention.name][mention.addition else 0])
+    )
+    by_name.get_or_insert(mention.name, []).push_unique(mention.addition)
+  }
+
+  text = appendix_rules(writer.draft(definitions))
+  starts = text.lines().filter(line => draft.indentation(line) == 0 and not line.is_empty())
+  expect starts.map(line => abnf.leading_name(line).lower_ascii())
+    == by_name.map((name, _) => spelling.names[name].lower_ascii())
+
+  book = rulebook.read(draft.blocks(fenced("abnf", text)))
+  expect book.errors() == [] and book.rules.size == by_name.size
+  for name, used in by_name {
+    var parts = List<Expression>()
+    for form in used.filter_map(each => each) {
+      parts.push_unique(spelling.meaning(forms[name][form]))
+    }
+
+    if used.has(none) { parts.insert(0, spelling.meaning(forms[name][0])) }
+
+    [only] =
+      book.rules[spelling.names[name].lower_ascii()].definitions else panic("it's listed twice")
+    :readable(reading) = only.body else panic("it can't be read")
+    expect reading.is_addition == not used.has(none)
+    expect alternatives(reading.expression) == parts.flat_map(alternatives)
+  }
 }

@@ -1,6 +1,7 @@
 // Writes the draft for its readers: with a caption on each example, and the grammar in an appendix.
 import ./abnf
 import ./core_rules
+import ./definition { Definition, Reading }
 import ./draft { Problem }
 import ./explain
 import ./outline { Outline }
@@ -13,6 +14,11 @@ data Listing { key: Text, text: Text }
 // Fails with the draft's first error, since the appendix could otherwise miss a rule or misstate
 // one.
 pub fn markdown(report: Report) -> Text fails Problem {
+  claim if report.outline.problems.any(problem => problem.severity is :error) { fails }
+  claim if succeeds {
+    result.contains(grammar_section(listings(report.outline.book)))
+  }
+
   claim terminates
 
   if report.outline.problems.first_where(problem => problem.severity is :error) is some(error) {
@@ -47,7 +53,18 @@ fn caption(report: Report, index: Size) -> Text fails Problem {
   }
 }
 
+// The appendix's heading and its block, which has these rules and nothing else.
+spec fn grammar_section(rules: [Listing]) -> [u8] {
+  "## Appendix: Collected grammar\n\n```abnf\n".bytes
+    + rules.map(listing => listing.text.bytes + "\n".bytes).join("\n".bytes)
+    + "```\n".bytes
+}
+
 fn appendix(outline: Outline) -> Text fails Problem {
+  claim if succeeds {
+    grammar_section(listings(outline.book)).is_prefix_of(result.bytes)
+  }
+
   rules = listings(outline.book).map(listing => "{listing.text}\n").join("\n")
   var text = "## Appendix: Collected grammar\n\n```abnf\n{rules}```\n"
 
@@ -71,21 +88,56 @@ fn listings(book: Rulebook) -> List<Listing> fails Problem {
     every key, _ in book.rules { result.count(listing => listing.key == key) == 1 }
   }
 
+  // Each has its own rule's text.
+  claim if succeeds {
+    every listing in result { states(listing.text, book.rules[listing.key]) }
+  }
+
+  claim succeeds == every _, rule in book.rules { rule.is_clear() }
+
   book.rules.keys().map(key => Listing { key, text: merged(book.rules[key]) })
+}
+
+// Whether the text is the rule's first part as it's written, and then each other part just once, as
+// an alternative on a new line. `are_parts` says that those are all of its definitions.
+spec fn states(text: [u8], rule: Rule) -> Bool {
+  any parts: List<(Definition, Reading)>, indent: Size {
+    rulebook.are_parts(parts, rule.definitions) and joins(text, parts, indent)
+  }
+}
+
+spec fn joins(text: [u8], parts: [(Definition, Reading)], indent: Int) -> Bool {
+  parts.size > 0
+    and text == parts[0].0.text.bytes + parts[1..].flat_map(part => alternative(part, indent))
+}
+
+spec fn alternative(part: (Definition, Reading), indent: Int) -> [u8] {
+  (addition, reading) = part
+  "\n".bytes
+    + repeated_byte(' ', indent)
+    + "/".bytes
+    + addition.text.bytes[min(reading.sign + 2, addition.text.size)..]
 }
 
 // Each =/ becomes one more alternative, lined up under the first sign.
 fn merged(rule: Rule) -> Text fails Problem {
+  claim succeeds == rule.is_clear()
+  claim if succeeds { states(result, rule) }
+
   parts = rule.parts()
   (first, reading) = parts[0]
   column = reading.sign
     - if first.text[..reading.sign].find_last('\n') is some(at) { at + 1 } else { 0 }
 
   var text = copy first.text
-  for (addition, added) in parts[1..] {
+  for index, (addition, added) in parts[1..] {
+    invariant text.bytes
+      == first.text.bytes + parts[1..][..index].flat_map(part => alternative(part, column))
+
     text.add("\n{" ".repeat(column)}/{addition.text[added.sign + "=/".size..]}")
   }
 
+  prove joins(text, parts, column)
   text
 }
 

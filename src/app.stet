@@ -29,6 +29,15 @@ pub fn App.new(name: Str, take stored: Stored) -> App {
 pub fn App.has_unsaved_changes(self) -> Bool { @document.text() != @stored.text }
 
 pub fn App.save(edit self, path: Path, may_overwrite: Bool = false) {
+  // Someone else's changes are overwritten only from the dialog that asks about them.
+  proved require not may_overwrite or @mode is :confirming_overwrite
+
+  // The text counts as saved only once it has been.
+  claim @document.text() == old @document.text()
+  claim @stored.text == old @stored.text or any files.save(_, _, text, _) returned _ {
+    text == @stored.text and text == @document.text()
+  }
+
   @mode = :editing
   stored = files.save(path, @stored.value, @document.text(), may_overwrite) catch e {
     if e.reason is :changed and not may_overwrite {

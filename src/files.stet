@@ -44,6 +44,10 @@ pub fn load(path: Path) -> Stored {
 // Fails with `changed` if someone else has changed the file, unless it may overwrite their work.
 pub fn save(path: Path, stored: Stored, text: Str, may_overwrite: Bool) -> Stored {
   claim if not may_overwrite { io.save never called }
+  claim never uses files except [io.save, Snapshot.replace_if_unchanged]
+  claim if succeeds {
+    io.save returned _ or Snapshot.replace_if_unchanged returned _
+  }
 
   bytes = encode(text, stored.encoding).into_bytes()
   if may_overwrite {
@@ -65,6 +69,8 @@ pub fn export(paths: Paths, text: Str) {
 
 // Keeps unsaved text in a new file beside the draft, and returns that file's path.
 pub fn rescue(path: Path, stored: Stored, text: Str) -> Path {
+  claim never uses files except [io.save_new]
+
   var number = 1
   loop {
     rescued: Path = "{path}.unsaved-{number}"

@@ -1,4 +1,5 @@
 // These tests run the real main on a fake terminal. Time is simulated, so waiting takes no time.
+import file_details
 import sockets { FakeSignals }
 import system { FakeDisk, FakeEnv, FakeLog, FakeStdin, FakeStdout }
 import unix { FakeTerminal }
@@ -66,6 +67,59 @@ test "someone else's change is overwritten only on request" {
   expect file("draft.md") == expected
 }
 
+test "saving on the way out asks about someone else's change too, and doesn't quit" {
+  write("draft.md", "")
+  _ = tasks.all(
+    () => run_with(["mine{quit}", "y", escape, "!{save}", "o", quit]),
+    () => {
+      _ = tasks.sleep(1500ms)
+      write("draft.md", "theirs")
+      _ = tasks.sleep(3s)
+      expect file("draft.md") == "theirs"
+    },
+  )
+
+  expect file("draft.md") == "mine!"
+}
+
+test "typing changes nothing else in a draft, whatever it holds" (text: Text) {
+  contents = "a{text}"
+  write("draft.md", contents)
+  expect run_with(["x{save}{quit}"]) == 0 and file("draft.md") == "x{contents}"
+}
+
+test "a power cut during a save leaves the old text or the new" {
+  io.save("draft.md", "old")
+  changes = each(0..12)
+  _ = tasks.all(
+    () => run_with(["new {save}", "{quit}n"]),
+    () => {
+      _ = tasks.sleep(500ms)
+      Fs.power_loss_after = changes
+    },
+  )
+
+  Fs.restart(each(0..4))
+  is_saved = Stdout.out.contains("Saved.")
+  expect file("draft.md") == "new old" or (file("draft.md") == "old" and not is_saved)
+
+  // The range has to cover the whole of a save.
+  expect (changes > 0 or not is_saved) and (changes < 11 or is_saved)
+}
+
+test "a lost terminal leaves unsaved text in a new file, or prints it if the disk is full" {
+  write("draft.md", "old")
+  is_full = each(false, true)
+  if is_full { Fs.free_bytes = 0 }
+  Stdin.stays_open = false
+  expect run_with(["new "]) == 1 and file("draft.md") == "old"
+  if is_full {
+    expect Stdout.out.ends_with("new old\n") and file("draft.md.unsaved-1") is none
+  } else {
+    expect file("draft.md.unsaved-1") == "new old"
+  }
+}
+
 test "a signal leaves unsaved text in a new file" {
   write("draft.md", "old")
   write("draft.md.unsaved-1", "earlier")
@@ -126,4 +180,11 @@ test "an export that's refused leaves the last one alone" {
   write("draft.export.md", "earlier")
   expect run_with([export, quit]) == 0
   expect file("draft.export.md") == "earlier" and Stdout.out.contains("error on line 3")
+}
+
+test "an export doesn't replace the draft through a link" {
+  write("draft.md", "mine")
+  file_details.make_symlink("draft.md", "draft.export.md")
+  expect run_with([export, quit]) == 0
+  expect file("draft.md") == "mine" and Stdout.out.contains("is the draft itself")
 }

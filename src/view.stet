@@ -33,6 +33,9 @@ pub fn show(edit app: App, paths: Paths) {
 }
 
 fn editing_keys(edit app: App, paths: Paths) {
+  // Only the dialog that asks may quit with unsaved changes.
+  claim before ui.quit() { last App.has_unsaved_changes returned false }
+
   if ui.is_pressed(:function(1), help: "help") { app.mode = :reading_help }
   if ui.is_pressed(:function(2)) { app.document.start_rules() }
   if ui.is_pressed(:function(3)) { app.document.start_example(:valid) }
@@ -113,6 +116,8 @@ fn quit_dialog(edit app: App, paths: Paths) {
 }
 
 fn overwrite_dialog(edit app: App, paths: Paths) {
+  proved require app.mode is :confirming_overwrite
+
   ui.dialog("overwrite", "The file was changed by something else", () => {
     ui.text("Saving will replace those changes with your text.")
     if ui.is_pressed(:char('o'), help: "overwrite") { app.save(paths.draft, may_overwrite: true) }

@@ -82,9 +82,18 @@ fn starting_point(entry: Entry, known: Map<Question, Progress>) -> Progress {
 
 pub fn Report.is_finished(self) -> Bool { not @progress.any(each => each is :waiting(_)) }
 
+// The most attempts that the examples could still need.
+spec fn attempts_left(progress: [Progress]) -> Int {
+  progress.sum(each => if each is :waiting(attempt) { Attempt.all.size - Int(attempt) } else { 0 })
+}
+
 // Does some more checking, which may take seconds.
 pub fn Report.continued(take self) -> Report {
   claim result.text == old @text
+
+  // Each call gets further, so no example is left checking forever.
+  claim (old self).is_finished()
+    or 0 <= attempts_left(result.progress) < attempts_left(old @progress)
   claim terminates
 
   if Attempt.all.first_where(attempt => @progress.has(:waiting(attempt))) is some(attempt) {
@@ -96,10 +105,19 @@ pub fn Report.continued(take self) -> Report {
 
 fn Report.check(edit self, attempt: Attempt, budget: Size) {
   claim @text == old @text
+  claim if budget > 0 and (old @progress).has(:waiting(attempt)) {
+    attempts_left(@progress) < attempts_left(old @progress)
+  }
+
   claim terminates
 
   var spent = 0
   for index in 0..@progress.size {
+    invariant attempts_left(@progress) < attempts_left(old @progress)
+      or (@progress == old @progress
+        and spent == 0
+        and not @progress[..index].has(:waiting(attempt)))
+
     if spent >= budget { break }
     if @progress[index] != :waiting(attempt) { continue }
     question = @outline.entries[index].question else panic("a malformed example doesn't wait")

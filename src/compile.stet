@@ -164,9 +164,7 @@ fn add_each(
   )
 
   var ids = List<Id>()
-  for index, part in parts {
-    invariant grows(old grammar, grammar) and stand_for(book, grammar, ids, parts[..index])
-
+  for part in parts {
     spec before = grammar
     ids.push(add_expression(edit grammar, book, part, source))
     proof rules_stay(book, before, grammar)
@@ -180,12 +178,7 @@ fn add_characters(edit grammar: Grammar, text: Str, case: Case, source: Source) 
     and are_characters(grammar.nodes, old grammar.nodes.size, result, text, case)
 
   var ids = List<Id>()
-  for index, byte in text.bytes {
-    invariant grows(old grammar, grammar)
-      and are_characters(grammar.nodes, old grammar.nodes.size, ids, text.bytes[..index], case)
-
-    ids.push(add(edit grammar, character(byte, case), source))
-  }
+  for byte in text.bytes { ids.push(add(edit grammar, character(byte, case), source)) }
 
   ids
 }

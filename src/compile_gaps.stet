@@ -56,6 +56,8 @@ proof fn route_to_trail(
       }
     } by {
       route_to_trail(book, grammar, part, each, rest)
+
+      // The part's trail is one step short of the expression's.
       trail_grows(book, expression, each)
     }
   } else {

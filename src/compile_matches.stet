@@ -123,8 +123,6 @@ proof fn node_to_written(
     if expression is :literal(text, case) and grammar.nodes[id] is :sequence(_) {
       characters_to_text(grammar.nodes, message, id, text, case, parse, from, to)
     }
-
-    prove written.fits(book, message, expression, :no_parts, from, to)
   } else {
     parts_to_written(book, grammar, message, id, expression, parse, from, to)
   }
@@ -296,7 +294,6 @@ proof fn text_to_characters(
   } else if nodes[id] is :sequence(ids) {
     to = from + count
     text_to_characters(nodes, message, id, text, case, count - 1, from)
-    prove meaning.node_fits(nodes, message, ids[count - 1], :no_parts, to - 1, to)
     one_more_part(nodes, message, id, count - 1, ids[count - 1], from, to - 1, to)
   }
 }

@@ -291,11 +291,7 @@ fn Column.scan(self, nodes: [Node], message: [u32], root: ProofOnly<Id>) -> Set<
 
   var items = Set<Item>()
   code = message.get(@at) else return items
-  for index, expectation in @expected {
-    invariant every done in @expected[..index] {
-      if takes(nodes, message, done.symbol, @at) { has_advanced(nodes, items, done.item) }
-    }
-
+  for expectation in @expected {
     if nodes[expectation.symbol] is :symbol(symbol) and symbol.accepts(code) {
       proof advancing_is_true(nodes, message, expectation.item, expectation.symbol, @at, @at + 1)
       items.add(advanced(nodes, expectation.item))

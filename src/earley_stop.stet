@@ -78,7 +78,6 @@ proof fn foresees(
     if chart[at].items.keys()
           .first_where(each => stands_in(nodes, each, parent, from, part_count(before)))
         is some(item) {
-      prove may_follow(nodes, parent, item.done, node)
       prove is_predicted(nodes, chart[at], item, node)
     }
   }

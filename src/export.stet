@@ -137,6 +137,7 @@ fn merged(rule: Rule) -> Text fails Problem {
     text.add("\n{" ".repeat(column)}/{addition.text[added.sign + "=/".size..]}")
   }
 
+  // These are the parts and the indentation that `states` asks for.
   prove joins(text, parts, column)
   text
 }

@@ -28,11 +28,14 @@
 - Spaces at the end of an example's line are part of it. The fence's indentation isn't.
 - A fence has to start its line, so blocks inside a `>` quotation are prose.
 - A block with no closing fence is an error, and is read as far as its first blank line.
+- A line that's indented further than the rule above it continues that rule, unless it starts with a
+  name and an `=`.
 - A rule may be quoted again if it's the same, apart from spacing and comments.
 - Brackets in a rule nest at most 200 deep, and a value has at most 32 bits.
 - A draft's own rule replaces a core rule of the same name, and `=/` adds to one.
 - An example is also unchecked if it relies on `<prose>` (apart from `0<prose>`), or on a name that
   has only `=/`. That holds even if it would match without that part of the rule.
+- What could come next names a core rule only at its start. For LWSP it lists the characters.
 - A check that takes more than about 130 million steps (a few seconds) is given up, so that it can't
   use all the memory, and its example is unchecked. That allows for about a megabyte of JSON, 5,000
   levels of right recursion, or 700 characters under `a = a a / "x"`.

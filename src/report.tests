@@ -96,3 +96,13 @@ test "the addresses of RFC 3986" {
     + invalid.map(each => fenced("invalid IPv6address", each)).join("")
   expect Report.new(text).verdicts() == List.filled(12, Verdict.passed)
 }
+
+test "a fence that's indented inside an example doesn't cut it short" {
+  example = fenced("valid a", "x\n    ```\n    code\n    ```")
+  expect Report.new(fenced("abnf", `a = "x"`) + example).verdicts() == [:failed]
+}
+
+test "a fence's indentation isn't part of its example, whether it's a tab or spaces" {
+  example = "1. Item\n\n\t```valid a\n    x\n\t```\n"
+  expect Report.new(fenced("abnf", `a = "x"`) + example).verdicts() == [:passed]
+}

@@ -1,3 +1,5 @@
+import ./spelling { Writer }
+
 // Returns each block's kind, its first and last lines, and its text.
 fn outline(text: Str) -> List<(Text, Size, Size, Text)> {
   blocks(text).map(block => {
@@ -30,4 +32,61 @@ test "an unclosed block leaves the rest of the draft alone" {
   text = "```valid a\nx\n\nProse\n```abnf\na\n```\n```abnf\nb"
   expect outline(text) == [("valid", 0, 1, "x"), ("abnf", 4, 6, "a"), ("abnf", 7, 8, "b")]
   expect blocks(text).map(block => block.problem() is none) == [false, true, false]
+}
+
+// Ways to indent by 0, 2, 4 and 8 columns.
+const margins: List<List<Text>> = [[""], ["  "], ["    ", "\t", "  \t"], ["\t\t", "        "]]
+
+// Lines that Markdown takes as the contents of a block whose fence is `marks`.
+fn lookalikes(marks: Str) -> List<Text> {
+  other = if marks.starts_with("~") { "```" } else { "~~~" }
+  [
+    "x",
+    "",
+    " x ",
+    "\tx",
+    "{other}",
+    "{other}abnf",
+    "{marks[1..]}",
+    "    {marks}",
+    "    {marks}abnf",
+    "\t\t{marks}",
+    "- {marks}",
+    "> {marks}",
+    "<!--",
+    "-->",
+  ]
+}
+
+// A block to write. Its numbers pick from the lists above.
+data Plan { margin: u8, marks: u8, is_example: Bool, lines: List<u8> }
+
+// A draft that's being written, and the outline that it should have.
+data Author { writer: Writer, text: Text = "", outline: List<(Text, Size, Size, Text)> = [] }
+
+fn Author.add_block(edit self, plan: Plan) {
+  spellings = margins[plan.margin % margins.size].map(margin => margin[..])
+  marks = ["```", "~~~", "````"][plan.marks % 3]
+  choices = lookalikes(marks)
+  lines = plan.lines.first_items(6).map(pick => choices[pick % choices.size])
+  (kind, words) = if plan.is_example { ("valid", " a") } else { ("abnf", "") }
+
+  first = @text.count("\n")
+  @outline.push((copy kind, first, first + lines.size + 1, lines.join("|")))
+  @text.add("{@writer.one_of(spellings)}{marks}{kind}{words}\n")
+  for line in lines + [copy marks] { @text.add("{@writer.one_of(spellings)}{line}\n") }
+}
+
+test "the blocks are just those that were written, each with all of its lines" (
+  plans: List<Plan>,
+  picks: List<u8>,
+) {
+  var author = Author { writer: Writer { picks } }
+  for plan in plans.first_items(5) {
+    author.text.add(author.writer.one_of(["", "\n", "Prose\n", "```inline``` code\n"]))
+    author.add_block(plan)
+  }
+
+  expect outline(author.text) == author.outline
+  expect blocks(author.text).all(block => block.is_closed)
 }

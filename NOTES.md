@@ -27,6 +27,8 @@
   FILE.unsaved-N, or is printed if that fails.
 - Spaces at the end of an example's line are part of it. The fence's indentation isn't.
 - A fence has to start its line, so blocks inside a `>` quotation are prose.
+- A closing fence may be indented as far as its opening one, or by three spaces. One that's further
+  in is part of the block.
 - A block with no closing fence is an error, and is read as far as its first blank line.
 - A line that's indented further than the rule above it continues that rule, unless it starts with a
   name and an `=`.

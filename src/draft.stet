@@ -12,8 +12,9 @@ pub data Line { start: Place, text: Text }
 
 pub data Block { fence: Fence, first_line: Size, lines: List<Line>, is_closed: Bool }
 
-// `marks` is the run of backticks or tildes, and `words` is what follows it.
-pub data Fence { indent: Size, marks: Text, words: List<Text> }
+// `marks` is the run of backticks or tildes, and `words` is what follows it. What's before it takes
+// `indent` bytes, and is `column` wide.
+pub data Fence { indent: Size, column: Size, marks: Text, words: List<Text> }
 
 pub fn Place.moved_by(self, bytes: Size) -> Place { Place { ..self, offset: @offset + bytes } }
 
@@ -38,6 +39,28 @@ pub fn indentation(line: Str) -> Size { line.size - line.trim_start().size }
 // Unlike `Str.lines`, this keeps a last line that's empty, as the editor does.
 pub fn split_lines(text: Str) -> List<Str> { text.split('\n').map(line => line.trim_suffix("\r")) }
 
+// Markdown has a tab stop at every fourth column.
+fn column_after(column: Size, byte: u8) -> Size {
+  if byte == '\t' { (column / 4 + 1) * 4 } else { column + 1 }
+}
+
+fn width(margin: Str) -> Size {
+  var column: Size = 0
+  for byte in margin.bytes { column = column_after(column, byte) }
+  column
+}
+
+// Returns how many bytes of the line's indentation fit in this many columns.
+fn indentation_within(line: Str, columns: Size) -> Size {
+  var column: Size = 0
+  for at, byte in line.bytes {
+    column = column_after(column, byte)
+    if byte is not ' ' | '\t' or column > columns { return at }
+  }
+
+  line.size
+}
+
 fn read_fence(line: Str) -> Fence? {
   text = line.trim_start()
   if not (text.starts_with("```") or text.starts_with("~~~")) { return none }
@@ -47,24 +70,29 @@ fn read_fence(line: Str) -> Fence? {
   if text[0] == '`' and text[size..].has('`') { return none }
   Fence {
     indent: indentation(line),
+    column: width(line[..indentation(line)]),
     marks: text[..size],
     words: text[size..].words().map(word => copy word),
   }
+}
+
+// Whether the other fence ends this one's block. One that's shorter or further in is part of the
+// block, except that Markdown lets any fence have three spaces.
+fn Fence.is_ended_by(self, other: Fence) -> Bool {
+  other.marks.starts_with(@marks) and other.column <= max(@column, 3)
 }
 
 // A block that's still being typed mustn't swallow the rest of the draft. So if the next fence
 // opens another block, or there's none, this one is unclosed and ends at its first blank line.
 fn read_block(lines: [Str], first_line: Size, take fence: Fence) -> Block {
   rest = lines[first_line + 1..]
-  next = rest.find_where(
-    line => read_fence(line) is some(other) and other.marks.starts_with(fence.marks)
-  )
+  next = rest.find_where(line => read_fence(line) is some(other) and fence.is_ended_by(other))
   is_closed = next is some(at) and read_fence(rest[at]) is some(other) and other.words.is_empty()
 
   var body = List<Line>()
   for index, line in rest[..next else rest.size] {
     if not is_closed and line.is_blank() { break }
-    offset = min(indentation(line), fence.indent)
+    offset = indentation_within(line, fence.column)
     body.push(Line { start: Place { line: first_line + 1 + index, offset }, text: line[offset..] })
   }
 

@@ -161,3 +161,16 @@ test "the appendix has each rule once, with all of its alternatives, however it 
     expect alternatives(reading.expression) == parts.flat_map(alternatives)
   }
 }
+
+test "a rule that's commented out isn't in the appendix, and no example passes by it" {
+  dropped = "<!-- Dropped\n" + fenced("abnf", "a =/ \"y\"\nsecret = \"z\"") + "-->\n"
+  text = fenced("abnf", `a = "x"`) + dropped + fenced("valid a", "y")
+  expect Report.new(text).verdicts() == [:failed]
+  expect appendix_rules(text) == `a = "x"`
+}
+
+test "a comment with no end stops the export, since it would hide the appendix" {
+  text = "<!-- To do\n" + fenced("valid DIGIT", "1")
+  expect exported(text) fails Problem { place: draft.Place { line: 0, offset: 0 }, .. }
+  expect Report.new(text).verdicts() == [:passed]
+}

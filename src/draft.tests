@@ -77,14 +77,25 @@ fn Author.add_block(edit self, plan: Plan) {
   for line in lines + [copy marks] { @text.add("{@writer.one_of(spellings)}{line}\n") }
 }
 
+// What's in a comment adds nothing to the outline.
+fn Author.add_comment(edit self, plan: Plan) {
+  var hidden = Author { writer: @writer }
+  hidden.add_block(plan)
+  @text.add(@writer.one_of(["<!--\n", "  <!-- Dropped\n\n", "<!-- "]))
+  @text.add(hidden.text.replace("-->", "").trim_end())
+  @text.add(@writer.one_of(["\n-->\n", " -->\n", "\n\nEnd --> of it\n"]))
+}
+
+const prose = ["", "\n", "Prose\n", "```inline``` code\n", "<!-- A note -->\n", "Write `<!--`.\n"]
+
 test "the blocks are just those that were written, each with all of its lines" (
-  plans: List<Plan>,
+  plans: List<(Plan, Bool)>,
   picks: List<u8>,
 ) {
   var author = Author { writer: Writer { picks } }
-  for plan in plans.first_items(5) {
-    author.text.add(author.writer.one_of(["", "\n", "Prose\n", "```inline``` code\n"]))
-    author.add_block(plan)
+  for (plan, is_hidden) in plans.first_items(5) {
+    author.text.add(author.writer.one_of(prose))
+    if is_hidden { author.add_comment(plan) } else { author.add_block(plan) }
   }
 
   expect outline(author.text) == author.outline

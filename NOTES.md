@@ -30,6 +30,8 @@
 - A closing fence may be indented as far as its opening one, or by three spaces. One that's further
   in is part of the block.
 - A block with no closing fence is an error, and is read as far as its first blank line.
+- From a line that starts with `<!--` to the next that has `-->`, blocks don't count. A comment with
+  no end is an error, and hides nothing.
 - A line that's indented further than the rule above it continues that rule, unless it starts with a
   name and an `=`.
 - A rule may be quoted again if it's the same, apart from spacing and comments.

@@ -10,6 +10,9 @@ pub type Severity = error | warning
 // A line of a block. `start` is where `text` begins, after the fence's indentation.
 pub data Line { start: Place, text: Text }
 
+// The blocks that a reader of the draft sees, and the problems in the prose between them.
+pub data Draft { blocks: List<Block>, problems: List<Problem> }
+
 pub data Block { fence: Fence, first_line: Size, lines: List<Line>, is_closed: Bool }
 
 // `marks` is the run of backticks or tildes, and `words` is what follows it. What's before it takes
@@ -99,14 +102,22 @@ fn read_block(lines: [Str], first_line: Size, take fence: Fence) -> Block {
   Block { fence, first_line, lines: body, is_closed }
 }
 
-pub fn blocks(text: Str) -> List<Block> {
+pub fn read(text: Str) -> Draft {
   lines = split_lines(text)
-  var found = List<Block>(), at = 0
+  var found = Draft { blocks: [], problems: [] }, at = 0
   while at < lines.size {
     if read_fence(lines[at]) is some(fence) {
       block = read_block(lines, at, fence)
       at = block.last_line()
-      found.push(block)
+      found.blocks.push(block)
+    } else if lines[at].trim_start().starts_with("<!--") {
+      // Like a block, a comment that's still being typed doesn't swallow the rest of the draft.
+      if lines[at..].find_where(line => line.contains("-->")) is some(end) {
+        at += end
+      } else {
+        place = Place { line: at, offset: indentation(lines[at]) }
+        found.problems.push(Problem { place, message: "This comment needs a closing -->." })
+      }
     }
 
     at += 1

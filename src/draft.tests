@@ -2,7 +2,7 @@ import ./spelling { Writer }
 
 // Returns each block's kind, its first and last lines, and its text.
 fn outline(text: Str) -> List<(Text, Size, Size, Text)> {
-  blocks(text).map(block => {
+  read(text).blocks.map(block => {
     (
       block.kind(),
       block.first_line,
@@ -31,7 +31,7 @@ test "a longer or different fence quotes a block" {
 test "an unclosed block leaves the rest of the draft alone" {
   text = "```valid a\nx\n\nProse\n```abnf\na\n```\n```abnf\nb"
   expect outline(text) == [("valid", 0, 1, "x"), ("abnf", 4, 6, "a"), ("abnf", 7, 8, "b")]
-  expect blocks(text).map(block => block.problem() is none) == [false, true, false]
+  expect read(text).blocks.map(block => block.problem() is none) == [false, true, false]
 }
 
 // Ways to indent by 0, 2, 4 and 8 columns.
@@ -99,5 +99,5 @@ test "the blocks are just those that were written, each with all of its lines" (
   }
 
   expect outline(author.text) == author.outline
-  expect blocks(author.text).all(block => block.is_closed)
+  expect read(author.text).blocks.all(block => block.is_closed)
 }

@@ -1,5 +1,5 @@
 fn example(label: Str, body: Str) -> Example {
-  Example.of(draft.blocks("```{label}\n{body}```")[0]) else panic("it isn't an example")
+  Example.of(draft.read("```{label}\n{body}```").blocks[0]) else panic("it isn't an example")
 }
 
 fn message(options: Str, body: Str) -> List<u32> {
@@ -11,7 +11,7 @@ test "a label names a rule" {
   expect example("valid full-date", "").question().rule == "full-date"
   expect example(each("valid", "valid a,b"), "").question() fails Problem { .. }
   expect example("valid a clrf", "").question() fails Problem { .. }
-  expect Example.of(draft.blocks("```json\n```")[0]) is none
+  expect Example.of(draft.read("```json\n```").blocks[0]) is none
 }
 
 test "line endings" {
@@ -80,13 +80,13 @@ test "the message is the whole of the block, and each symbol is found where it's
 
   if not options.has(:crlf) { _ = expected.pop() }
   words = options.map(option => option.name).join(" ")
-  found = Example.of(draft.blocks("{indent}```valid a {words}\n{body}{indent}```")[0])
+  found = Example.of(draft.read("{indent}```valid a {words}\n{body}{indent}```").blocks[0])
     else panic("it isn't an example")
   message = found.question().message
   expect List.filled_by(message.size, index => (message[index], found.place_of(index))) == expected
 }
 
 test "an example with no closing fence isn't checked" {
-  found = Example.of(draft.blocks("```valid a\nx")[0]) else panic("it isn't an example")
+  found = Example.of(draft.read("```valid a\nx").blocks[0]) else panic("it isn't an example")
   expect found.question() fails Problem { .. }
 }

@@ -8,7 +8,7 @@ fn exported(text: Str) -> Text { markdown(Report.new(text)) }
 
 // Returns the rules in the export's last block.
 fn appendix_rules(text: Str) -> Text {
-  block = draft.blocks(exported(text)).last() else panic("there's no appendix")
+  block = draft.read(exported(text)).blocks.last() else panic("there's no appendix")
   block.lines.map(line => line.text).join("\n")
 }
 
@@ -144,7 +144,7 @@ test "the appendix has each rule once, with all of its alternatives, however it 
   expect starts.map(line => abnf.leading_name(line).lower_ascii())
     == by_name.map((name, _) => spelling.names[name].lower_ascii())
 
-  book = rulebook.read(draft.blocks(fenced("abnf", text)))
+  book = rulebook.read(draft.read(fenced("abnf", text)).blocks)
   expect book.errors() == [] and book.rules.size == by_name.size
   for name, used in by_name {
     var parts = List<Expression>()

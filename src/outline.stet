@@ -1,7 +1,7 @@
 // All that can be read from a draft's text without running the parser.
 import ./abnf
 import ./compile
-import ./draft { Block, Problem }
+import ./draft { Block, Draft, Problem }
 import ./example { Example, Question }
 import ./grammar { Grammar }
 import ./rulebook { Rulebook }
@@ -29,18 +29,19 @@ spec fn is_faithful(entry: Entry) -> Bool {
 }
 
 pub fn read(text: Str) -> Outline {
-  claim result.blocks == draft.blocks(text) and identical(result.book, rulebook.read(result.blocks))
+  claim result.blocks == draft.read(text).blocks
+    and identical(result.book, rulebook.read(result.blocks))
 
   // No example is overlooked.
   claim result.entries.map(entry => entry.example)
     == result.blocks.filter_map(block => Example.of(block))
   claim terminates
 
-  blocks = draft.blocks(text)
+  Draft { blocks, problems: in_prose } = draft.read(text)
   book = rulebook.read(blocks)
   grammar = compile.compile(book)
 
-  var entries = List<Entry>(), problems = book.errors() + undefined_names(book, grammar)
+  var entries = List<Entry>(), problems = in_prose + book.errors() + undefined_names(book, grammar)
   for block in blocks {
     if Example.of(block) is some(example) {
       question: Question? = example.question() catch problem {

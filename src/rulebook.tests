@@ -1,6 +1,6 @@
 import ./spelling { Form, Writer }
 
-fn book(rules: Str) -> Rulebook { read(draft.blocks("```abnf\n{rules}\n```")) }
+fn book(rules: Str) -> Rulebook { read(draft.read("```abnf\n{rules}\n```").blocks) }
 
 // Returns the text of each part of each rule.
 fn texts(rules: Str) -> List<List<Text>> {
@@ -45,7 +45,7 @@ test "rules read back as they were meant, however they're written" (
     definitions.push(writer.definition("r{number}", if is_addition { "=/" } else { "=" }, form))
   }
 
-  found = read(draft.blocks(writer.draft(definitions)))
+  found = read(draft.read(writer.draft(definitions)).blocks)
   expect found.errors() == [] and found.rules.size == forms.size
   for number, (form, is_addition) in forms {
     expect found.rules["r{number}"].parts().map(((_, each)) => (each.expression, each.is_addition))

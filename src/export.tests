@@ -174,3 +174,21 @@ test "a comment with no end stops the export, since it would hide the appendix" 
   expect exported(text) fails Problem { place: draft.Place { line: 0, offset: 0 }, .. }
   expect Report.new(text).verdicts() == [:passed]
 }
+
+test "examples that start the items of a list are checked, and captioned in those items" {
+  list = "- ```valid BIT\n  1\n  ```\n10. ```valid BIT\n    2\n    ```\n"
+  expect Report.new(list).verdicts() == [:passed, :failed]
+  expect exported(list).starts_with("""
+    - Valid example of `BIT`:
+
+      ```
+      1
+      ```
+
+    10. Valid example of `BIT`. **Failing:** It's labeled valid, but it stops matching `BIT` at "2".
+
+        ```
+        2
+        ```
+    """)
+}

@@ -34,8 +34,13 @@ test "an unclosed block leaves the rest of the draft alone" {
   expect read(text).blocks.map(block => block.problem() is none) == [false, true, false]
 }
 
-// Ways to indent by 0, 2, 4 and 8 columns.
-const margins: List<List<Text>> = [[""], ["  "], ["    ", "\t", "  \t"], ["\t\t", "        "]]
+// Ways to indent by 0, 2, 4 and 8 columns, and the starts of list items that are as wide.
+const margins: List<(List<Text>, List<Text>)> = [
+  ([""], []),
+  (["  "], ["- ", "* ", "+ "]),
+  (["    ", "\t", "  \t"], ["1.  ", "10) ", "-\t", "  - ", "- * "]),
+  (["\t\t", "        "], ["\t1.\t", "1. - 2. "]),
+]
 
 // Lines that Markdown takes as the contents of a block whose fence is `marks`.
 fn lookalikes(marks: Str) -> List<Text> {
@@ -65,7 +70,9 @@ data Plan { margin: u8, marks: u8, is_example: Bool, lines: List<u8> }
 data Author { writer: Writer, text: Text = "", outline: List<(Text, Size, Size, Text)> = [] }
 
 fn Author.add_block(edit self, plan: Plan) {
-  spellings = margins[plan.margin % margins.size].map(margin => margin[..])
+  (indents, items) = margins[plan.margin % margins.size]
+  spellings = indents.map(indent => indent[..])
+  opening = @writer.one_of(spellings + items.map(item => item[..]))
   marks = ["```", "~~~", "````"][plan.marks % 3]
   choices = lookalikes(marks)
   lines = plan.lines.first_items(6).map(pick => choices[pick % choices.size])
@@ -73,7 +80,7 @@ fn Author.add_block(edit self, plan: Plan) {
 
   first = @text.count("\n")
   @outline.push((copy kind, first, first + lines.size + 1, lines.join("|")))
-  @text.add("{@writer.one_of(spellings)}{marks}{kind}{words}\n")
+  @text.add("{opening}{marks}{kind}{words}\n")
   for line in lines + [copy marks] { @text.add("{@writer.one_of(spellings)}{line}\n") }
 }
 
@@ -81,12 +88,22 @@ fn Author.add_block(edit self, plan: Plan) {
 fn Author.add_comment(edit self, plan: Plan) {
   var hidden = Author { writer: @writer }
   hidden.add_block(plan)
-  @text.add(@writer.one_of(["<!--\n", "  <!-- Dropped\n\n", "<!-- "]))
+  @text.add(@writer.one_of(["<!--\n", "  <!-- Dropped\n\n", "<!-- ", "- <!--\n"]))
   @text.add(hidden.text.replace("-->", "").trim_end())
   @text.add(@writer.one_of(["\n-->\n", " -->\n", "\n\nEnd --> of it\n"]))
 }
 
-const prose = ["", "\n", "Prose\n", "```inline``` code\n", "<!-- A note -->\n", "Write `<!--`.\n"]
+const prose = [
+  "",
+  "\n",
+  "Prose\n",
+  "```inline``` code\n",
+  "<!-- A note -->\n",
+  "Write `<!--`.\n",
+  "-```\n",
+  "1 ~~~\n",
+  "- Item\n",
+]
 
 test "the blocks are just those that were written, each with all of its lines" (
   plans: List<(Plan, Bool)>,

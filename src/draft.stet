@@ -64,33 +64,52 @@ fn indentation_within(line: Str, columns: Size) -> Size {
   line.size
 }
 
-fn read_fence(line: Str) -> Fence? {
-  text = line.trim_start()
+// Returns the size of the list marker that the text starts with, such as - or 10., if it has one.
+fn marker_size(text: Str) -> Size? {
+  digits = text.bytes.find_where(byte => not byte.is_digit()) else text.size
+  signs = if digits == 0 { "-*+" } else { ".)" }
+  [sign, ' ' | '\t', ..] = text.bytes[digits..] else return none
+  if signs.bytes.has(sign) { digits + 1 } else { none }
+}
+
+// Returns where a line of prose starts, after its indentation and any list markers.
+fn content_start(line: Str) -> Size {
+  var start = indentation(line)
+  while marker_size(line[start..]) is some(size) {
+    start += size + indentation(line[start + size..])
+  }
+
+  start
+}
+
+fn read_fence(line: Str, indent: Size) -> Fence? {
+  text = line[indent..]
   if not (text.starts_with("```") or text.starts_with("~~~")) { return none }
   size = text.bytes.find_where(byte => byte != text[0]) else text.size
 
   // More backticks on the line make it inline code.
   if text[0] == '`' and text[size..].has('`') { return none }
   Fence {
-    indent: indentation(line),
-    column: width(line[..indentation(line)]),
+    indent,
+    column: width(line[..indent]),
     marks: text[..size],
     words: text[size..].words().map(word => copy word),
   }
 }
 
-// Whether the other fence ends this one's block. One that's shorter or further in is part of the
-// block, except that Markdown lets any fence have three spaces.
-fn Fence.is_ended_by(self, other: Fence) -> Bool {
-  other.marks.starts_with(@marks) and other.column <= max(@column, 3)
+// Returns the line's fence, if it ends this one's block. One that's shorter or further in is part
+// of the block, except that Markdown lets any fence have three spaces.
+fn Fence.ending(self, line: Str) -> Fence? {
+  other = try read_fence(line, indentation(line))
+  if other.marks.starts_with(@marks) and other.column <= max(@column, 3) { other } else { none }
 }
 
 // A block that's still being typed mustn't swallow the rest of the draft. So if the next fence
 // opens another block, or there's none, this one is unclosed and ends at its first blank line.
 fn read_block(lines: [Str], first_line: Size, take fence: Fence) -> Block {
   rest = lines[first_line + 1..]
-  next = rest.find_where(line => read_fence(line) is some(other) and fence.is_ended_by(other))
-  is_closed = next is some(at) and read_fence(rest[at]) is some(other) and other.words.is_empty()
+  next = rest.find_where(line => fence.ending(line) is not none)
+  is_closed = next is some(at) and fence.ending(rest[at]) is some(other) and other.words.is_empty()
 
   var body = List<Line>()
   for index, line in rest[..next else rest.size] {
@@ -106,16 +125,17 @@ pub fn read(text: Str) -> Draft {
   lines = split_lines(text)
   var found = Draft { blocks: [], problems: [] }, at = 0
   while at < lines.size {
-    if read_fence(lines[at]) is some(fence) {
+    start = content_start(lines[at])
+    if read_fence(lines[at], start) is some(fence) {
       block = read_block(lines, at, fence)
       at = block.last_line()
       found.blocks.push(block)
-    } else if lines[at].trim_start().starts_with("<!--") {
+    } else if lines[at][start..].starts_with("<!--") {
       // Like a block, a comment that's still being typed doesn't swallow the rest of the draft.
       if lines[at..].find_where(line => line.contains("-->")) is some(end) {
         at += end
       } else {
-        place = Place { line: at, offset: indentation(lines[at]) }
+        place = Place { line: at, offset: start }
         found.problems.push(Problem { place, message: "This comment needs a closing -->." })
       }
     }

@@ -32,10 +32,13 @@ fn body(report: Report) -> Text fails Problem {
   var lines = draft.split_lines(report.text.value).map(line => copy line)
   for index, entry in report.outline.entries {
     block = entry.example.block
-    indent: Text = lines[block.first_line][..block.fence.indent]
+
+    // The caption takes the fence's place, after any list marker.
+    margin: Text = lines[block.first_line][..block.fence.indent]
+    fence = " ".repeat(block.fence.column) + block.fence.marks
     follows_text = lines.get(block.first_line - 1) is some(before) and not before.is_blank()
     gap = if follows_text { "\n" } else { "" }
-    lines[block.first_line] = "{gap}{indent}{caption(report, index)}\n\n{indent}{block.fence.marks}"
+    lines[block.first_line] = "{gap}{margin}{caption(report, index)}\n\n{fence}"
   }
 
   lines.join("\n").trim_end()

@@ -26,7 +26,9 @@
 - If a signal or a lost terminal ends the editor, unsaved text goes to a new file,
   FILE.unsaved-N, or is printed if that fails.
 - Spaces at the end of an example's line are part of it. The fence's indentation isn't.
-- A fence has to start its line or a list's item, so blocks inside a `>` quotation are prose.
+- A fence has to start its line or a list's item. Rules and examples inside a `>` quotation are
+  prose, and get a warning. So does a block whose second word is a label or a rule's name, as in
+  `http valid request` or `vaild request`.
 - A closing fence may be indented as far as its opening one, or by three spaces. One that's further
   in is part of the block.
 - A block with no closing fence is an error, and is read as far as its first blank line.

@@ -10,8 +10,9 @@ pub type Severity = error | warning
 // A line of a block. `start` is where `text` begins, after the fence's indentation.
 pub data Line { start: Place, text: Text }
 
-// The blocks that a reader of the draft sees, and the problems in the prose between them.
-pub data Draft { blocks: List<Block>, problems: List<Problem> }
+// The blocks that a reader of the draft sees, and the problems in the prose between them. A
+// quotation is prose, so its fences make no blocks, and are only listed in `quoted`.
+pub data Draft { blocks: List<Block>, quoted: List<(Place, Fence)>, problems: List<Problem> }
 
 pub data Block { fence: Fence, first_line: Size, lines: List<Line>, is_closed: Bool }
 
@@ -28,9 +29,11 @@ pub fn Block.last_line(self) -> Size {
 }
 
 // The first word after the fence, in lower case.
-pub fn Block.kind(self) -> Text {
-  if @fence.words.first() is some(word) { word.lower_ascii() } else { "" }
+pub fn Fence.kind(self) -> Text {
+  if @words.first() is some(word) { word.lower_ascii() } else { "" }
 }
+
+pub fn Block.kind(self) -> Text { @fence.kind() }
 
 pub fn Block.problem(self) -> Problem? {
   if @is_closed { return none }
@@ -64,15 +67,16 @@ fn indentation_within(line: Str, columns: Size) -> Size {
   line.size
 }
 
-// Returns the size of the list marker that the text starts with, such as - or 10., if it has one.
+// If the text starts with a quotation's > or a list's marker, such as - or 10., returns its size.
 fn marker_size(text: Str) -> Size? {
+  if text.starts_with(">") { return 1 }
   digits = text.bytes.find_where(byte => not byte.is_digit()) else text.size
   signs = if digits == 0 { "-*+" } else { ".)" }
   [sign, ' ' | '\t', ..] = text.bytes[digits..] else return none
   if signs.bytes.has(sign) { digits + 1 } else { none }
 }
 
-// Returns where a line of prose starts, after its indentation and any list markers.
+// Returns where a line of prose starts, after its indentation and any markers.
 fn content_start(line: Str) -> Size {
   var start = indentation(line)
   while marker_size(line[start..]) is some(size) {
@@ -123,10 +127,13 @@ fn read_block(lines: [Str], first_line: Size, take fence: Fence) -> Block {
 
 pub fn read(text: Str) -> Draft {
   lines = split_lines(text)
-  var found = Draft { blocks: [], problems: [] }, at = 0
+  var found = Draft { blocks: [], quoted: [], problems: [] }, at = 0
   while at < lines.size {
     start = content_start(lines[at])
-    if read_fence(lines[at], start) is some(fence) {
+    place = Place { line: at, offset: start }
+    if lines[at][..start].has('>') {
+      if read_fence(lines[at], start) is some(fence) { found.quoted.push((place, fence)) }
+    } else if read_fence(lines[at], start) is some(fence) {
       block = read_block(lines, at, fence)
       at = block.last_line()
       found.blocks.push(block)
@@ -135,7 +142,6 @@ pub fn read(text: Str) -> Draft {
       if lines[at..].find_where(line => line.contains("-->")) is some(end) {
         at += end
       } else {
-        place = Place { line: at, offset: start }
         found.problems.push(Problem { place, message: "This comment needs a closing -->." })
       }
     }

@@ -1,8 +1,8 @@
 // All that can be read from a draft's text without running the parser.
 import ./abnf
 import ./compile
-import ./draft { Block, Draft, Problem }
-import ./example { Example, Question }
+import ./draft { Block, Draft, Fence, Place, Problem }
+import ./example { Example, Label, Question }
 import ./grammar { Grammar }
 import ./rulebook { Rulebook }
 
@@ -37,7 +37,7 @@ pub fn read(text: Str) -> Outline {
     == result.blocks.filter_map(block => Example.of(block))
   claim terminates
 
-  Draft { blocks, problems: in_prose } = draft.read(text)
+  Draft { blocks, quoted, problems: in_prose } = draft.read(text)
   book = rulebook.read(blocks)
   grammar = compile.compile(book)
 
@@ -50,11 +50,12 @@ pub fn read(text: Str) -> Outline {
       }
 
       entries.push(Entry { example, question })
-    } else if (block.problem() else misspelled_label(block, book)) is some(problem) {
+    } else if (block.problem() else mistaken_label(block, grammar)) is some(problem) {
       problems.push(problem)
     }
   }
 
+  problems.append(quoted.filter_map(((place, fence)) => quoted_block(place, fence)))
   problems.sort_by(problem => problem.place.line)
   Outline { blocks, book, grammar, entries, problems }
 }
@@ -92,13 +93,29 @@ fn undefined_names(book: Rulebook, grammar: Grammar) -> List<Problem> {
   problems
 }
 
-// Without this, a slip such as "vaild" would quietly turn an example into plain code.
-fn misspelled_label(block: Block, book: Rulebook) -> Problem? {
-  name = try block.fence.words.get(1)
-  if block.kind() == "abnf" or not book.rules.has(abnf.key(name)) { return none }
+fn is_label(word: Str) -> Bool { Label.from_name(word.lower_ascii()) is not none }
+
+// Without this, a slip such as "vaild" or "http valid" would quietly turn an example into plain
+// code.
+fn mistaken_label(block: Block, grammar: Grammar) -> Problem? {
+  second = try block.fence.words.get(1)
+  message = if is_label(second) {
+    "To have this checked, put `{second}` right after the fence."
+  } else if block.kind() != "abnf" and grammar.roots.has(abnf.key(second)) {
+    "To have this checked against `{second}`, label it as valid or invalid."
+  } else {
+    return none
+  }
+
+  Problem { place: block.start(), message, severity: :warning }
+}
+
+// This is only a warning, since a draft may quote another document.
+fn quoted_block(place: Place, fence: Fence) -> Problem? {
+  if fence.kind() != "abnf" and not is_label(fence.kind()) { return none }
   Problem {
-    place: block.start(),
-    message: "To have this checked against `{name}`, label it as valid or invalid.",
+    place,
+    message: "This block is in a quotation, so it isn't checked, and no rule in it counts.",
     severity: :warning,
   }
 }

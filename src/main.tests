@@ -67,6 +67,24 @@ test "someone else's change is overwritten only on request" {
   expect file("draft.md") == expected
 }
 
+// Returns what's in the file after these keys, if someone else wrote to it before they were typed.
+fn after_their_change(keys: Str) -> Text? {
+  write("draft.md", "")
+  _ = tasks.all(
+    () => run_with(["mine", keys, escape, "{quit}n"]),
+    () => {
+      _ = tasks.sleep(1500ms)
+      write("draft.md", "theirs")
+    },
+  )
+
+  file("draft.md")
+}
+
+test "typing on after a save doesn't answer the question about someone else's change" {
+  expect after_their_change("{save} and so on") == "theirs"
+}
+
 test "saving on the way out asks about someone else's change too, and doesn't quit" {
   write("draft.md", "")
   _ = tasks.all(

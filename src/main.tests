@@ -5,7 +5,7 @@ import system { FakeDisk, FakeEnv, FakeLog, FakeStdin, FakeStdout }
 import unix { FakeTerminal }
 import extra/tui
 import ./drafts { fenced }
-import ./keys { backspace, ctrl_c, down, end, escape, export, quit, save }
+import ./keys { backspace, ctrl_c, down, end, escape, export, paste, quit, save }
 
 with Env = FakeEnv { vars: Map(), arguments: ["draft.md"] },
   Fs, Disk, FileInfo, FileControl = FakeDisk.new(),
@@ -83,6 +83,12 @@ fn after_their_change(keys: Str) -> Text? {
 
 test "typing on after a save doesn't answer the question about someone else's change" {
   expect after_their_change("{save} and so on") == "theirs"
+}
+
+test "no key that's used in writing overwrites someone else's change" {
+  typing = List.filled_by(95, index => "{Char(u8(32 + index))}")
+  key = each(typing + ["é", "\r", "\t", backspace, down, end, save, paste])
+  expect after_their_change("{save}{key}{key}") == "theirs"
 }
 
 test "saving on the way out asks about someone else's change too, and doesn't quit" {

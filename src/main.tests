@@ -5,7 +5,7 @@ import system { FakeDisk, FakeEnv, FakeLog, FakeStdin, FakeStdout }
 import unix { FakeTerminal }
 import extra/tui
 import ./drafts { fenced }
-import ./keys { backspace, ctrl_c, down, end, escape, export, paste, quit, save }
+import ./keys { backspace, ctrl_c, down, end, escape, export, overwrite, paste, quit, save }
 
 with Env = FakeEnv { vars: Map(), arguments: ["draft.md"] },
   Fs, Disk, FileInfo, FileControl = FakeDisk.new(),
@@ -54,7 +54,7 @@ test "a save that fails says so, and doesn't quit" {
 }
 
 test "someone else's change is overwritten only on request" {
-  (answer, expected) = each(("o", "mine"), (escape, "theirs"))
+  (answer, expected) = each((overwrite, "mine"), (escape, "theirs"))
   write("draft.md", "")
   _ = tasks.all(
     () => run_with(["mine", save, answer, "{quit}n"]),
@@ -94,7 +94,7 @@ test "no key that's used in writing overwrites someone else's change" {
 test "saving on the way out asks about someone else's change too, and doesn't quit" {
   write("draft.md", "")
   _ = tasks.all(
-    () => run_with(["mine{quit}", "y", escape, "!{save}", "o", quit]),
+    () => run_with(["mine{quit}", "y", escape, "!{save}", overwrite, quit]),
     () => {
       _ = tasks.sleep(1500ms)
       write("draft.md", "theirs")

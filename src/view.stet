@@ -120,7 +120,12 @@ fn overwrite_dialog(edit app: App, paths: Paths) {
 
   ui.dialog("overwrite", "The file was changed by something else", () => {
     ui.text("Saving will replace those changes with your text.")
-    if ui.is_pressed(:char('o'), help: "overwrite") { app.save(paths.draft, may_overwrite: true) }
+
+    // This dialog comes as a surprise, so no key of someone who's still typing may answer it.
+    if ui.is_pressed(:char('o'), mods: :ctrl, help: "overwrite") {
+      app.save(paths.draft, may_overwrite: true)
+    }
+
     if is_canceled() { app.mode = :editing }
     ui.key_help()
   })

@@ -228,3 +228,10 @@ test "any keys on any screen leave the verdicts as a fresh check would" (
     expect app.document.report.verdicts() == report.Report.new(app.document.text()).verdicts()
   }
 }
+
+test "an export that comes before a check has finished doesn't call a failing example unchecked" {
+  text = fenced("valid a", "x".repeat(150) + "y") + fenced("abnf", `a = a a / "x"`)
+  screen = frame_after(text, keys.export).text()
+  expect screen.contains("… 1 checking") and not Fs.files.has("draft.export.md")
+  expect screen.contains("Not exported: some examples are still being checked.")
+}

@@ -15,6 +15,12 @@ data Listing { key: Text, text: Text }
 // one.
 pub fn markdown(report: Report) -> Text fails Problem {
   claim if report.outline.problems.any(problem => problem.severity is :error) { fails }
+
+  // Every example has its final verdict, so what readers are told doesn't depend on timing.
+  claim if succeeds {
+    every each in report.progress { each is not :waiting(_) }
+  }
+
   claim if succeeds {
     result.contains(grammar_section(listings(report.outline.book)))
   }

@@ -46,5 +46,6 @@
 - A check that takes more than about 130 million steps (a few seconds) is given up, so that it can't
   use all the memory, and its example is unchecked. That allows for about a megabyte of JSON, 5,000
   levels of right recursion, or 700 characters under `a = a a / "x"`.
+- The export is refused while any example is still being checked.
 - The export replaces the last one without asking. It names the core rules that the draft uses, and
   the rules that it leaves undefined, below the appendix's rules.

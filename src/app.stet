@@ -2,7 +2,7 @@
 import io
 import ./attention
 import ./document { Document }
-import ./draft { Place }
+import ./draft { Place, Problem }
 import ./export
 import ./files { Paths, Stored }
 
@@ -55,9 +55,16 @@ pub fn App.save(edit self, path: Path, may_overwrite: Bool = false) {
 
 // Exports the text as it is now, whether or not it's saved.
 pub fn App.export(edit self, paths: Paths) {
-  text = export.markdown(@document.report.value) catch problem {
-    @document.go_to(problem.place)
-    @notice = :failure("Not exported: mend the error on line {problem.place.line + 1} first.")
+  text = export.markdown(@document.report.value) catch e {
+    match e {
+      Problem(problem) => {
+        @document.go_to(problem.place)
+        @notice = :failure("Not exported: mend the error on line {problem.place.line + 1} first.")
+      }
+      export.StillChecking(_) =>
+        @notice = :failure("Not exported: some examples are still being checked. Try again soon.")
+    }
+
     return
   }
 

@@ -11,9 +11,11 @@ import ./rulebook { Rule, Rulebook }
 // One rule as the appendix prints it.
 data Listing { key: Text, text: Text }
 
+pub data StillChecking {}
+
 // Fails with the draft's first error, since the appendix could otherwise miss a rule or misstate
 // one.
-pub fn markdown(report: Report) -> Text fails Problem {
+pub fn markdown(report: Report) -> Text fails Problem | StillChecking {
   claim if report.outline.problems.any(problem => problem.severity is :error) { fails }
 
   // Every example has its final verdict, so what readers are told doesn't depend on timing.
@@ -31,6 +33,7 @@ pub fn markdown(report: Report) -> Text fails Problem {
     fail error
   }
 
+  if not report.is_finished() { fail StillChecking {} }
   "{body(report)}\n\n{appendix(report.outline.value)}"
 }
 
@@ -58,7 +61,8 @@ fn caption(report: Report, index: Size) -> Text fails Problem {
   match report.verdict(index) {
     :passed => "{title}:"
     :failed => "{title}. **Failing:** {explain.summary(report, index)}"
-    :unchecked | :checking => "{title}. **Unchecked:** {explain.summary(report, index)}"
+    :unchecked => "{title}. **Unchecked:** {explain.summary(report, index)}"
+    :checking => panic("only a finished report is exported")
   }
 }
 

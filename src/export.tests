@@ -192,3 +192,13 @@ test "examples that start the items of a list are checked, and captioned in thos
         ```
     """)
 }
+
+test "the names in an addition to another document's rule are noted like any others" {
+  text = fenced("abnf", `capability =/ "SIZE=" 1*DIGIT unit`)
+  expect exported(text).ends_with("""
+    These rules are defined in RFC 5234, Appendix B: DIGIT.
+
+    These rules aren't defined in this document: capability, unit.
+
+    """)
+}

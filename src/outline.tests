@@ -33,3 +33,11 @@ test "an example whose label is misspelled or out of place has a warning" {
   found = read("```{start} {each("a", "BIT")}\n1\n```\n```abnf\na = BIT\n```\n```c main.c\n```\n")
   expect found.problems.map(problem => (problem.place.line, problem.severity)) == [(0, :warning)]
 }
+
+test "an undefined name has its warning at the definition that uses it" {
+  problems = read("```abnf\na = BIT\n\na =/ typo\nelsewhere =/ slip\n```").problems
+  expect problems.map(problem => (problem.place.line, problem.message)) == [
+    (3, "`a` uses `typo`, which isn't defined."),
+    (4, "`elsewhere` uses `slip`, which isn't defined."),
+  ]
+}

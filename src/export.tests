@@ -202,3 +202,46 @@ test "the names in an addition to another document's rule are noted like any oth
 
     """)
 }
+
+// Returns the names that the export lists after these words, in lower case.
+fn noted(export: Str, words: Str) -> Set<Text> {
+  rest = export.cut_text(words).1 else return Set()
+  Set.of(rest.cut('.').0.split_text(", ").map(name => name.lower_ascii()))
+}
+
+fn names_in(form: Form) -> List<Text> {
+  match form {
+    :name(pick) => [spelling.names[pick % spelling.names.size].lower_ascii()]
+    :sequence(first, second, rest) | :choice(first, second, rest) =>
+      ([first, second] + rest).flat_map(names_in)
+    :repeat(part, _, _) => names_in(part)
+    else => []
+  }
+}
+
+test "each name in the rules is defined there, or noted as a core rule or as undefined" (
+  forms: [[Form; 3]; 5],
+  mentions: List<Mention>,
+) {
+  var writer = Writer { picks: [] }, definitions = List<Text>()
+  var heads = Set<Text>(), used = Set<Text>(), defined = Set<Text>()
+  for mention in mentions.first_items(6) {
+    name = spelling.names[mention.name].lower_ascii()
+    form = forms[mention.name][mention.addition else 0]
+    definitions.push(
+      writer.definition(name, if mention.addition is none { "=" } else { "=/" }, form)
+    )
+    heads.add(name)
+    used.extend(names_in(form))
+    if mention.addition is none { defined.add(name) }
+  }
+
+  report = Report.new(writer.draft(definitions))
+  text = markdown(report)
+  (core, missing) = (Set.of<Text>(["digit"]), heads.union(used).difference(defined))
+  expect noted(text, "Appendix B: ") == missing.intersection(core)
+  expect noted(text, "in this document: ") == missing.difference(core)
+
+  warned = report.outline.problems.filter_map(problem => problem.message.split('`').get(3))
+  expect Set.of(warned.map(name => name.lower_ascii())) == used.difference(heads).difference(core)
+}

@@ -32,6 +32,16 @@ pub spec fn has_name(expression: Expression) -> Bool {
   }
 }
 
+// Returns the names that it refers to, as they're written.
+pub fn names(expression: Expression) -> List<Text> {
+  match expression {
+    :name(name) => [name]
+    :sequence(parts) | :choice(parts) => parts.flat_map(part => names(part))
+    :repeat(part, _) => names(part)
+    else => []
+  }
+}
+
 pub type Case = any_case | exact_case
 
 // `most` is none if there's no limit.

@@ -16,6 +16,12 @@ pub type Body = readable(Reading) | unreadable(Problem)
 // An addition has =/ in place of =. `sign` is where that starts in the definition's text.
 pub data Reading { is_addition: Bool, sign: Size, expression: Expression }
 
+pub fn Definition.is_addition(self) -> Bool { @body is :readable(reading) and reading.is_addition }
+
+pub fn Definition.used_names(self) -> List<Text> {
+  if @body is :readable(reading) { abnf.names(reading.expression) } else { [] }
+}
+
 // Returns the block's definitions, and a problem for each line that's part of none.
 pub fn read_all(block: Block) -> (List<Definition>, List<Problem>) {
   var groups = List<List<Line>>(), problems = List<Problem>()

@@ -4,7 +4,6 @@ import ./core_rules
 import ./definition { Definition, Reading }
 import ./draft { Problem }
 import ./explain
-import ./outline { Outline }
 import ./report { Report }
 import ./rulebook { Rule, Rulebook }
 
@@ -34,7 +33,7 @@ pub fn markdown(report: Report) -> Text fails Problem | StillChecking {
   }
 
   if not report.is_finished() { fail StillChecking {} }
-  "{body(report)}\n\n{appendix(report.outline.value)}"
+  "{body(report)}\n\n{appendix(report.outline.book)}"
 }
 
 fn body(report: Report) -> Text fails Problem {
@@ -73,20 +72,19 @@ spec fn grammar_section(rules: [Listing]) -> [u8] {
     + "```\n".bytes
 }
 
-fn appendix(outline: Outline) -> Text fails Problem {
-  claim if succeeds {
-    grammar_section(listings(outline.book)).is_prefix_of(result.bytes)
-  }
+fn appendix(book: Rulebook) -> Text fails Problem {
+  claim if succeeds { grammar_section(listings(book)).is_prefix_of(result.bytes) }
 
-  rules = listings(outline.book).map(listing => "{listing.text}\n").join("\n")
+  rules = listings(book).map(listing => "{listing.text}\n").join("\n")
   var text = "## Appendix: Collected grammar\n\n```abnf\n{rules}```\n"
 
-  core = used_core_rules(outline)
+  outside = outside_names(book)
+  core = core_rules.all.filter_map((key, rule) => if outside.has(key) { rule.name } else { none })
   if not core.is_empty() {
     text.add("\nThese rules are defined in RFC 5234, Appendix B: {core.join(", ")}.\n")
   }
 
-  undefined = undefined_names(outline)
+  undefined = outside.filter_map((key, name) => if core_rules.all.has(key) { none } else { name })
   if not undefined.is_empty() {
     text.add("\nThese rules aren't defined in this document: {undefined.join(", ")}.\n")
   }
@@ -155,22 +153,19 @@ fn merged(rule: Rule) -> Text fails Problem {
   text
 }
 
-// The grammar has every core rule, but only the draft's own uses count.
-fn used_core_rules(outline: Outline) -> List<Text> {
-  used = outline.grammar.sources.filter_map(source => {
-    if outline.book.rules.has(abnf.key(source.rule)) { source.core_rule } else { none }
-  })
-
-  core_rules.all.map((_, rule) => rule.name).filter(name => used.has(name))
-}
-
-fn undefined_names(outline: Outline) -> List<Text> {
+// Returns the names in the rules that the draft doesn't define with =, by their `abnf.key`.
+fn outside_names(book: Rulebook) -> Map<Text, Text> {
   var names = Map<Text, Text>()
-  for node in outline.grammar.nodes {
-    if node is :gap(:undefined(name) | :incomplete(name)) {
+  for _, rule in book.rules {
+    for name in rule.definitions.flat_map(each => [each.name] + each.used_names()) {
       _ = names.get_or_insert(abnf.key(name), name)
     }
   }
 
-  names.values()
+  names.retain((key, _) => {
+    rule = book.rules.get(key) else return true
+    rule.definitions.all(each => each.is_addition())
+  })
+
+  names
 }

@@ -79,15 +79,17 @@ pub fn Outline.problem_at(self, line: Size) -> read Problem? {
 // These are only warnings, since a draft may take rules from another document.
 fn undefined_names(book: Rulebook, grammar: Grammar) -> List<Problem> {
   var problems = List<Problem>(), reported = Set<(Text, Text)>()
-  for id, node in grammar.nodes {
-    :gap(:undefined(name)) = node else continue
-    user = grammar.sources[id].rule
-    if not reported.add((user, abnf.key(name))) { continue }
-    problems.push(Problem {
-      place: book.rules[abnf.key(user)].definitions[0].place,
-      message: "`{user}` uses `{name}`, which isn't defined.",
-      severity: :warning,
-    })
+  for key, rule in book.rules {
+    for each in rule.definitions {
+      for name in each.used_names() {
+        if grammar.roots.has(abnf.key(name)) or not reported.add((key, abnf.key(name))) { continue }
+        problems.push(Problem {
+          place: each.place,
+          message: "`{rule.name()}` uses `{name}`, which isn't defined.",
+          severity: :warning,
+        })
+      }
+    }
   }
 
   problems

@@ -155,6 +155,16 @@ test "a signal leaves unsaved text in a new file" {
   expect file("draft.md.unsaved-2") == "new old"
 }
 
+test "unsaved text is rescued to a file that's as private as the draft" {
+  mode = each(0o600, 0o640, 0o400, 0o664)
+  write("draft.md", "old")
+  file_details.chmod("draft.md", mode)
+  Signals.after(2s, :term)
+  _ = run_with(["new "])
+  expect file("draft.md.unsaved-1") == "new old"
+  expect file_details.metadata("draft.md.unsaved-1", follow: false)?.mode == mode
+}
+
 test "a file that isn't UTF-8 is refused" {
   Fs.files["draft.md"] = [0xff]
   expect main() == 1 and Log.lines.any(line => line.contains("UTF-8"))

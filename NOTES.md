@@ -25,7 +25,7 @@
 - The draft has to be UTF-8. It keeps its line endings and its byte order mark.
 - If something else has changed the file, a save asks first, and only Ctrl-O says yes.
 - If a signal or a lost terminal ends the editor, unsaved text goes to a new file,
-  FILE.unsaved-N, or is printed if that fails.
+  FILE.unsaved-N, with the draft's permissions, or is printed if that fails.
 - Spaces at the end of an example's line are part of it. The fence's indentation isn't.
 - A fence has to start its line or a list's item. Rules and examples inside a `>` quotation are
   prose, and get a warning. So does a block whose second word is a label or a rule's name, as in

@@ -69,18 +69,44 @@ pub fn export(paths: Paths, text: Str) {
 
 // Keeps unsaved text in a new file beside the draft, and returns that file's path.
 pub fn rescue(path: Path, stored: Stored, text: Str) -> Path {
-  claim never uses files except [io.save_new]
+  claim never uses files except [save_beside]
 
   var number = 1
   loop {
     rescued: Path = "{path}.unsaved-{number}"
-    io.save_new(rescued, encode(text, stored.encoding)) catch io.Error { reason: :exists, .. } {
+    save_beside(
+      path,
+      rescued,
+      encode(text, stored.encoding),
+    ) catch io.Error { reason: :exists, .. } {
       number += 1
       continue
     }
 
     return rescued
   }
+}
+
+// Writes a new file that has the draft's permissions.
+fn save_beside(draft: Path, path: Path, contents: Str) {
+  // It touches no file but the one that it creates.
+  claim never uses files except [
+    io.create_new,
+    io.File.add,
+    io.File.sync,
+    io.sync_parent,
+    io.remove,
+  ]
+  claim before io.remove(removed, _) { io.create_new(path: removed) returned _ }
+
+  file = io.create_new(path, replacing: draft)
+  file.add(contents) catch e {
+    io.remove(path)
+    fail e
+  }
+
+  file.sync()
+  io.sync_parent(path)
 }
 
 test "a file that isn't edited is saved byte for byte" (pieces: List<u8>) {

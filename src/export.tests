@@ -245,3 +245,7 @@ test "each name in the rules is defined there, or noted as a core rule or as und
   warned = report.outline.problems.filter_map(problem => problem.message.split('`').get(3))
   expect Set.of(warned.map(name => name.lower_ascii())) == used.difference(heads).difference(core)
 }
+
+test "a caption shows the backslash that an example stops at" {
+  expect exported(fenced("valid DIGIT", "\\")).contains(`at "\\".`)
+}

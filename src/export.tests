@@ -249,3 +249,31 @@ test "each name in the rules is defined there, or noted as a core rule or as und
 test "a caption shows the backslash that an example stops at" {
   expect exported(fenced("valid DIGIT", "\\")).contains(`at "\\".`)
 }
+
+// Returns a sentence as Markdown shows it, where a backslash outside code escapes punctuation.
+fn unescaped(sentence: Str) -> Text {
+  var shown = "", is_code = false, is_escaped = false
+  for char in sentence.chars {
+    if char == '\\' and not is_code and not is_escaped {
+      is_escaped = true
+      continue
+    }
+
+    if char == '`' and not is_escaped { is_code = not is_code }
+    shown.push_char(char)
+    is_escaped = false
+  }
+
+  shown
+}
+
+test "a caption says what the editor says, whatever character it has to name" {
+  char = Char(u8(each(0x20..0x7f)))
+  text = each(
+    fenced("valid CTL", "{char}"),
+    fenced("valid a", "") + fenced("abnf", "a = <\"{if char == '>' { '<' } else { char }}\">"),
+  )
+
+  report = Report.new(text)
+  expect unescaped(markdown(report).lines()[0]).ends_with(explain.summary(report, 0))
+}

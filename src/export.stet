@@ -59,7 +59,8 @@ fn caption(report: Report, index: Size) -> Text fails Problem {
   title = "{label} example of `{example.rule()}`{notes}"
   match report.verdict(index) {
     :passed => "{title}:"
-    :failed => "{title}. **Failing:** {explain.summary(report, index)}"
+    // The symbol at a stop is in plain quotes, where Markdown would take a backslash as an escape.
+    :failed => "{title}. **Failing:** {explain.summary(report, index).replace(`\`, `\\`)}"
     :unchecked => "{title}. **Unchecked:** {explain.summary(report, index)}"
     :checking => panic("only a finished report is exported")
   }

@@ -5,7 +5,7 @@ import system { FakeDisk, FakeEnv, FakeLog, FakeStdin, FakeStdout }
 import unix { FakeTerminal }
 import extra/tui
 import ./drafts { fenced }
-import ./keys { backspace, ctrl_c, down, end, escape, export, overwrite, paste, quit, save }
+import ./keys { backspace, ctrl_c, down, end, escape, export, overwrite, paste, pasted, quit, save }
 
 with Env = FakeEnv { vars: Map(), arguments: ["draft.md"] },
   Fs, Disk, FileInfo, FileControl = FakeDisk.new(),
@@ -43,6 +43,28 @@ test "quitting asks about unsaved changes" {
   write("draft.md", "")
   expect run_with(["a{key}", escape, "b{key}", answer]) == 0
   expect file("draft.md") == expected
+}
+
+// Returns the screen as it is now.
+fn screen() -> Text {
+  var pane = tui.Pane.new(80, 24, 0)
+  _ = pane.push(Stdout.out)
+  pane.frame(0).text()
+}
+
+test "typing on after Ctrl-C doesn't answer the question about quitting" {
+  write("draft.md", "Old.")
+  _ = tasks.all(
+    () => run_with(["Work {ctrl_c} and yes, no\r{pasted("n")}", escape, "{save}{quit}"]),
+    () => {
+      _ = tasks.sleep(1500ms)
+      expect screen().contains("Save your changes") and file("draft.md") == "Old."
+      _ = tasks.sleep(1s)
+      expect screen().starts_with(" draft.md (unsaved)\n  1   Work Old.\n")
+    },
+  )
+
+  expect file("draft.md") == "Work Old."
 }
 
 test "a save that fails says so, and doesn't quit" {
@@ -175,13 +197,6 @@ test "it says so if there's no terminal" {
   expect main() == 1 and Log.lines.any(line => line.contains("can't use the terminal"))
 }
 
-// Returns the first row of the screen, as it is now.
-fn title_bar() -> Text {
-  var pane = tui.Pane.new(80, 24, 0)
-  _ = pane.push(Stdout.out)
-  copy pane.frame(0).text().lines()[0]
-}
-
 test "slow checks finish by themselves, and keys that come meanwhile replace them" {
   write("draft.md", fenced("valid a", "x".repeat(150)) + fenced("abnf", `a = a a / "x"`))
   (keys, expected) =
@@ -190,7 +205,7 @@ test "slow checks finish by themselves, and keys that come meanwhile replace the
   _ = tasks.all(
     () => {
       _ = tasks.sleep(1500ms)
-      seen = title_bar()
+      seen = screen().lines()[0]
     },
     () => run_with(["{down}{end}x{keys}", "{quit}n"]),
   )

@@ -11,6 +11,11 @@ import ./report { Verdict }
 import ./text_view
 
 pub fn show(edit app: App, paths: Paths) {
+  // Whatever has the keyboard, it takes a Ctrl key to end the editor, so typing can't.
+  claim before ui.quit() {
+    last ui.is_pressed(_, mods, _) returned true and mods is :ctrl
+  }
+
   ui.intercept_keys(_ => {
     app.notice = none
     false

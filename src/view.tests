@@ -1,6 +1,7 @@
 // A Session runs the view with no terminal.
 import system { FakeDisk }
 import unicode
+import ./app { Mode }
 import ./drafts { fenced }
 import ./files
 import ./keys {
@@ -173,6 +174,29 @@ test "a draft is written from nothing with the keys that start blocks" {
 test "the help fits a standard terminal, and takes the keys until it's closed" {
   expect frame_after("", f1).text().contains("and not characters.")
   expect frame_after("", "{f1}lost{f1}kept").text().contains("  1   kept\n")
+}
+
+test "no key that's used in writing, and no paste, answers a question or ends the editor" {
+  key = each(keys.writing())
+  (opening, mode) = each(
+    ("", Mode.editing),
+    (find, Mode.finding),
+    (f1, Mode.reading_help),
+    (ctrl_c, Mode.confirming_quit),
+    (keys.quit, Mode.confirming_quit),
+    (keys.save, Mode.confirming_overwrite),
+  )
+
+  paths = Paths { draft: "draft.md", export: "draft.export.md" }
+  Fs.files["draft.md"] = copy "Old.".bytes
+  var app = App.new("draft.md", files.load(paths.draft)), session = ui.Session.new((80, 24))
+  Fs.files["draft.md"] = copy "Theirs.".bytes
+  session.send_keys("Work {opening}{key}{key}\r")
+  _ = session.render((edit provider) => with ui.View = edit provider { show(edit app, paths) })
+
+  expect not session.has_quit() and app.mode == mode
+  expect mode is :editing or app.document.text() == "Work Old."
+  expect Fs.files["draft.md"] == "Theirs.".bytes
 }
 
 const pieces = [

@@ -1,8 +1,6 @@
 # Notes
 
 ## Open questions about the spec
-- **Should one letter discard unsaved text?** After Ctrl-Q or Ctrl-C, `n` does, as in other editors.
-  Someone who hits Ctrl-C to copy, and types on, can lose her changes. It could take a Ctrl key.
 - **What's the export called?** It replaces the draft's extension, so draft-1.0 and draft-1.1
   overwrite each other's export.
 
@@ -17,10 +15,14 @@
 7. A rule gets the warning that nothing can match it just when it can never finish, and finding that
    out never hangs the editor.
 8. Everything that could come next can be read on a screen of 80 by 24.
+9. Nothing that I type as prose can throw my unsaved text away or end the editor.
 
 ## Other rules
 - Rules are in ABNF, inside a Markdown file. The export is Markdown too.
 - The draft has to be UTF-8. It keeps its line endings and its byte order mark.
+- Quitting with unsaved text, by Ctrl-Q or Ctrl-C, asks first. Ctrl-S saves and quits, Ctrl-D discards
+  and quits, and Escape or Ctrl-C goes back. If that save fails, or meets someone else's change, the
+  editor stays open.
 - If something else has changed the file, a save asks first, and only Ctrl-O says yes.
 - If a signal or a lost terminal ends the editor, unsaved text goes to a new file,
   FILE.unsaved-N, with the draft's permissions, or is printed if that fails.

@@ -11,6 +11,7 @@ pub const escape = "\x1b"
 pub const ctrl_c = "\x03"
 pub const quit = "\x11"
 pub const save = "\x13"
+pub const discard = "\x04"
 pub const overwrite = "\x0f"
 pub const redo = "\x19"
 pub const undo = "\x1a"

@@ -5,7 +5,9 @@ import system { FakeDisk, FakeEnv, FakeLog, FakeStdin, FakeStdout }
 import unix { FakeTerminal }
 import extra/tui
 import ./drafts { fenced }
-import ./keys { backspace, ctrl_c, down, end, escape, export, overwrite, paste, pasted, quit, save }
+import ./keys {
+  backspace, ctrl_c, discard, down, end, escape, export, overwrite, paste, pasted, quit, save,
+}
 
 with Env = FakeEnv { vars: Map(), arguments: ["draft.md"] },
   Fs, Disk, FileInfo, FileControl = FakeDisk.new(),
@@ -39,7 +41,7 @@ test "a draft keeps its line endings and its byte order mark" {
 
 test "quitting asks about unsaved changes" {
   key = each(quit, ctrl_c)
-  (answer, expected) = each(("y", "ab"), ("n", ""))
+  (answer, expected) = each((save, "ab"), (discard, ""))
   write("draft.md", "")
   expect run_with(["a{key}", escape, "b{key}", answer]) == 0
   expect file("draft.md") == expected
@@ -67,10 +69,26 @@ test "typing on after Ctrl-C doesn't answer the question about quitting" {
   expect file("draft.md") == "Work Old."
 }
 
+test "the question about quitting names its keys, and Ctrl-S and Ctrl-D answer it" {
+  (answer, expected) = each((save, "Work Old."), (discard, "Old."))
+  write("draft.md", "Old.")
+  (code, _) = tasks.all(
+    () => run_with(["Work {ctrl_c}", each(escape, ctrl_c), quit, answer]),
+    () => {
+      _ = tasks.sleep(3500ms)
+      expect ["Ctrl-S saves", "Ctrl-D discards", "Escape or Ctrl-C goes back"].all(
+        words => screen().contains(words)
+      )
+    },
+  )
+
+  expect code == 0 and file("draft.md") == expected and Fs.files.keys() == ["draft.md"]
+}
+
 test "a save that fails says so, and doesn't quit" {
   write("draft.md", "old")
   Fs.free_bytes = 0
-  expect run_with(["a{quit}", "y", "b{quit}", "n"]) == 0
+  expect run_with(["a{quit}", save, "b{quit}", discard]) == 0
   expect Stdout.out.contains("Not saved") and file("draft.md") == "old"
   expect Stdout.out.utf8_lossy().count("Save your changes") == 2
 }
@@ -79,7 +97,7 @@ test "someone else's change is overwritten only on request" {
   (answer, expected) = each((overwrite, "mine"), (escape, "theirs"))
   write("draft.md", "")
   _ = tasks.all(
-    () => run_with(["mine", save, answer, "{quit}n"]),
+    () => run_with(["mine", save, answer, "{quit}{discard}"]),
     () => {
       _ = tasks.sleep(1500ms)
       write("draft.md", "theirs")
@@ -93,7 +111,7 @@ test "someone else's change is overwritten only on request" {
 fn after_their_change(keys: Str) -> Text? {
   write("draft.md", "")
   _ = tasks.all(
-    () => run_with(["mine", keys, escape, "{quit}n"]),
+    () => run_with(["mine", keys, escape, "{quit}{discard}"]),
     () => {
       _ = tasks.sleep(1500ms)
       write("draft.md", "theirs")
@@ -116,7 +134,7 @@ test "no key that's used in writing overwrites someone else's change" {
 test "saving on the way out asks about someone else's change too, and doesn't quit" {
   write("draft.md", "")
   _ = tasks.all(
-    () => run_with(["mine{quit}", "y", escape, "!{save}", overwrite, quit]),
+    () => run_with(["mine{quit}", save, escape, "!{save}", overwrite, quit]),
     () => {
       _ = tasks.sleep(1500ms)
       write("draft.md", "theirs")
@@ -138,7 +156,7 @@ test "a power cut during a save leaves the old text or the new" {
   io.save("draft.md", "old")
   changes = each(0..12)
   _ = tasks.all(
-    () => run_with(["new {save}", "{quit}n"]),
+    () => run_with(["new {save}", "{quit}{discard}"]),
     () => {
       _ = tasks.sleep(500ms)
       Fs.power_loss_after = changes
@@ -207,7 +225,7 @@ test "slow checks finish by themselves, and keys that come meanwhile replace the
       _ = tasks.sleep(1500ms)
       seen = screen().lines()[0]
     },
-    () => run_with(["{down}{end}x{keys}", "{quit}n"]),
+    () => run_with(["{down}{end}x{keys}", "{quit}{discard}"]),
   )
 
   expect seen.ends_with(expected)
@@ -216,7 +234,7 @@ test "slow checks finish by themselves, and keys that come meanwhile replace the
 test "the export is written beside the draft, from the text on the screen" {
   draft = fenced("abnf", "a = DIGIT") + fenced("valid a", "x")
   write("draft.md", draft)
-  expect run_with(["Title\r{export}", "{quit}n"]) == 0
+  expect run_with(["Title\r{export}", "{quit}{discard}"]) == 0
   expect file("draft.export.md") is some(text)
     and text.starts_with("Title\n")
     and text.contains("Appendix")

@@ -108,15 +108,21 @@ fn is_canceled() -> Bool {
 }
 
 fn quit_dialog(edit app: App, paths: Paths) {
+  // Only Ctrl-D quits with unsaved changes.
+  claim before ui.quit() {
+    last App.has_unsaved_changes returned false
+      or (last ui.is_pressed(key, _, _) returned true and key == :char('d'))
+  }
+
   ui.dialog("quit", "Save your changes before you quit?", () => {
-    if ui.is_pressed(:char('y'), help: "save") {
+    ui.text("Ctrl-S saves and quits.\nCtrl-D discards and quits.\nEscape or Ctrl-C goes back.")
+    if ui.is_pressed(:char('s'), mods: :ctrl, help: "save") {
       app.save(paths.draft)
       if not app.has_unsaved_changes() { ui.quit() }
     }
 
-    if ui.is_pressed(:char('n'), help: "discard") { ui.quit() }
+    if ui.is_pressed(:char('d'), mods: :ctrl, help: "discard") { ui.quit() }
     if is_canceled() { app.mode = :editing }
-    ui.key_help()
   })
 }
 

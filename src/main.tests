@@ -242,6 +242,26 @@ test "the export is written beside the draft, from the text on the screen" {
   expect Stdout.out.contains("1 example marked as failing")
 }
 
+// Exports a draft that holds its own name.
+fn export_named(name: Str) {
+  write(name, "I am {name}")
+  Env.arguments = [copy name]
+  expect run_with([export, quit]) == 0
+}
+
+test "drafts whose names differ after a dot have an export each" {
+  names = ["draft-1.0", "draft-1.1", "spec-1.2.md", "spec-1.2.txt"]
+  exports = [
+    "draft-1.0.export.md", "draft-1.1.export.md", "spec-1.2.export.md", "spec-1.2.txt.export.md",
+  ]
+  for name in names { export_named(name) }
+  for index, name in names {
+    expect file(exports[index]) is some(text) and text.starts_with("I am {name}\n")
+  }
+
+  expect Fs.files.size == 8
+}
+
 test "an export that's refused leaves the last one alone" {
   write("draft.md", fenced("abnf", "a = DIGIT\na = ALPHA"))
   write("draft.export.md", "earlier")

@@ -262,6 +262,17 @@ test "drafts whose names differ after a dot have an export each" {
   expect Fs.files.size == 8
 }
 
+test "an export's name has all of the draft's but a final .md, and is in its folder" {
+  folder = each("", "old.md/")
+  stem = each("a", "a.", "a.md", ".", "")
+  ending = each(".md", ".MD", ".1", ".mdx", ".cmd", "-md")
+  name = folder + stem + ending
+  kept = if ending == ".md" { "" } else { ending }
+  io.make_folders("old.md")
+  export_named(name)
+  expect Set.of(Fs.files.keys()) == Set.of([name, "{folder}{stem}{kept}.export.md"])
+}
+
 test "an export that's refused leaves the last one alone" {
   write("draft.md", fenced("abnf", "a = DIGIT\na = ALPHA"))
   write("draft.export.md", "earlier")

@@ -1,8 +1,7 @@
 # Notes
 
 ## Open questions about the spec
-- **What's the export called?** It replaces the draft's extension, so draft-1.0 and draft-1.1
-  overwrite each other's export.
+There are none.
 
 ## Rules that must always hold
 1. An example passes as valid only if the whole of it matches its named rule, and as invalid only if

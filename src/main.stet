@@ -4,6 +4,7 @@
 import cli
 import io
 import screen_io { ScreenIo }
+import system { Setting }
 import tasks
 import terminal
 import extra/term_ui as ui
@@ -60,13 +61,24 @@ fn rescue_changes(app: App, path: Path) {
   io.print_error("specimen: your unsaved text is in {rescued.display()}")
 }
 
+// Only a final .md is dropped, so draft-1.0 and draft-1.1 have an export each. Returns none if the
+// draft's path doesn't end in a name.
+fn export_path(draft: Setting) -> Path? {
+  replaced = try draft.with_extension("export.md")
+  if not draft.ends_with(".md") { return "{draft}.export.md" }
+
+  // The library sees no extension in a name that's just .md.
+  if draft == ".md" or draft.ends_with("/.md") { return "{draft.parent_folder()}/.export.md" }
+  "{replaced}"
+}
+
 fn main() -> u8 {
   options = cli.read<Options>("specimen") catch e { return cli.report(e) }
   path = options.file.path()
-  export = options.file.setting().with_extension("export.md")
+  export = export_path(options.file.setting())
     else return cli.report(cli.invalid("specimen", "FILE has to name a file"))
 
-  paths = Paths { draft: path, export: "{export}" }
+  paths = Paths { draft: path, export }
   stored = files.load(path) catch e { return io.report(1, "specimen: {e}") }
   var app = App.new(options.file.text(), stored)
   ending = run_on_screen(edit app, paths) catch e {

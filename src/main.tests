@@ -265,7 +265,7 @@ test "drafts whose names differ after a dot have an export each" {
 test "an export's name has all of the draft's but a final .md, and is in its folder" {
   folder = each("", "old.md/")
   stem = each("a", "a.", "a.md", ".", "")
-  ending = each(".md", ".MD", ".1", ".mdx", ".cmd", "-md")
+  ending = each(".md", ".MD", ".1", ".mdx", ".cmd", "_md")
   name = folder + stem + ending
   kept = if ending == ".md" { "" } else { ending }
   io.make_folders("old.md")

@@ -120,6 +120,27 @@ pub fn is_unchecked(rules: Rules, name: Name) -> Bool {
   unclear[Int(name)]
 }
 
+fn has_way_out(pattern: Pattern, finishing: [Bool]) -> Bool {
+  match pattern {
+    :rule(name) => finishing[Int(name)]
+    :both(first, second) => has_way_out(first, finishing) and has_way_out(second, finishing)
+    :either(first, second) => has_way_out(first, finishing) or has_way_out(second, finishing)
+    :at_least(least, part) | :between(least, _, part) => least == 0 or has_way_out(part, finishing)
+    else => true
+  }
+}
+
+// Whether some way through the rule comes to an end. Prose does, and so does a name with no
+// meaning.
+pub fn can_finish(rules: Rules, name: Name) -> Bool {
+  var finishing = List.filled(Name.all.size, false)
+  for _ in Name.all {
+    finishing = Name.all.map(each => has_way_out(rules.meaning(each) else :prose, finishing))
+  }
+
+  finishing[Int(name)]
+}
+
 // The texts of at most `longest` letters that a pattern matches.
 type Language = Set<Text>
 

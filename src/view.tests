@@ -160,6 +160,26 @@ test "keys go to each problem in turn, and round again" {
   expect frame_after("", next_problem).text().contains("No problems")
 }
 
+test "a rule with no way out is counted, visited and exported, until it's given one" {
+  text = fenced("abnf", "list = item \",\" list\nitem = 1*ALPHA") + fenced("invalid list", "a,,b")
+  frame = frame_after(text, each(next_problem, previous_problem))
+  expect frame.text().lines()[0].ends_with("  ✓ 1 passing  ! 1 warning") and frame.cursor == (6, 2)
+  expect details(frame)[..2] == [
+    "! Line 2: warning",
+    "Nothing can match `list`, since it needs a recursion with no way out.",
+  ]
+  expect frame_after(text, keys.export).text().contains("Exported to draft.export.md.")
+
+  mended = frame_after(text + fenced("abnf", "list =/ item"), "")
+  expect mended.text().lines()[0].ends_with("  ✓ 1 passing")
+}
+
+test "an endless rule leaves the verdict on a rule that can avoid it" {
+  rules = "a = \"x\" b\nb = \"y\" a\ntop = \"go\" a\nfine = \"z\" [a] / a"
+  frame = frame_after(fenced("abnf", rules) + fenced("valid fine", "z"), "")
+  expect frame.text().lines()[0].ends_with("  ✓ 1 passing  ! 3 warnings")
+}
+
 test "a search moves the cursor, and typing goes on from there" {
   expect frame_after("a x b x", "{find}x\r\r{ctrl_c}!").text().contains("a x b !x")
   expect frame_after("a", "{find}x\r").text().contains("doesn't have that text")

@@ -3,7 +3,8 @@
 import fcntl, os, pathlib, pty, re, select, signal, struct, termios, time
 
 PROGRAM = os.environ["PROGRAM"]
-REDRAW, EXPORT, SAVE, QUIT, DOWN, END = "\x0c", "\x05", "\x13", "\x11", "\x1b[B", "\x1b[F"
+REDRAW, EXPORT, SAVE, QUIT, DISCARD = "\x0c", "\x05", "\x13", "\x11", "\x04"
+DOWN, END = "\x1b[B", "\x1b[F"
 
 
 def fenced(label, body):
@@ -83,5 +84,19 @@ def slow_rules():
     assert pathlib.Path("slow.md.unsaved-1").read_text().startswith("still typing\n")
 
 
+def endless_rules():
+    """One way out reaches every rule by a long chain, and each step bears on two wide rules."""
+    count = 20000
+    names = [f"r{n}" for n in range(count)]
+    chain = [f'{name} = "x" {later}' for name, later in zip(names, names[1:] + names[:1])]
+    wide = ["all = " + " ".join(reversed(names)), "any = " + " / ".join(names)]
+    editor = Editor("endless.md", fenced("abnf", "\n".join(chain + wide)))
+    editor.press("", f"{count + 2:,} warnings")
+    editor.press(DOWN + END + ' / ""', "no examples yet", limit=30)
+    os.write(editor.terminal, (QUIT + DISCARD).encode())
+    assert editor.wait() == 0
+
+
 huge_draft()
+endless_rules()
 slow_rules()

@@ -53,6 +53,7 @@ There are none.
 - An example is also unchecked if it relies on `<prose>` (apart from `0<prose>`), or on a name that
   has only `=/`. That holds even if it would match without that part of the rule.
 - What could come next names a core rule only at its start. For LWSP it lists the characters.
+- When the panel shows a warning, it shows all the warnings on that line.
 - The panel takes at most a third of the screen. If it cuts something short at its foot, the screen
   says that F5 shows the rest. In that view, keys only scroll or go back.
 - A check that takes more than about 130 million steps (a few seconds) is given up, so that it can't

@@ -53,12 +53,13 @@ fn describe(document: Document, subject: Subject, width: Size) -> Details {
   match subject {
     :problem(problem) => {
       mark = marks.of_severity(problem.severity)
-      pointer = if problem.severity is :error { excerpt(document, place, mark, width) } else { [] }
-      Details {
-        title: title(mark, mark.word, place),
-        color: mark.color,
-        paragraphs: [plain(problem.message)] + pointer,
+      paragraphs: List<List<Run>> = match problem.severity {
+        :error => [plain(problem.message)] + excerpt(document, place, mark, width)
+        // The cursor and the keys go by lines, so this is the only place to read a line's others.
+        :warning => report.outline.warnings_at(place.line).map(warning => plain(warning.message))
       }
+
+      Details { title: title(mark, mark.word, place), color: mark.color, paragraphs }
     }
     :example(index) => {
       mark = marks.of_verdict(report.verdict(index))

@@ -78,6 +78,10 @@ pub fn Outline.problem_at(self, line: Size) -> read Problem? {
   if problem.place.line == line { problem } else { none }
 }
 
+pub fn Outline.warnings_at(self, line: Size) -> List<Problem> {
+  @problems.filter(problem => problem.place.line == line and problem.severity is :warning)
+}
+
 // These are only warnings, since a draft may take rules from another document.
 fn undefined_names(book: Rulebook, grammar: Grammar) -> List<Problem> {
   var problems = List<Problem>(), reported = Set<(Text, Text)>()

@@ -180,6 +180,14 @@ test "an endless rule leaves the verdict on a rule that can avoid it" {
   expect frame.text().lines()[0].ends_with("  ✓ 1 passing  ! 3 warnings")
 }
 
+test "a rule's undefined name doesn't hide that nothing can match it" {
+  expect details(frame_after(fenced("abnf", "list = item list"), next_problem))[..3] == [
+    "! Line 2: warning",
+    "`list` uses `item`, which isn't defined.",
+    "Nothing can match `list`, since it needs a recursion with no way out.",
+  ]
+}
+
 test "a search moves the cursor, and typing goes on from there" {
   expect frame_after("a x b x", "{find}x\r\r{ctrl_c}!").text().contains("a x b !x")
   expect frame_after("a", "{find}x\r").text().contains("doesn't have that text")

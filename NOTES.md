@@ -55,7 +55,8 @@ There are none.
 - What could come next names a core rule only at its start. For LWSP it lists the characters.
 - When the panel shows a warning, it shows all the warnings on that line.
 - The panel takes at most a third of the screen. If it cuts something short at its foot, the screen
-  says that F5 shows the rest. In that view, keys only scroll or go back.
+  says that F5 shows the rest. F5 works in the text and in the find bar. In its view, nothing can be
+  typed, and Escape or Ctrl-C goes back.
 - A check that takes more than about 130 million steps (a few seconds) is given up, so that it can't
   use all the memory, and its example is unchecked. That allows for about a megabyte of JSON, 5,000
   levels of right recursion, or 700 characters under `a = a a / "x"`.

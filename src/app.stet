@@ -7,7 +7,13 @@ import ./export
 import ./files { Paths, Stored }
 
 // What has the keyboard.
-pub type Mode = editing | finding | reading_help | confirming_quit | confirming_overwrite
+pub type Mode =
+  | editing
+  | finding
+  | reading_help
+  | reading_details(back_to: Mode)
+  | confirming_quit
+  | confirming_overwrite
 
 // The result of the last command, which is shown until the next key.
 pub type Notice = info(Text) | failure(Text)

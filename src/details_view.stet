@@ -15,24 +15,40 @@ data Details { title: Text, color: tui.Color = :usual, paragraphs: List<List<Run
 
 pub fn show(document: Document, columns: Size, max_rows: Size) {
   width = max(columns - 4, 1)
-  details = if attention.subject_at(document.report.value, document.buffer.cursor_line())
-      is some(subject) {
+  details = at_cursor(document, width)
+
+  // Even an empty paragraph takes a row.
+  needed = details.paragraphs.sum(runs => max(tui.wrap(runs, width).size, 1))
+  rows = min(max(needed, usual_rows), max_rows)
+  panel(details, :fixed(rows + 2), () => {
+    for runs in details.paragraphs { ui.styled_text(runs) }
+  })
+
+  if needed > rows {
+    ui.label("F5 shows the rest.", style: Style { bold: true }, align: :right)
+  }
+}
+
+// Draws the panel as large as there's room for, and lets the keys scroll it.
+pub fn show_in_full(document: Document, columns: Size) {
+  // The scrollbar takes a column.
+  details = at_cursor(document, max(columns - 5, 1))
+  panel(details, :fill, () => ui.scroll_list("details", details.paragraphs.size, index => {
+    ui.styled_text(details.paragraphs[index])
+  }))
+}
+
+fn panel(details: Details, height: ui.Length, contents: fn()) {
+  border_style = Style { color: details.color }
+  ui.panel(details.title, height: height, padding: (1, 0), border_style: border_style, contents)
+}
+
+fn at_cursor(document: Document, width: Size) -> Details {
+  if attention.subject_at(document.report.value, document.buffer.cursor_line()) is some(subject) {
     describe(document, subject, width)
   } else {
     Details { title: "Examples", paragraphs: [plain(all_is_well(document))] }
   }
-
-  needed = details.paragraphs.sum(runs => tui.wrap(runs, width).size)
-  rows = min(max(needed, usual_rows), max_rows)
-  ui.panel(
-    details.title,
-    height: :fixed(rows + 2),
-    padding: (1, 0),
-    border_style: Style { color: details.color },
-    () => {
-      for runs in details.paragraphs { ui.styled_text(runs) }
-    },
-  )
 }
 
 fn all_is_well(document: Document) -> Str {

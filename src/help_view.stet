@@ -5,9 +5,10 @@ const page = """
   Ctrl-S  save                   F2  start a block of rules
   Ctrl-E  export                 F3  start a valid example
   Ctrl-Q  quit                   F4  start an invalid example
-  Ctrl-N  next problem           Ctrl-K  cut the line
-  Ctrl-P  previous problem       Ctrl-U  paste the cut lines
-  Ctrl-F  find                   Ctrl-Z  undo, and Ctrl-Y redo
+  Ctrl-N  next problem           F5  read the whole of the panel
+  Ctrl-P  previous problem       Ctrl-K  cut the line
+  Ctrl-F  find                   Ctrl-U  paste the cut lines
+  Ctrl-Z  undo                   Ctrl-Y  redo
 
   A draft is Markdown, with rules and examples in fenced blocks:
 

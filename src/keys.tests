@@ -27,6 +27,7 @@ pub const f1 = "\x1bOP"
 pub const f2 = "\x1bOQ"
 pub const f3 = "\x1bOR"
 pub const f4 = "\x1bOS"
+pub const f5 = "\x1b[15~"
 
 pub fn pasted(text: Str) -> Text { "\x1b[200~{text}\x1b[201~" }
 

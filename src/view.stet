@@ -23,15 +23,21 @@ pub fn show(edit app: App, paths: Paths) {
 
   title_bar(app)
   ui.with_size((columns, rows) => {
+    if app.mode is :reading_details(_) { return details_view.show_in_full(app.document, columns) }
     text_view.show(edit app.document)
     details_view.show(app.document, columns, max_rows: rows / 3)
   })
 
   status_line(app)
+  if app.mode is :editing | :finding and ui.is_pressed(:function(5)) {
+    app.mode = :reading_details(app.mode)
+  }
+
   match app.mode {
     :editing => editing_keys(edit app, paths)
     :finding => find_bar(edit app)
     :reading_help => if help_view.show() { app.mode = :editing }
+    :reading_details(back_to) => if is_canceled() { app.mode = back_to }
     :confirming_quit => quit_dialog(edit app, paths)
     :confirming_overwrite => overwrite_dialog(edit app, paths)
   }

@@ -5,7 +5,7 @@ import ./app { Mode }
 import ./drafts { fenced }
 import ./files
 import ./keys {
-  backspace, ctrl_c, down, end, f1, f2, f3, f4, find, next_problem, previous_problem, undo,
+  backspace, ctrl_c, down, end, f1, f2, f3, f4, f5, find, next_problem, previous_problem, undo,
 }
 
 with Fs, Disk, FileInfo, FileControl = FakeDisk.new()
@@ -152,6 +152,92 @@ test "a character that breaks a row doesn't part a symbol from its caret" {
   expect details(frame_after(text, ""))[2..4] == ["a ! b", "  ^"]
 }
 
+const hint = "F5 shows the rest."
+
+// Returns a failing example, and then its rule, which is a choice of these strings.
+fn choice_of(words: [Text], example: Str = "?") -> Text {
+  fenced("valid command", example)
+    + fenced("abnf", "command = " + words.map(word => "\"{word}\"").join(" / "))
+}
+
+fn commands(count: Size) -> List<Text> {
+  List.filled_by(count, index => "WORD{(index + 1).zero_pad(3)}")
+}
+
+// Returns the screen after each of the keys.
+fn screens_after(text: Str, presses: [Text], columns: Size = 80) -> List<Text> {
+  paths = Paths { draft: "draft.md", export: "draft.export.md" }
+  Fs.files["draft.md"] = copy text.bytes
+  var app = App.new("draft.md", files.load(paths.draft)), session = ui.Session.new((columns, 24))
+  presses.map(key => {
+    session.send_keys(key)
+    session.render((edit provider) => with ui.View = edit provider { show(edit app, paths) }).text()
+  })
+}
+
+test "F5 shows all of a list that's cut short, by the arrows or the page keys" {
+  (forward, back, count) = each((down, keys.up, 40), (keys.page_down, keys.page_up, 3))
+  presses: List<Text> = [down, f5]
+  screens = screens_after(
+    choice_of(commands(300)),
+    presses + List.filled(count, copy forward) + List.filled(count, copy back),
+  )
+
+  expect screens[0].contains(hint) and not screens[0].contains("WORD300")
+  expect commands(300).all(word => screens[1..].any(screen => screen.contains("\"{word}\"")))
+  expect screens.last() == screens[1]
+}
+
+test "the whole panel takes no typing, and goes back to the screen as it was" {
+  text = "\n".repeat(50) + choice_of(commands(300))
+  start = next_problem + each("", "{keys.right}!", "{find}W")
+  meanwhile = "{f5}x{keys.page_down}{backspace}{keys.pasted("x")}{each(keys.escape, ctrl_c)}"
+  (before, after) = (frame_after(text, start), frame_after(text, start + meanwhile))
+  expect after.runs() == before.runs() and after.cursor == before.cursor
+}
+
+test "in the whole panel, a long line of the example stays above its caret" {
+  text = choice_of(commands(300), example: "?".repeat(200))
+  screen = frame_after(text, f5, each(79, 80)).text()
+  expect screen.lines()[3].starts_with("│ ???") and screen.lines()[4].starts_with("│ ^")
+}
+
+test "the screen names F5 just when the panel is cut short, even beside a notice" {
+  text = choice_of(commands(each(1..45)), example: each("?", ""))
+  screen = frame_after(text, down + each("", keys.save), each(30, 57, 80)).text()
+  panel = screen.cut_text("╭").1 else panic("there's no panel")
+  is_whole = panel.replace("│", " ").words().list().join(" ").contains("\" in command ╰")
+  expect screen.contains(hint) == not is_whole
+}
+
+test "the screen names F5 just when a sentence is cut short, whatever it quotes" {
+  words = each(fillers.filter(piece => piece != "\n")).repeat(each(0..30) * each(1, 7))
+  screen = frame_after(fenced("valid a", "") + fenced("abnf", "a = <{words}>"), "", 40).text()
+  expect screen.contains(hint) == not screen.contains("prose.")
+}
+
+test "every letter of what could come next can be read, however the words wrap" (
+  sizes: List<u8>,
+  columns: Columns,
+) {
+  words = List.filled_by(min(sizes.size, 20) + 1, index => {
+    "{index}" + "abc-de fghijk".repeat(20)[..sizes.get(index) else 255]
+  })
+
+  presses: List<Text> = [f5]
+  screens = screens_after(choice_of(words), presses + List.filled(170, copy down), columns)
+
+  // Each step down that moves the view brings one more row into sight.
+  var rows = screens[0].lines()[2..22].map(row => copy row)
+  for index in 1..screens.size {
+    if screens[index] != screens[index - 1] { rows.push(screens[index].lines()[21]) }
+  }
+
+  read = rows.join("").bytes.filter(byte => byte < 128 and byte != ' ')
+  listed = words.map(word => "\"{word}\"").join("/").replace(" ", "")
+  expect read.ends_with("Couldcomenext:{listed}incommand")
+}
+
 test "keys go to each problem in turn, and round again" {
   text = year + fenced("invalid year", "1") + fenced("valid b", "1") + fenced("abnf", "c = a | b")
   cursors = List.filled_by(4, count => frame_after(text, next_problem.repeat(count + 1)).cursor)
@@ -201,6 +287,7 @@ test "a draft is written from nothing with the keys that start blocks" {
 
 test "the help fits a standard terminal, and takes the keys until it's closed" {
   expect frame_after("", f1).text().contains("and not characters.")
+  expect frame_after("", f1).text().contains("F5  read the whole of the panel")
   expect frame_after("", "{f1}lost{f1}kept").text().contains("  1   kept\n")
 }
 
@@ -210,6 +297,7 @@ test "no key that's used in writing, and no paste, answers a question or ends th
     ("", Mode.editing),
     (find, Mode.finding),
     (f1, Mode.reading_help),
+    (f5, Mode.reading_details(:editing)),
     (ctrl_c, Mode.confirming_quit),
     (keys.quit, Mode.confirming_quit),
     (keys.save, Mode.confirming_overwrite),
@@ -262,6 +350,7 @@ const pieces = [
   f2,
   f3,
   f4,
+  f5,
 ]
 
 test "any keys on any screen leave the verdicts as a fresh check would" (

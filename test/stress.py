@@ -3,8 +3,8 @@
 import fcntl, os, pathlib, pty, re, select, signal, struct, termios, time
 
 PROGRAM = os.environ["PROGRAM"]
-REDRAW, EXPORT, SAVE, QUIT, DISCARD = "\x0c", "\x05", "\x13", "\x11", "\x04"
-DOWN, END = "\x1b[B", "\x1b[F"
+REDRAW, EXPORT, SAVE, QUIT, DISCARD, GO_BACK = "\x0c", "\x05", "\x13", "\x11", "\x04", "\x03"
+DOWN, END, F5 = "\x1b[B", "\x1b[F", "\x1b[15~"
 
 
 def fenced(label, body):
@@ -97,6 +97,17 @@ def endless_rules():
     assert editor.wait() == 0
 
 
+def long_list():
+    count = 100000
+    rule = "command = " + "\n  / ".join(f'"WORD{n + 1}"' for n in range(count))
+    editor = Editor("list.md", fenced("valid command", "?") + fenced("abnf", rule))
+    editor.press("", "F5 shows the rest", limit=30)
+    editor.press(F5 + END, f'"WORD{count}"', limit=30)
+    os.write(editor.terminal, (GO_BACK + QUIT).encode())
+    assert editor.wait() == 0
+
+
 huge_draft()
 endless_rules()
+long_list()
 slow_rules()

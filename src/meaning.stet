@@ -136,3 +136,20 @@ pub spec fn refers_to(nodes: [Node], node: Id, part: Id) -> Bool {
     else => false
   }
 }
+
+pub spec data Depth { levels: Int }
+
+// Whether some way through the node comes to an end. A gap is taken to.
+pub spec fn can_finish(nodes: [Node], node: Id) -> Bool {
+  any depth: Depth { finishes_within(nodes, node, depth.levels) }
+}
+
+pub spec fn finishes_within(nodes: [Node], node: Id, depth: Int) -> Bool {
+  depth > 0 and match nodes.get(node) {
+    some(:sequence(parts)) => every part in parts { finishes_within(nodes, part, depth - 1) }
+    some(:choice(options)) => any option in options { finishes_within(nodes, option, depth - 1) }
+    some(:repeat(part, times)) => times.least == 0 or finishes_within(nodes, part, depth - 1)
+    some(:symbol(_) | :gap(_)) => true
+    none => false
+  }
+}

@@ -1,5 +1,5 @@
 // Turns a rulebook into the nodes that the parser runs.
-part compile_shape, compile_matches, compile_gaps
+part compile_shape, compile_matches, compile_gaps, compile_finishes
 
 import ./abnf { Case, Expression }
 import ./core_rules { CoreRule }

@@ -1,14 +1,36 @@
 // Finds the rules that no message can finish, since they need a recursion with no way out.
+import ./abnf
+import ./compile
+import ./draft { Problem }
 import ./grammar { Grammar, Id, Node }
 import ./meaning { Depth, can_finish, finishes_within, refers_to }
-import ./rulebook { Rulebook }
+import ./rulebook { Rule, Rulebook }
+import ./written
 
-// Returns their keys in the book.
-pub fn rules(book: Rulebook, grammar: Grammar) -> List<Text> {
-  claim result == book.rules.keys().filter(key => not can_finish(grammar.nodes, grammar.roots[key]))
+pub fn warnings(book: Rulebook, grammar: Grammar) -> List<Problem> {
+  proved require compile.is_compiled(book, grammar)
+
+  // Each rule that can't finish as it's written has one warning, and no other rule has any.
+  claim result == book.rules.values()
+    .filter(rule => not written.can_finish(book, rule.name()))
+    .map(rule => warning(rule))
 
   finishes = finishing_nodes(grammar.nodes)
-  book.rules.keys().filter(key => not finishes[grammar.roots[key]])
+  var problems = List<Problem>()
+  for _, rule in book.rules {
+    proof compile.finishes_as_written(book, grammar, rule.name())
+    if not finishes[grammar.roots[abnf.key(rule.name())]] { problems.push(warning(rule)) }
+  }
+
+  problems
+}
+
+fn warning(rule: Rule) -> Problem {
+  Problem {
+    place: rule.definitions[0].place,
+    message: "Nothing can match `{rule.name()}`, since it needs a recursion with no way out.",
+    severity: :warning,
+  }
 }
 
 // Returns whether each node can finish. This runs at every key, so a node is only looked at again

@@ -5,7 +5,7 @@ import ./draft { Block, Draft, Fence, Place, Problem }
 import ./endless
 import ./example { Example, Label, Question }
 import ./grammar { Grammar }
-import ./rulebook { Rule, Rulebook }
+import ./rulebook { Rulebook }
 
 // An example that's written wrongly has a problem, and no question.
 pub data Entry { example: Example, question: Question? }
@@ -43,7 +43,7 @@ pub fn read(text: Str) -> Outline {
   grammar = compile.compile(book)
 
   var entries = List<Entry>(), problems = in_prose + book.errors() + undefined_names(book, grammar)
-  problems.append(endless.rules(book, grammar).map(key => endless_rule(book.rules[key])))
+  problems.append(endless.warnings(book, grammar))
   for block in blocks {
     if Example.of(block) is some(example) {
       question: Question? = example.question() catch problem {
@@ -99,14 +99,6 @@ fn undefined_names(book: Rulebook, grammar: Grammar) -> List<Problem> {
   }
 
   problems
-}
-
-fn endless_rule(rule: Rule) -> Problem {
-  Problem {
-    place: rule.definitions[0].place,
-    message: "Nothing can match `{rule.name()}`, since it needs a recursion with no way out.",
-    severity: :warning,
-  }
 }
 
 fn is_label(word: Str) -> Bool { Label.from_name(word.lower_ascii()) is not none }

@@ -149,3 +149,39 @@ pub spec fn refers_to(book: Rulebook, expression: Expression, part: Expression) 
     :literal(..) | :range(..) | :prose(_) => false
   }
 }
+
+// Whether some way through the rule with this name comes to an end, and so needs no recursion
+// without a way out. Prose is taken to, and so is a name that has no meaning.
+pub spec fn can_finish(book: Rulebook, name: Text) -> Bool {
+  any depth: Depth { finishes_within(book, :name(name), depth.levels) }
+}
+
+pub spec data Depth { levels: Int }
+
+pub spec fn finishes_within(book: Rulebook, expression: Expression, depth: Int) -> Bool {
+  depth > 0 and match expression {
+    :name(name) => not is_defined(book, abnf.key(name))
+      or any option in options_of(book, abnf.key(name)) { finishes_within(book, option, depth - 1) }
+    :sequence(parts) => every part in parts { finishes_within(book, part, depth - 1) }
+    :choice(options) => any option in options { finishes_within(book, option, depth - 1) }
+    :repeat(part, times) => times.least == 0 or finishes_within(book, part, depth - 1)
+    :literal(..) | :range(..) | :prose(_) => true
+  }
+}
+
+pub spec fn options_of(book: Rulebook, key: Str) -> [Expression] {
+  claim every option: Expression { result.has(option) == is_option(book, key, option) }
+
+  core: [Expression] = if core_rules.all.get(key) is some(rule) { [rule.expression] } else { [] }
+  own: [Expression] = if book.rules.get(key) is some(rule) {
+    rule.definitions.filter_map(each => if each.body is :readable(reading) {
+      reading.expression
+    } else {
+      none
+    })
+  } else {
+    []
+  }
+
+  (core + own).filter(option => is_option(book, key, option))
+}

@@ -1,4 +1,5 @@
-// The proof that a rule's node can finish just if the written rule can.
+// The proof that a rule's node can finish just if the written rule can, and that no message matches
+// a rule that can't.
 part of compile
 
 pub proof fn finishes_as_written(book: Rulebook, grammar: Grammar, name: Text) {
@@ -81,5 +82,63 @@ proof fn node_finishes(
     }
   } by {
     node_finishes(book, grammar, part, each, depth - 1, limit - 1)
+  }
+}
+
+// So the warning that nothing can match a rule is never false.
+pub proof fn matched_rule_finishes(book: Rulebook, name: Text, message: [u32]) {
+  claim if written.matches(book, name, message) { written.can_finish(book, name) }
+
+  prove every derivation: Derivation {
+    if written.fits(book, message, :name(name), derivation, 0, message.size) {
+      written.can_finish(book, name)
+    }
+  } by {
+    spec depth = written.Depth { levels: derivation_size(derivation) + 1 }
+    match_finishes(book, message, :name(name), derivation, 0, message.size, depth.levels)
+  }
+}
+
+proof fn match_finishes(
+  book: Rulebook,
+  message: [u32],
+  expression: Expression,
+  derivation: Derivation,
+  from: Int,
+  to: Int,
+  depth: Int,
+) {
+  require written.fits(book, message, expression, derivation, from, to)
+  require depth > derivation_size(derivation)
+  claim written.finishes_within(book, expression, depth)
+  decreases (derivation_size(derivation), 1)
+
+  if expression is :literal(..) | :range(..) { return }
+  parts_finish(book, message, expression, derivation, from, to, depth - 1)
+}
+
+proof fn parts_finish(
+  book: Rulebook,
+  message: [u32],
+  expression: Expression,
+  derivation: Derivation,
+  from: Int,
+  to: Int,
+  depth: Int,
+) {
+  require written.parts_fit(book, message, expression, derivation, from, to)
+  require depth >= derivation_size(derivation)
+  claim if derivation is :then(_, part, _, _) { written.finishes_within(book, part, depth) }
+  claim if expression is :sequence(parts) {
+    every index, part in parts {
+      index >= written.part_count(derivation) or written.finishes_within(book, part, depth)
+    }
+  }
+
+  decreases (derivation_size(derivation), 0)
+
+  if derivation is :then(before, part, middle, inside) {
+    parts_finish(book, message, expression, before, from, middle, depth)
+    match_finishes(book, message, part, inside, middle, to, depth)
   }
 }

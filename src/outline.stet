@@ -36,6 +36,9 @@ pub fn read(text: Str) -> Outline {
   // No example is overlooked.
   claim result.entries.map(entry => entry.example)
     == result.blocks.filter_map(block => Example.of(block))
+
+  // Nor is any rule that can never finish.
+  claim every each in endless.warnings(result.book, result.grammar) { result.problems.has(each) }
   claim terminates
 
   Draft { blocks, quoted, problems: in_prose } = draft.read(text)

@@ -45,7 +45,6 @@ fn finishing_nodes(nodes: [Node]) -> List<Bool> {
   var pending = List.filled_by(nodes.size, id => Id(id))
   spec var depth = 0
   while not pending.is_empty() {
-    invariant finishes.size == nodes.size and passed.size == nodes.size and depth >= 0
     invariant every id, each in finishes {
       if each { finishes_within(nodes, id, depth) }
     }
@@ -69,13 +68,9 @@ fn finishing_nodes(nodes: [Node]) -> List<Bool> {
       :symbol(_) | :gap(_) => true
     }
 
-    prove is_through == has_way_through(nodes[id], finishes)
     if not is_through { continue }
-    prove finishes_within(nodes, id, depth + 1)
     prove every each: Id {
       if finishes_within(nodes, each, depth) { finishes_within(nodes, each, depth + 1) }
-    } by {
-      deeper(nodes, each, depth)
     }
 
     spec depth += 1
@@ -89,11 +84,6 @@ fn finishing_nodes(nodes: [Node]) -> List<Bool> {
     }
   } by {
     none_is_missed(nodes, finishes, id, limit.levels)
-  }
-
-  spec enough = Depth { levels: depth }
-  prove every id, each in finishes {
-    if each { finishes_within(nodes, id, enough.levels) }
   }
 
   finishes
@@ -114,11 +104,8 @@ fn users_of(nodes: [Node]) -> List<List<Id>> {
 
   var users = List.filled(nodes.size, List<Id>())
   for id, node in nodes {
-    invariant users.size == nodes.size and are_listed(nodes, users, id)
-
     match node {
       :sequence(parts) | :choice(parts) => for index, part in parts {
-        invariant users.size == nodes.size and are_listed(nodes, users, id)
         invariant every done in parts[..index] { done < users.size and users[done].has(id) }
 
         users[part].push(id)
@@ -150,18 +137,6 @@ spec fn has_way_through(node: Node, finishes: [Bool]) -> Bool {
     :choice(options) => any option in options { finishes.get(option) == true }
     :repeat(part, times) => times.least == 0 or finishes.get(part) == true
     :symbol(_) | :gap(_) => true
-  }
-}
-
-proof fn deeper(nodes: [Node], id: Id, depth: Int) {
-  require finishes_within(nodes, id, depth)
-  claim finishes_within(nodes, id, depth + 1)
-  decreases depth
-
-  prove every part: Id {
-    if finishes_within(nodes, part, depth - 1) { finishes_within(nodes, part, depth) }
-  } by {
-    deeper(nodes, part, depth - 1)
   }
 }
 

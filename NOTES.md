@@ -1,7 +1,8 @@
 # Notes
 
 ## Open questions about the spec
-There are none.
+- **Should Ctrl-C quit when nothing is unsaved?** It does, as Ctrl-Q does. No text is lost, but someone
+  who hits it to copy, and types on, is then typing at her shell.
 
 ## Rules that must always hold
 1. An example passes as valid only if the whole of it matches its named rule, and as invalid only if

@@ -233,9 +233,10 @@ test "every letter of what could come next can be read, however the words wrap" 
     if screens[index] != screens[index - 1] { rows.push(screens[index].lines()[21]) }
   }
 
-  read = rows.join("").bytes.filter(byte => byte < 128 and byte != ' ')
-  listed = words.map(word => "\"{word}\"").join("/").replace(" ", "")
-  expect read.ends_with("Couldcomenext:{listed}incommand")
+  read = rows.join("").bytes.filter(byte => byte < 128 and byte != ' ').utf8_lossy()
+  listed = read.cut_text("Couldcomenext:").1?.strip_suffix("incommand") else panic("it's cut short")
+  expect listed.split('/').map(word => copy word).sorted()
+    == words.map(word => "\"{word}\"".replace(" ", "")).sorted()
 }
 
 test "keys go to each problem in turn, and round again" {

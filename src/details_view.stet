@@ -16,9 +16,7 @@ data Details { title: Text, color: tui.Color = :usual, paragraphs: List<List<Run
 pub fn show(document: Document, columns: Size, max_rows: Size) {
   width = max(columns - 4, 1)
   details = at_cursor(document, width)
-
-  // Even an empty paragraph takes a row.
-  needed = details.paragraphs.sum(runs => max(tui.wrap(runs, width).size, 1))
+  needed = details.rows(width).size
   rows = min(max(needed, usual_rows), max_rows)
   panel(details, :fixed(rows + 2), () => {
     for runs in details.paragraphs { ui.styled_text(runs) }
@@ -32,10 +30,23 @@ pub fn show(document: Document, columns: Size, max_rows: Size) {
 // Draws the panel as large as there's room for, and lets the keys scroll it.
 pub fn show_in_full(document: Document, columns: Size) {
   // The scrollbar takes a column.
-  details = at_cursor(document, max(columns - 5, 1))
-  panel(details, :fill, () => ui.scroll_list("details", details.paragraphs.size, index => {
-    ui.styled_text(details.paragraphs[index])
-  }))
+  width = max(columns - 5, 1)
+  details = at_cursor(document, width)
+  rows = details.rows(width)
+  panel(
+    details,
+    :fill,
+    () => ui.scroll_list("details", rows.size, row => ui.styled_text(rows[row])),
+  )
+}
+
+// Even an empty paragraph takes a row.
+fn Details.rows(self, width: Size) -> List<List<Run>> {
+  @paragraphs.flat_map(runs => {
+    var rows = tui.wrap(runs, width)
+    for edit row in rows { tui.trim_row_end(edit row) }
+    if rows.is_empty() { [runs] } else { rows }
+  })
 }
 
 fn panel(details: Details, height: ui.Length, contents: fn()) {

@@ -225,7 +225,8 @@ test "every letter of what could come next can be read, however the words wrap" 
   })
 
   presses: List<Text> = [f5]
-  screens = screens_after(choice_of(words), presses + List.filled(170, copy down), columns)
+  most_rows = words.sum(word => word.size + 5) / 20
+  screens = screens_after(choice_of(words), presses + List.filled(most_rows, copy down), columns)
 
   // Each step down that moves the view brings one more row into sight.
   var rows = screens[0].lines()[2..22].map(row => copy row)

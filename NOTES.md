@@ -1,35 +1,39 @@
 # Notes
 
 ## Open questions about the spec
-- **Should Ctrl-C quit when nothing is unsaved?** It does, as Ctrl-Q does. No text is lost, but someone
-  who hits it to copy, and types on, is then typing at her shell.
+- **Should the export drop a `sources` block that's commented out?** It doesn't. Such a block doesn't
+  count, and the export keeps all comments, so the paths in it are published.
 
 ## Rules that must always hold
 1. An example passes as valid only if the whole of it matches its named rule, and as invalid only if
    it doesn't.
 2. No rule hangs the editor, however it recurses.
 3. An example that relies on an undefined rule is marked as unchecked. It neither passes nor fails.
-4. The appendix contains every rule exactly once.
+4. The appendix contains every rule of my own exactly once, and none of a source's.
 5. The marks that I see are about the text that I see, and never about an earlier version.
 6. I don't lose what I typed, or overwrite someone else's changes, without being asked.
-7. A rule gets the warning that nothing can match it just when it can never finish, and finding that
-   out never hangs the editor.
+7. A rule of mine gets the warning that nothing can match it just when it can never finish, and
+   finding that out never hangs the editor.
 8. Everything that could come next can be read on a screen of 80 by 24.
 9. Nothing that I type as prose can throw my unsaved text away or end the editor.
+10. A cited rule matches just the messages that it matches in its own document, whatever names my
+    draft or another source uses.
+11. An example that relies on a source's missing or broken rule never passes or fails.
+12. No source hangs the editor, however the documents cite each other.
 
 ## Other rules
 - Rules are in ABNF, inside a Markdown file. The export is Markdown too.
 - The draft has to be UTF-8. It keeps its line endings and its byte order mark.
 - Quitting with unsaved text, by Ctrl-Q or Ctrl-C, asks first. Ctrl-S saves and quits, Ctrl-D discards
   and quits, and Escape or Ctrl-C goes back. If that save fails, or meets someone else's change, the
-  editor stays open.
+  editor stays open. With nothing unsaved, both keys quit at once.
 - If something else has changed the file, a save asks first, and only Ctrl-O says yes.
 - If a signal or a lost terminal ends the editor, unsaved text goes to a new file,
   FILE.unsaved-N, with the draft's permissions, or is printed if that fails.
 - Spaces at the end of an example's line are part of it. The fence's indentation isn't.
-- A fence has to start its line or a list's item. Rules and examples inside a `>` quotation are
-  prose, and get a warning. So does a block whose second word is a label or a rule's name, as in
-  `http valid request` or `vaild request`.
+- A fence has to start its line or a list's item. Rules, examples and sources inside a `>`
+  quotation are prose, and get a warning. So does a block whose second word is a label or a rule's
+  name, as in `http valid request` or `vaild request`.
 - A fence that's indented by four spaces counts, though Markdown shows it as plain code. To show a
   block without its counting, put it inside a longer fence.
 - A closing fence may be indented as far as its opening one, or by three spaces. One that's further
@@ -48,7 +52,7 @@
 - A rule can never finish if every way through it needs a recursion with no way out, its own or
   another rule's. It gets one warning, at its first definition in the draft, even if that's a `=/`.
   Every `=/` is a way through. Prose is taken to be able to finish, and so is a name that's
-  undefined, conflicting, unreadable or only added to.
+  undefined, conflicting, unreadable or only added to, or cited from a source that can't be read.
 - In a recursion with no way out, an example is followed as far as the rules go, and what could come
   next is what they ask for there.
 - An example is also unchecked if it relies on `<prose>` (apart from `0<prose>`), or on a name that
@@ -66,3 +70,16 @@
 - The export replaces the last one without asking. It names the core rules that the draft uses, and
   the rules that it leaves undefined, below the appendix's rules.
 - An export has the permissions of any new file, even if the draft is private.
+- In a `sources` block, a label is any text but `]`, and the path is the rest of the line, without the
+  spaces around it. Two paths are the same only if they're spelled the same. Each line that gives a
+  label another path than its first is an error, and that label then leads to no source.
+- A citation has exactly `, see [` between its name and its label. `0<…>` is the empty text even if
+  it's a citation, and relies on nothing.
+- A source is a draft if the path that lists it ends in `.md`, in lower case. A document that's
+  reached by a symbolic link, even my draft, lists its sources from the folder that it's really in.
+- A source that can't be read has its warning at the first line with its label, and the rules that
+  cite it get none. A cited name with no meaning gets one warning for each rule of mine that cites it.
+- A source that has several labels is named by the first, and by mine before another source's. If a
+  source's label for a document is also one for another, the name adds the label of mine that leads
+  there, as in `host [URI] via [HTTP]`. My own rules have no label, even in a circle.
+- If a source has just changed, and its examples take a while to check, Ctrl-E is refused until then.

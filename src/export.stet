@@ -2,10 +2,11 @@
 import ./abnf
 import ./core_rules
 import ./definition { Definition, Reading }
-import ./draft { Problem }
+import ./draft { Block, Problem }
 import ./explain
 import ./report { Report }
 import ./rulebook { Rule, Rulebook }
+import ./sources
 
 // One rule as the appendix prints it.
 data Listing { key: Text, text: Text }
@@ -49,7 +50,28 @@ fn body(report: Report) -> Text fails Problem {
     lines[block.first_line] = "{gap}{margin}{caption(report, index)}\n\n{fence}"
   }
 
-  lines.join("\n").trim_end()
+  without_sources(lines, report.outline.blocks).join("\n").trim_end()
+}
+
+// The paths are private. A blank line takes each block's place, so that the prose on either side
+// stays apart, and a list's item keeps its marker.
+fn without_sources(lines: [Text], blocks: [Block]) -> List<Text> {
+  var kept = List<Text>(), next = 0
+  for block in blocks {
+    if block.kind() != sources.kind { continue }
+    kept.extend(lines[next..block.first_line])
+    next = block.last_line() + 1
+    if kept.last() is some(before) and not before.is_blank() { kept.push("") }
+
+    marker = lines[block.first_line][..block.fence.indent].trim_end()
+    if not marker.is_empty() {
+      kept.push(marker)
+    } else if lines.get(next) is some(after) and after.is_blank() {
+      next += 1
+    }
+  }
+
+  kept + lines[next..]
 }
 
 fn caption(report: Report, index: Size) -> Text fails Problem {

@@ -277,3 +277,22 @@ test "a caption says what the editor says, whatever character it has to name" {
   report = Report.new(text)
   expect unescaped(markdown(report).lines()[0]).ends_with(explain.summary(report, 0))
 }
+
+test "the sources are left out, and the prose around them stays apart" {
+  (before, after) = (each("", "\n"), each("", "\n"))
+  text = "One.\n{before}{fenced("sources", "[A] private/a.abnf").repeat(each(1, 2))}{after}Two."
+  expect exported(text).starts_with("One.\n\nTwo.\n\n## Appendix")
+}
+
+test "sources are left out at either end of the draft, in a list and beside an example" {
+  block = fenced("sources", "[A] private/a.abnf")
+  expect exported(block + fenced("valid BIT", "1") + block.trim_end())
+    .starts_with("\nValid example of `BIT`:\n\n```\n1\n```\n\n## Appendix")
+  expect exported("One.\n1. ~~~sources\n   [A] private/a.abnf\n   ~~~\n   Two.")
+    .starts_with("One.\n\n1.\n   Two.\n\n## Appendix")
+}
+
+test "a mistake among the sources stops the export" {
+  text = each(fenced("sources", each("[A]", "[A] a\n[A] b")), "```sources\n[A] a\n\n[B] b")
+  expect exported(text) fails Problem { .. }
+}

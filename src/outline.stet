@@ -6,6 +6,7 @@ import ./endless
 import ./example { Example, Label, Question }
 import ./grammar { Grammar }
 import ./rulebook { Rulebook }
+import ./sources
 
 // An example that's written wrongly has a problem, and no question.
 pub data Entry { example: Example, question: Question? }
@@ -43,9 +44,11 @@ pub fn read(text: Str) -> Outline {
 
   Draft { blocks, quoted, problems: in_prose } = draft.read(text)
   book = rulebook.read(blocks)
+  listing = sources.read(blocks)
   grammar = compile.compile(book)
 
   var entries = List<Entry>(), problems = in_prose + book.errors() + undefined_names(book, grammar)
+  problems.extend(listing.errors)
   problems.append(endless.warnings(book, grammar))
   for block in blocks {
     if Example.of(block) is some(example) {
@@ -112,7 +115,9 @@ fn mistaken_label(block: Block, grammar: Grammar) -> Problem? {
   second = try block.fence.words.get(1)
   message = if is_label(second) {
     "To have this checked, put `{second}` right after the fence."
-  } else if block.kind() != "abnf" and grammar.roots.has(abnf.key(second)) {
+  } else if block.kind() != "abnf"
+      and block.kind() != sources.kind
+      and grammar.roots.has(abnf.key(second)) {
     "To have this checked against `{second}`, label it as valid or invalid."
   } else {
     return none
@@ -123,12 +128,15 @@ fn mistaken_label(block: Block, grammar: Grammar) -> Problem? {
 
 // This is only a warning, since a draft may quote another document.
 fn quoted_block(place: Place, fence: Fence) -> Problem? {
-  if fence.kind() != "abnf" and not is_label(fence.kind()) { return none }
-  Problem {
-    place,
-    message: "This block is in a quotation, so it isn't checked, and no rule in it counts.",
-    severity: :warning,
+  message = if fence.kind() == sources.kind {
+    "This block is in a quotation, so no source in it counts, and the export will show its paths."
+  } else if fence.kind() == "abnf" or is_label(fence.kind()) {
+    "This block is in a quotation, so it isn't checked, and no rule in it counts."
+  } else {
+    return none
   }
+
+  Problem { place, message, severity: :warning }
 }
 
 test "problems of every kind are listed in the draft's order" {

@@ -86,3 +86,8 @@ test "just the rules that a plain model can't finish have the warning" (rules: m
   expect endless_in(model.write_rules(rules)).map(((_, name)) => name)
     == model.Name.all.filter(name => not model.can_finish(rules, name)).map(name => copy name.name)
 }
+
+test "sources in a quotation get a warning, since they don't count" {
+  found = read("> ```sources\n> [A]\n> ```\n")
+  expect found.problems.map(problem => (problem.place.line, problem.severity)) == [(0, :warning)]
+}

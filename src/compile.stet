@@ -4,7 +4,7 @@ part compile_shape, compile_matches, compile_gaps, compile_finishes
 import ./abnf { Case, Expression }
 import ./core_rules { CoreRule }
 import ./gaps
-import ./grammar { Grammar, Id, Node, Source, Symbol }
+import ./grammar { Grammar, Id, Node, Origin, Symbol }
 import ./meaning { Parse, Route }
 import ./rulebook { Rule, Rulebook }
 import ./written { Derivation, Trail }
@@ -12,7 +12,7 @@ import ./written { Derivation, Trail }
 pub fn compile(book: Rulebook) -> Grammar {
   claim is_compiled(book, result)
 
-  var grammar = Grammar { nodes: [], sources: [], roots: Map() }
+  var grammar = Grammar { nodes: [], origins: [], roots: Map() }
 
   // Each rule gets its node first, since rules may refer to later ones and to themselves.
   for key, rule in book.rules {
@@ -22,7 +22,7 @@ pub fn compile(book: Rulebook) -> Grammar {
       grammar.roots.has(each) == (book.rules.has(each) and not _rest.has(each))
     }
 
-    id = add(edit grammar, :choice([]), Source { rule: rule.name() })
+    id = add(edit grammar, :choice([]), Origin { rule: rule.name() })
     grammar.roots[key] = id
   }
 
@@ -51,7 +51,7 @@ pub fn compile(book: Rulebook) -> Grammar {
     spec before = grammar
     option = add_core_rule(edit grammar, proof_only(book), core, core.name)
     spec middle = grammar
-    id = add(edit grammar, :choice([option]), Source { rule: core.name })
+    id = add(edit grammar, :choice([option]), Origin { rule: core.name })
     grammar.roots[key] = id
     proof rules_stay(book, before, grammar)
     proof rules_stay(book, middle, grammar)
@@ -60,9 +60,9 @@ pub fn compile(book: Rulebook) -> Grammar {
   grammar
 }
 
-fn add(edit grammar: Grammar, take node: Node, source: Source) -> Id {
+fn add(edit grammar: Grammar, take node: Node, origin: Origin) -> Id {
   grammar.nodes.push(node)
-  grammar.sources.push(source)
+  grammar.origins.push(origin)
   grammar.nodes.size - 1
 }
 
@@ -85,7 +85,7 @@ fn rule_node(edit grammar: Grammar, book: ProofOnly<Rulebook>, key: Str, rule: R
     invariant meant == first + parts[..index].map(part => part.1.expression)
 
     spec before = grammar
-    options.push(add_expression(edit grammar, book, reading.expression, Source {
+    options.push(add_expression(edit grammar, book, reading.expression, Origin {
       rule: rule.name(),
     }))
 
@@ -108,7 +108,7 @@ fn add_core_rule(
   claim grows(old grammar, grammar) and stands_for(book, grammar, result, core.expression)
   decreases (0, abnf.weight(core.expression), 1)
 
-  add_expression(edit grammar, book, core.expression, Source {
+  add_expression(edit grammar, book, core.expression, Origin {
     rule: used_in,
     core_rule: core.name,
   })
@@ -118,7 +118,7 @@ fn add_expression(
   edit grammar: Grammar,
   book: ProofOnly<Rulebook>,
   expression: Expression,
-  source: Source,
+  origin: Origin,
 ) -> Id {
   proved require is_ready(book, grammar)
   claim grows(old grammar, grammar) and stands_for(book, grammar, result, expression)
@@ -129,22 +129,22 @@ fn add_expression(
       key = abnf.key(name)
       if grammar.roots.get(key) is some(id) { return id }
       if core_rules.all.get(key) is some(core) {
-        return add_core_rule(edit grammar, book, core, source.rule)
+        return add_core_rule(edit grammar, book, core, origin.rule)
       }
 
       :gap(:undefined(name))
     }
     :prose(text) => :gap(:prose(text))
     :literal(text, case) if text.size == 1 => character(text[0], case)
-    :literal(text, case) => :sequence(add_characters(edit grammar, text, case, source))
+    :literal(text, case) => :sequence(add_characters(edit grammar, text, case, origin))
     :range(low, high) => :symbol(Symbol { low, high, case: :exact_case })
-    :sequence(parts) => :sequence(add_each(edit grammar, book, parts, source))
-    :choice(options) => :choice(add_each(edit grammar, book, options, source))
-    :repeat(part, times) => :repeat(add_expression(edit grammar, book, part, source), times)
+    :sequence(parts) => :sequence(add_each(edit grammar, book, parts, origin))
+    :choice(options) => :choice(add_each(edit grammar, book, options, origin))
+    :repeat(part, times) => :repeat(add_expression(edit grammar, book, part, origin), times)
   }
 
   spec before = grammar
-  id = add(edit grammar, node, source)
+  id = add(edit grammar, node, origin)
   proof rules_stay(book, before, grammar)
   id
 }
@@ -153,7 +153,7 @@ fn add_each(
   edit grammar: Grammar,
   book: ProofOnly<Rulebook>,
   parts: [Expression],
-  source: Source,
+  origin: Origin,
 ) -> List<Id> {
   proved require is_ready(book, grammar)
   claim grows(old grammar, grammar) and stand_for(book, grammar, result, parts)
@@ -166,19 +166,19 @@ fn add_each(
   var ids = List<Id>()
   for part in parts {
     spec before = grammar
-    ids.push(add_expression(edit grammar, book, part, source))
+    ids.push(add_expression(edit grammar, book, part, origin))
     proof rules_stay(book, before, grammar)
   }
 
   ids
 }
 
-fn add_characters(edit grammar: Grammar, text: Str, case: Case, source: Source) -> List<Id> {
+fn add_characters(edit grammar: Grammar, text: Str, case: Case, origin: Origin) -> List<Id> {
   claim grows(old grammar, grammar)
     and are_characters(grammar.nodes, old grammar.nodes.size, result, text, case)
 
   var ids = List<Id>()
-  for byte in text.bytes { ids.push(add(edit grammar, character(byte, case), source)) }
+  for byte in text.bytes { ids.push(add(edit grammar, character(byte, case), origin)) }
 
   ids
 }

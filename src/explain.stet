@@ -59,7 +59,7 @@ pub fn could_come_next(grammar: Grammar, stop: Stop) -> Text {
 
   var by_rule = Map<Text, Set<Text>>()
   for expectation in stop.expected {
-    rule = grammar.sources[expectation.symbol].rule
+    rule = grammar.origins[expectation.symbol].rule
     by_rule.get_or_insert(rule, Set()).add(describe_expectation(grammar, expectation))
   }
 
@@ -82,8 +82,8 @@ fn describe_expectation(grammar: Grammar, expectation: Expectation) -> Text {
 
   // A core rule's name is only right at its start. Halfway through a CRLF, it's LF that comes next,
   // and an item doesn't show how far an LWSP has got.
-  core_rule = grammar.sources[expectation.symbol].core_rule
-  is_inside_crlf = item.done > 0 and grammar.sources[item.node].core_rule == "CRLF"
+  core_rule = grammar.origins[expectation.symbol].core_rule
+  is_inside_crlf = item.done > 0 and grammar.origins[item.node].core_rule == "CRLF"
   if core_rule is some(name) and name != "LWSP" and not is_inside_crlf { return name }
 
   :symbol(first) = grammar.nodes[expectation.symbol] else panic("only symbols are expected")
@@ -98,7 +98,7 @@ fn describe_expectation(grammar: Grammar, expectation: Expectation) -> Text {
       break
     }
 
-    if part != expectation.symbol and grammar.sources[part].core_rule is not none { break }
+    if part != expectation.symbol and grammar.origins[part].core_rule is not none { break }
     word.push_char(Char(u8(symbol.low)))
   }
 

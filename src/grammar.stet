@@ -36,8 +36,8 @@ fn other_case(code: u32) -> u32 {
 }
 
 // Where a node comes from, for messages. `core_rule` is set in a copy of a rule such as DIGIT.
-pub data Source { rule: Text, core_rule: Text? = none }
+pub data Origin { rule: Text, core_rule: Text? = none }
 
-// `sources` has an entry for each node, and `roots` has each rule's node by its `abnf.key`. There
+// `origins` has an entry for each node, and `roots` has each rule's node by its `abnf.key`. There
 // are no line numbers here, so editing the prose leaves the grammar equal to what it was.
-pub data Grammar { nodes: List<Node>, sources: List<Source>, roots: Map<Text, Id> }
+pub data Grammar { nodes: List<Node>, origins: List<Origin>, roots: Map<Text, Id> }

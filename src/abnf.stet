@@ -5,11 +5,15 @@ pub type Expression =
   | name(Text)
   // A description in angle brackets, which only a person can apply.
   | prose(Text)
+  | citation(Citation)
   | literal(Text, Case)
   | range(u32, u32)
   | sequence(List<Expression>)
   | choice(List<Expression>)
   | repeat(Expression, Times)
+
+// Prose such as <host, see [URI], Section 3.2.2>. `words` is all that's between its brackets.
+pub data Citation { name: Text, label: Text, words: Text }
 
 // A number that's lower for each part than for the whole, which shows that a walk over it ends.
 pub spec fn weight(expression: Expression) -> Int {
@@ -25,7 +29,7 @@ pub spec fn weight(expression: Expression) -> Int {
 // Whether it refers to any rule.
 pub spec fn has_name(expression: Expression) -> Bool {
   match expression {
-    :name(_) => true
+    :name(_) | :citation(_) => true
     :sequence(parts) | :choice(parts) => parts.any(part => has_name(part))
     :repeat(part, _) => has_name(part)
     else => false
@@ -140,7 +144,8 @@ fn repetition(edit input: Scanner) -> Expression {
   part = element(edit input)
 
   // RFC 3986 and others spell the empty text as 0<anything>.
-  if part is :prose(_) and times.most == 0 { :sequence([]) } else { :repeat(part, times) }
+  if part is :prose(_) | :citation(_) and times.most == 0 { return :sequence([]) }
+  :repeat(part, times)
 }
 
 fn count(edit input: Scanner) -> Size? {
@@ -158,7 +163,7 @@ fn element(edit input: Scanner) -> Expression {
     return :repeat(group(edit input, "]"), Times { least: 0, most: 1 })
   }
 
-  if input.eat("<") { return :prose(enclosed(edit input, '>')) }
+  if input.eat("<") { return prose(enclosed(edit input, '>')) }
   if input.eat("\"") or input.eat("%i\"") or input.eat("%I\"") {
     return literal(edit input, :any_case)
   }
@@ -184,6 +189,14 @@ fn enclosed(edit input: Scanner, closing: Char) -> Text {
   text: Text = input.eat_chars_while(char => char != closing and char != '\n')
   if not input.eat("{closing}") { fail error(input, "a closing {closing} is missing") }
   text
+}
+
+fn prose(words: Str) -> Expression {
+  name = leading_name(words)
+  rest = words[name.size..].strip_prefix(", see [") else return :prose(words)
+  (label, after) = rest.cut(']')
+  if name.is_empty() or after is none { return :prose(words) }
+  :citation(Citation { name, label, words })
 }
 
 fn literal(edit input: Scanner, case: Case) -> Expression {

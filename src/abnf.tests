@@ -27,6 +27,17 @@ test "literals, numbers and prose" {
   expect parse("<see; below>") == :prose("see; below") and parse("0<pchar>") == :sequence([])
 }
 
+test "prose that cites a rule" {
+  words = "uri-Host, see [RFC 3986]" + each("", ", Section [3]")
+  expect parse("<{words}>") == :citation(Citation { name: "uri-Host", label: "RFC 3986", words })
+  expect parse("0<{words}>") == :sequence([])
+}
+
+test "prose in any other form cites nothing" {
+  words = each("a see [A]", "a, See [A]", "a, see A", "a, see [A", ", see [A]", "a b, see [A]")
+  expect parse("<{words}>") == :prose(words)
+}
+
 test "comments and line breaks are skipped" {
   expect parse(" a ; or \"this\n  / b-2 ; last") == :choice([a, b])
 }

@@ -2,7 +2,7 @@ import ./drafts { grammar_of }
 
 // Returns the nodes for the alternatives of a rule.
 fn options(grammar: Grammar, key: Str) -> List<Node> {
-  :choice(ids) = grammar.nodes[grammar.roots[key]] else panic("it isn't a choice")
+  :choice(ids) = grammar.nodes[grammar.roots[Key.own(key)]] else panic("it isn't a choice")
   ids.map(id => grammar.nodes[id])
 }
 
@@ -10,7 +10,8 @@ const digit: Node = :symbol(Symbol { low: 0x30, high: 0x39, case: :exact_case })
 
 test "a name refers to its rule's node, whatever its case" {
   grammar = grammar_of("a = B A\nb = a")
-  expect options(grammar, "a") == [:sequence([grammar.roots["b"], grammar.roots["a"]])]
+  expect options(grammar, "a")
+    == [:sequence([grammar.roots[Key.own("b")], grammar.roots[Key.own("a")]])]
 }
 
 test "a core rule can be used, extended or replaced" {
@@ -23,6 +24,6 @@ test "a core rule can be used, extended or replaced" {
 test "what has no meaning is a gap" {
   grammar = grammar_of("a = b\na =/ <words>\nc =/ a\nd = (\ne = a\ne = c")
   expect options(grammar, "a") == [:gap(:undefined("b")), :gap(:prose("words"))]
-  expect ["c", "d", "e"].map(key => grammar.nodes[grammar.roots[key]])
+  expect ["c", "d", "e"].map(key => grammar.nodes[grammar.roots[Key.own(key)]])
     == [:gap(:incomplete("c")), :gap(:broken("d")), :gap(:broken("e"))]
 }

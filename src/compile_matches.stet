@@ -1,82 +1,115 @@
 // The proof that a rule's node matches just what the written rule does.
 part of compile
 
-pub proof fn matches_as_written(book: Rulebook, grammar: Grammar, name: Text, message: [u32]) {
-  require is_compiled(book, grammar)
-  claim written.matches(book, name, message)
-    == (grammar.roots.get(abnf.key(name)) is some(root)
+pub proof fn matches_as_written(
+  library: Library,
+  grammar: Grammar,
+  scope: ScopeId,
+  name: Text,
+  message: [u32],
+) {
+  require is_compiled(library, grammar), scope < library.scopes.size
+  claim written.matches(library, scope, name, message)
+    == (grammar.roots.get(Key(scope, name)) is some(root)
       and meaning.matches(grammar.nodes, root, message))
 
-  if grammar.roots.get(abnf.key(name)) is some(root) {
+  if grammar.roots.get(Key(scope, name)) is some(root) {
     prove every parse: Parse {
       if meaning.node_fits(grammar.nodes, message, root, parse, 0, message.size) {
-        written.matches(book, name, message)
+        written.matches(library, scope, name, message)
       }
     } by {
-      node_to_written(book, grammar, message, root, :name(name), parse, 0, message.size)
+      node_to_written(library, grammar, scope, message, root, :name(name), parse, 0, message.size)
     }
 
     prove every derivation: Derivation {
-      if written.fits(book, message, :name(name), derivation, 0, message.size) {
+      if written.fits(library, scope, message, :name(name), derivation, 0, message.size) {
         meaning.matches(grammar.nodes, root, message)
       }
     } by {
-      written_to_node(book, grammar, message, root, :name(name), derivation, 0, message.size)
+      written_to_node(
+        library,
+        grammar,
+        scope,
+        message,
+        root,
+        :name(name),
+        derivation,
+        0,
+        message.size,
+      )
     }
   } else {
     prove every derivation: Derivation {
-      not written.fits(book, message, :name(name), derivation, 0, message.size)
+      not written.fits(library, scope, message, :name(name), derivation, 0, message.size)
     }
   }
 }
 
 // A use of a core rule has no node of its own, so this is what its node stands for instead.
-spec fn copied_rule(grammar: Grammar, id: Id, expression: Expression) -> Expression? {
-  :name(name) = expression else return none
-  if grammar.roots.get(abnf.key(name)) == id { return none }
-  (try core_rules.all.get(abnf.key(name))).expression
+spec fn copied_rule(
+  library: Library,
+  grammar: Grammar,
+  scope: ScopeId,
+  id: Id,
+  expression: Expression,
+) -> Expression? {
+  key = try written.key_of(library, scope, expression)
+  if grammar.roots.get(key) == id { return none }
+  (try core_rules.all.get(key.name)).expression
 }
 
 // Whether the node has a part for each of the expression's.
-spec fn has_same_parts(book: Rulebook, grammar: Grammar, id: Id, expression: Expression) -> Bool {
-  is_compiled(book, grammar)
-    and stands_for(book, grammar, id, expression)
+spec fn has_same_parts(
+  library: Library,
+  grammar: Grammar,
+  scope: ScopeId,
+  id: Id,
+  expression: Expression,
+) -> Bool {
+  is_compiled(library, grammar)
+    and stands_for(library, grammar, scope, id, expression)
     and expression is not :literal(..) | :range(..)
-    and copied_rule(grammar, id, expression) is none
+    and copied_rule(library, grammar, scope, id, expression) is none
 }
 
 proof fn part_is_written(
-  book: Rulebook,
+  library: Library,
   grammar: Grammar,
+  scope: ScopeId,
   id: Id,
   expression: Expression,
   count: Int,
   part: Id,
 ) {
-  require has_same_parts(book, grammar, id, expression),
+  require has_same_parts(library, grammar, scope, id, expression),
     meaning.may_follow(grammar.nodes, id, count, part)
   claim any each: Expression {
-    written.may_follow(book, expression, count, each) and stands_for(book, grammar, part, each)
+    written.may_follow(library, scope, expression, count, each)
+      and stands_for(library, grammar, written.inner_scope(library, scope, expression), part, each)
   }
 }
 
 proof fn part_is_compiled(
-  book: Rulebook,
+  library: Library,
   grammar: Grammar,
+  scope: ScopeId,
   id: Id,
   expression: Expression,
   count: Int,
   part: Expression,
 ) {
-  require has_same_parts(book, grammar, id, expression),
-    written.may_follow(book, expression, count, part)
+  require has_same_parts(library, grammar, scope, id, expression),
+    written.may_follow(library, scope, expression, count, part)
   claim any each: Id {
-    meaning.may_follow(grammar.nodes, id, count, each) and stands_for(book, grammar, each, part)
+    meaning.may_follow(grammar.nodes, id, count, each)
+      and stands_for(library, grammar, written.inner_scope(library, scope, expression), each, part)
   }
 }
 
 spec fn written_covers(
-  book: Rulebook,
+  library: Library,
+  scope: ScopeId,
   message: [u32],
   expression: Expression,
   count: Int,
@@ -85,7 +118,7 @@ spec fn written_covers(
 ) -> Bool {
   any derivation: Derivation {
     written.part_count(derivation) == count
-      and written.parts_fit(book, message, expression, derivation, from, to)
+      and written.parts_fit(library, scope, message, expression, derivation, from, to)
   }
 }
 
@@ -96,8 +129,9 @@ spec fn node_covers(nodes: [Node], message: [u32], id: Id, count: Int, from: Int
 }
 
 proof fn node_to_written(
-  book: Rulebook,
+  library: Library,
   grammar: Grammar,
+  scope: ScopeId,
   message: [u32],
   id: Id,
   expression: Expression,
@@ -105,32 +139,42 @@ proof fn node_to_written(
   from: Int,
   to: Int,
 ) {
-  require is_compiled(book, grammar), stands_for(book, grammar, id, expression)
+  require is_compiled(library, grammar), stands_for(library, grammar, scope, id, expression)
   require meaning.node_fits(grammar.nodes, message, id, parse, from, to)
-  claim written.spans(book, message, expression, from, to)
-  decreases (parse_size(parse), if expression is :name(_) { 2 } else { 1 })
+  claim written.spans(library, scope, message, expression, from, to)
+  decreases (parse_size(parse), if expression is :name(_) | :citation(_) { 2 } else { 1 })
 
-  if copied_rule(grammar, id, expression) is some(core) {
-    node_to_written(book, grammar, message, id, core, parse, from, to)
+  inner = written.inner_scope(library, scope, expression)
+  if copied_rule(library, grammar, scope, id, expression) is some(core) {
+    node_to_written(library, grammar, inner, message, id, core, parse, from, to)
     prove every inside: Derivation {
-      if written.fits(book, message, core, inside, from, to) {
-        written.spans(book, message, expression, from, to)
+      if written.fits(library, inner, message, core, inside, from, to) {
+        written.spans(library, scope, message, expression, from, to)
       }
     } by {
-      prove written.fits(book, message, expression, :then(:no_parts, core, from, inside), from, to)
+      prove written.fits(
+        library,
+        scope,
+        message,
+        expression,
+        :then(:no_parts, core, from, inside),
+        from,
+        to,
+      )
     }
   } else if expression is :literal(..) | :range(..) {
     if expression is :literal(text, case) and grammar.nodes[id] is :sequence(_) {
       characters_to_text(grammar.nodes, message, id, text, case, parse, from, to)
     }
   } else {
-    parts_to_written(book, grammar, message, id, expression, parse, from, to)
+    parts_to_written(library, grammar, scope, message, id, expression, parse, from, to)
   }
 }
 
 proof fn parts_to_written(
-  book: Rulebook,
+  library: Library,
   grammar: Grammar,
+  scope: ScopeId,
   message: [u32],
   id: Id,
   expression: Expression,
@@ -138,39 +182,51 @@ proof fn parts_to_written(
   from: Int,
   to: Int,
 ) {
-  require has_same_parts(book, grammar, id, expression)
+  require has_same_parts(library, grammar, scope, id, expression)
   require meaning.parts_fit(grammar.nodes, message, id, parse, from, to)
-  claim written_covers(book, message, expression, meaning.part_count(parse), from, to)
+  claim written_covers(library, scope, message, expression, meaning.part_count(parse), from, to)
   decreases (parse_size(parse), 0)
 
+  inner = written.inner_scope(library, scope, expression)
   if parse is :then(before, part, middle, inside) {
     count = meaning.part_count(before)
-    parts_to_written(book, grammar, message, id, expression, before, from, middle)
-    part_is_written(book, grammar, id, expression, count, part)
+    parts_to_written(library, grammar, scope, message, id, expression, before, from, middle)
+    part_is_written(library, grammar, scope, id, expression, count, part)
     prove every each: Expression {
-      if stands_for(book, grammar, part, each) { written.spans(book, message, each, middle, to) }
+      if stands_for(library, grammar, inner, part, each) {
+        written.spans(library, inner, message, each, middle, to)
+      }
     } by {
-      node_to_written(book, grammar, message, part, each, inside, middle, to)
+      node_to_written(library, grammar, inner, message, part, each, inside, middle, to)
     }
 
     prove every first: Derivation, each: Expression, last: Derivation {
       if written.part_count(first) == count
-          and written.parts_fit(book, message, expression, first, from, middle)
-          and written.may_follow(book, expression, count, each)
-          and written.fits(book, message, each, last, middle, to) {
-        written_covers(book, message, expression, count + 1, from, to)
+          and written.parts_fit(library, scope, message, expression, first, from, middle)
+          and written.may_follow(library, scope, expression, count, each)
+          and written.fits(library, inner, message, each, last, middle, to) {
+        written_covers(library, scope, message, expression, count + 1, from, to)
       }
     } by {
-      prove written.parts_fit(book, message, expression, :then(first, each, middle, last), from, to)
+      prove written.parts_fit(
+        library,
+        scope,
+        message,
+        expression,
+        :then(first, each, middle, last),
+        from,
+        to,
+      )
     }
   } else {
-    prove written.parts_fit(book, message, expression, :no_parts, from, to)
+    prove written.parts_fit(library, scope, message, expression, :no_parts, from, to)
   }
 }
 
 proof fn written_to_node(
-  book: Rulebook,
+  library: Library,
   grammar: Grammar,
+  scope: ScopeId,
   message: [u32],
   id: Id,
   expression: Expression,
@@ -178,27 +234,29 @@ proof fn written_to_node(
   from: Int,
   to: Int,
 ) {
-  require is_compiled(book, grammar), stands_for(book, grammar, id, expression)
-  require written.fits(book, message, expression, derivation, from, to)
+  require is_compiled(library, grammar), stands_for(library, grammar, scope, id, expression)
+  require written.fits(library, scope, message, expression, derivation, from, to)
   claim meaning.spans(grammar.nodes, message, id, from, to)
   decreases (derivation_size(derivation), 1)
 
-  if copied_rule(grammar, id, expression) is not none {
+  inner = written.inner_scope(library, scope, expression)
+  if copied_rule(library, grammar, scope, id, expression) is not none {
     if derivation is :then(_, core, _, inside) {
-      written_to_node(book, grammar, message, id, core, inside, from, to)
+      written_to_node(library, grammar, inner, message, id, core, inside, from, to)
     }
   } else if expression is :literal(text, case) and grammar.nodes[id] is :sequence(_) {
     text_to_characters(grammar.nodes, message, id, text, case, text.size, from)
   } else if expression is :literal(..) | :range(..) {
     prove meaning.node_fits(grammar.nodes, message, id, :no_parts, from, to)
   } else {
-    parts_to_node(book, grammar, message, id, expression, derivation, from, to)
+    parts_to_node(library, grammar, scope, message, id, expression, derivation, from, to)
   }
 }
 
 proof fn parts_to_node(
-  book: Rulebook,
+  library: Library,
   grammar: Grammar,
+  scope: ScopeId,
   message: [u32],
   id: Id,
   expression: Expression,
@@ -206,22 +264,23 @@ proof fn parts_to_node(
   from: Int,
   to: Int,
 ) {
-  require has_same_parts(book, grammar, id, expression)
-  require written.parts_fit(book, message, expression, derivation, from, to)
+  require has_same_parts(library, grammar, scope, id, expression)
+  require written.parts_fit(library, scope, message, expression, derivation, from, to)
   claim node_covers(grammar.nodes, message, id, written.part_count(derivation), from, to)
   decreases (derivation_size(derivation), 0)
 
+  inner = written.inner_scope(library, scope, expression)
   if derivation is :then(before, part, middle, inside) {
     count = written.part_count(before)
-    parts_to_node(book, grammar, message, id, expression, before, from, middle)
-    part_is_compiled(book, grammar, id, expression, count, part)
+    parts_to_node(library, grammar, scope, message, id, expression, before, from, middle)
+    part_is_compiled(library, grammar, scope, id, expression, count, part)
     prove every each: Id {
       if meaning.may_follow(grammar.nodes, id, count, each)
-          and stands_for(book, grammar, each, part) {
+          and stands_for(library, grammar, inner, each, part) {
         node_covers(grammar.nodes, message, id, count + 1, from, to)
       }
     } by {
-      written_to_node(book, grammar, message, each, part, inside, middle, to)
+      written_to_node(library, grammar, inner, message, each, part, inside, middle, to)
       one_more_part(grammar.nodes, message, id, count, each, from, middle, to)
     }
   } else {

@@ -38,7 +38,7 @@ fn uses_rule(expression: Expression) -> Bool {
   claim result == abnf.has_name(expression)
 
   match expression {
-    :name(_) => true
+    :name(_) | :citation(_) => true
     :sequence(parts) | :choice(parts) => parts.any(part => uses_rule(part))
     :repeat(part, _) => uses_rule(part)
     else => false

@@ -1,4 +1,5 @@
 import ./drafts { grammar_of }
+import ./library { Key }
 import ./earley
 import ./grammar { Grammar }
 
@@ -23,7 +24,7 @@ const appendix_b = """
   """
 
 fn matches(grammar: Grammar, name: Str, message: [u32]) -> Bool {
-  earley.recognize(grammar.nodes, grammar.roots[abnf.key(name)], message, 10_000).0 is :matched
+  earley.recognize(grammar.nodes, grammar.roots[Key.own(name)], message, 10_000).0 is :matched
 }
 
 test "the core rules match what the RFC's do" {

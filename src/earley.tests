@@ -1,9 +1,10 @@
 import ./drafts { grammar_of, symbols }
+import ./library { Key }
 import ./model
 
 fn run(rules: Str, message: Str, max_steps: Size = 10_000_000) -> Outcome {
   grammar = grammar_of(rules)
-  recognize(grammar.nodes, grammar.roots["a"], symbols(message), max_steps).0
+  recognize(grammar.nodes, grammar.roots[Key.own("a")], symbols(message), max_steps).0
 }
 
 fn matches(rules: Str, message: Str) -> Bool {
@@ -50,7 +51,7 @@ test "it agrees with a plain model on every short text" (rules: model.Rules) {
   expected = model.short_matches(rules, :r0)
   starts = Set.of(model.Name.all.flat_map(name => model.short_starts(rules, name).keys()))
   for text in model.short_texts() {
-    (outcome, _) = recognize(grammar.nodes, grammar.roots["r0"], symbols(text), 10_000_000)
+    (outcome, _) = recognize(grammar.nodes, grammar.roots[Key.own("r0")], symbols(text), 10_000_000)
     expect outcome is not :out_of_steps and (outcome is :matched) == expected.has(text)
 
     // It never stops before a text that could still match, and it names each way to go on.

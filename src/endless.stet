@@ -1,25 +1,27 @@
 // Finds the rules that no message can finish, since they need a recursion with no way out.
-import ./abnf
 import ./compile
 import ./draft { Problem }
 import ./grammar { Grammar, Id, Node }
+import ./library { Key, Library, own }
 import ./meaning { Depth, can_finish, finishes_within, refers_to }
-import ./rulebook { Rule, Rulebook }
+import ./rulebook { Rule }
 import ./written
 
-pub fn warnings(book: Rulebook, grammar: Grammar) -> List<Problem> {
-  proved require compile.is_compiled(book, grammar)
+pub fn warnings(library: Library, grammar: Grammar) -> List<Problem> {
+  proved require compile.is_compiled(library, grammar)
 
-  // Each rule that can't finish as it's written has one warning, and no other rule has any.
-  claim result == book.rules.values()
-    .filter(rule => not written.can_finish(book, rule.name()))
-    .map(rule => warning(rule))
+  // Each of the draft's rules that can't finish as it's written has one warning, and no other rule
+  // has any.
+  claim result
+    == library.scopes[own].book.rules.values()
+      .filter(rule => not written.can_finish(library, own, rule.name()))
+      .map(rule => warning(rule))
 
   finishes = finishing_nodes(grammar.nodes)
   var problems = List<Problem>()
-  for _, rule in book.rules {
-    proof compile.finishes_as_written(book, grammar, rule.name())
-    if not finishes[grammar.roots[abnf.key(rule.name())]] { problems.push(warning(rule)) }
+  for _, rule in library.scopes[own].book.rules {
+    proof compile.finishes_as_written(library, grammar, own, rule.name())
+    if not finishes[grammar.roots[Key.own(rule.name())]] { problems.push(warning(rule)) }
   }
 
   problems

@@ -1,6 +1,7 @@
 // Reads an example from its block: the label, the rule that it names and the message that it holds.
 import ./abnf
 import ./draft { Block, Place, Problem }
+import ./library { Key }
 
 pub type Label = valid | invalid
 
@@ -11,9 +12,8 @@ table Option | note: Str {
   bytes      | "as bytes of UTF-8"
 }
 
-// Whether a message matches a rule. It's all that a check needs, apart from the grammar. `key`
-// is the rule's `abnf.key`.
-pub data Question { rule: Text, key: Text, message: List<u32> }
+// Whether a message matches a rule. It's all that a check needs, apart from the grammar.
+pub data Question { rule: Text, key: Key, message: List<u32> }
 
 pub data Example { label: Label, block: Block }
 
@@ -36,7 +36,7 @@ pub fn Example.notes(self) -> List<Text> fails Problem {
 fn Example.option_words(self) -> [Text] { @block.fence.words[min(2, @block.fence.words.size)..] }
 
 pub fn Example.question(self) -> Question fails Problem {
-  claim if succeeds { result.rule == @rule() and result.key == abnf.key(@rule()) }
+  claim if succeeds { result.rule == @rule() and result.key == Key.own(@rule()) }
 
   if @block.problem() is some(problem) { fail problem }
   if @rule().is_empty() or abnf.leading_name(@rule()) != @rule() {
@@ -45,7 +45,7 @@ pub fn Example.question(self) -> Question fails Problem {
 
   var message = List<u32>()
   @each_symbol((symbol, _) => message.push(symbol))
-  Question { rule: @rule(), key: abnf.key(@rule()), message }
+  Question { rule: @rule(), key: Key.own(@rule()), message }
 }
 
 // Returns where the message's symbol at `index` is written, or else the end of the message.

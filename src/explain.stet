@@ -50,6 +50,7 @@ fn describe_gap(gap: Gap) -> Text {
     :incomplete(name) => "`{name}`, which is added to but isn't defined"
     :broken(name) => "`{name}`, whose definition has an error"
     :prose(words) => "`<{words}>`, which is prose"
+    :unavailable(name, trouble) => "`{name}`, whose source {trouble.words}"
   }
 }
 

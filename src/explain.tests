@@ -1,5 +1,6 @@
 import ./core_rules
 import ./drafts { fenced, grammar_of, symbols }
+import ./library { Key }
 import ./model { Letter, Name, Pattern }
 
 fn checked(rules: Str, label: Str, message: Str) -> Report {
@@ -86,8 +87,12 @@ test "the words offer just what a plain model says could come next, each in its 
   starts = Name.all.map(name => model.short_starts(rules, name))
   matching = model.short_matches(rules, :r0)
   for text in model.short_texts().keys().filter(each => each.size < model.longest) {
-    outcome =
-      earley.recognize(grammar.nodes, grammar.roots["r0"], symbols(text + "!"), 10_000_000).0
+    outcome = earley.recognize(
+      grammar.nodes,
+      grammar.roots[Key.own("r0")],
+      symbols(text + "!"),
+      10_000_000,
+    ).0
     :stopped(stop) = outcome else panic("no rule takes a !")
     if stop.at < text.size { continue }
 
@@ -113,7 +118,7 @@ test "the words offer just what a plain model says could come next, each in its 
 
 // Whether a reading of the rule `a` takes all of the message.
 fn takes_all(grammar: Grammar, message: [u32]) -> Bool {
-  match earley.recognize(grammar.nodes, grammar.roots["a"], message, 10_000).0 {
+  match earley.recognize(grammar.nodes, grammar.roots[Key.own("a")], message, 10_000).0 {
     :stopped(stop) => stop.at == message.size
     :matched => true
     :out_of_steps => panic("the rule is small")
@@ -130,8 +135,12 @@ test "what's offered for any core rule or code is what the rule takes next" {
   for typed in ["", "\r", "\r\n", "\r\n ", "\t", "\t\n", "\t\n\r", "\t\n\r ", " ", " !", "!", "~"] {
     start = symbols(typed)
     if not takes_all(grammar, start) { continue }
-    :stopped(stop) = earley.recognize(grammar.nodes, grammar.roots["a"], start + [0x100], 10_000).0
-      else panic("nothing takes that code")
+    :stopped(stop) = earley.recognize(
+      grammar.nodes,
+      grammar.roots[Key.own("a")],
+      start + [0x100],
+      10_000,
+    ).0 else panic("nothing takes that code")
     terms = could_come_next(grammar, stop).cut_text(" in a")
     offered = grammar_of("a = {if terms.1 is none { `""` } else { terms.0 }}")
     for code in 0..=0xff {

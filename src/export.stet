@@ -24,7 +24,7 @@ pub fn markdown(report: Report) -> Text fails Problem | StillChecking {
   }
 
   claim if succeeds {
-    result.contains(grammar_section(listings(report.outline.book)))
+    result.contains(grammar_section(listings(report.outline.book.value)))
   }
 
   claim terminates
@@ -34,7 +34,7 @@ pub fn markdown(report: Report) -> Text fails Problem | StillChecking {
   }
 
   if not report.is_finished() { fail StillChecking {} }
-  "{body(report)}\n\n{appendix(report.outline.book)}"
+  "{body(report)}\n\n{appendix(report.outline.book.value)}"
 }
 
 fn body(report: Report) -> Text fails Problem {

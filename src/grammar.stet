@@ -1,5 +1,6 @@
 // A grammar in the form that the parser runs: numbered nodes, which refer to each other.
 import ./abnf { Case, Times }
+import ./library { Key, Trouble }
 
 pub type Id = Size
 
@@ -14,7 +15,8 @@ pub type Node =
 // case.
 pub data Symbol { low: u32, high: u32, case: Case }
 
-// Something that a rule refers to, and that the draft gives no meaning that could be checked.
+// Something that a rule refers to, and that has no meaning that could be checked. A source's names
+// have its label.
 pub type Gap =
   | undefined(Text)
   // The draft has only =/ for this name, as when it extends another document's rule.
@@ -22,6 +24,8 @@ pub type Gap =
   // Its definition can't be read, or two of them disagree.
   | broken(Text)
   | prose(Text)
+  // A citation whose label leads to no document.
+  | unavailable(Text, Trouble)
 
 pub fn Symbol.accepts(self, code: u32) -> Bool {
   @low <= code <= @high or (@case is :any_case and @low <= other_case(code) <= @high)
@@ -38,6 +42,6 @@ fn other_case(code: u32) -> u32 {
 // Where a node comes from, for messages. `core_rule` is set in a copy of a rule such as DIGIT.
 pub data Origin { rule: Text, core_rule: Text? = none }
 
-// `origins` has an entry for each node, and `roots` has each rule's node by its `abnf.key`. There
+// `origins` has an entry for each node, and `roots` has each rule's node in any document. There
 // are no line numbers here, so editing the prose leaves the grammar equal to what it was.
-pub data Grammar { nodes: List<Node>, origins: List<Origin>, roots: Map<Text, Id> }
+pub data Grammar { nodes: List<Node>, origins: List<Origin>, roots: Map<Key, Id> }

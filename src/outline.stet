@@ -5,6 +5,7 @@ import ./draft { Block, Draft, Fence, Place, Problem }
 import ./endless
 import ./example { Example, Label, Question }
 import ./grammar { Grammar }
+import ./library { Key, Library, Scope, own }
 import ./rulebook { Rulebook }
 import ./sources
 
@@ -14,42 +15,46 @@ pub data Entry { example: Example, question: Question? }
 // The lists are in the draft's order.
 pub type Outline {
   pub readonly blocks: List<Block>,
-  pub readonly book: Rulebook,
+  pub readonly book: Frozen<Rulebook>,
+  pub readonly library: Library,
   pub readonly grammar: Grammar,
   pub readonly entries: List<Entry>,
   pub readonly problems: List<Problem>,
 }
-  claim compile.is_compiled(@book, @grammar)
+  claim identical(@library.scopes[own].book, @book)
+  claim compile.is_compiled(@library, @grammar)
   claim every entry in @entries { is_faithful(entry) }
 
 // Whether the entry asks about its example's own rule and message.
 spec fn is_faithful(entry: Entry) -> Bool {
   question = entry.question else return not (entry.example.question() returns _)
   question.rule == entry.example.rule()
-    and question.key == abnf.key(question.rule)
+    and question.key == Key.own(question.rule)
     and if entry.example.question() returns asked { question == asked } else { true }
 }
 
 pub fn read(text: Str) -> Outline {
   claim result.blocks == draft.read(text).blocks
-    and identical(result.book, rulebook.read(result.blocks))
+    and identical(result.book.value, rulebook.read(result.blocks))
 
   // No example is overlooked.
   claim result.entries.map(entry => entry.example)
     == result.blocks.filter_map(block => Example.of(block))
 
   // Nor is any rule that can never finish.
-  claim every each in endless.warnings(result.book, result.grammar) { result.problems.has(each) }
+  claim every each in endless.warnings(result.library, result.grammar) { result.problems.has(each) }
   claim terminates
 
   Draft { blocks, quoted, problems: in_prose } = draft.read(text)
-  book = rulebook.read(blocks)
+  book = Frozen.of(rulebook.read(blocks))
   listing = sources.read(blocks)
-  grammar = compile.compile(book)
+  library = Library { scopes: [Scope { title: "", book, links: Map() }] }
+  grammar = compile.compile(library)
 
-  var entries = List<Entry>(), problems = in_prose + book.errors() + undefined_names(book, grammar)
+  var entries = List<Entry>()
+  var problems = in_prose + book.errors() + undefined_names(book.value, grammar)
   problems.extend(listing.errors)
-  problems.append(endless.warnings(book, grammar))
+  problems.append(endless.warnings(library, grammar))
   for block in blocks {
     if Example.of(block) is some(example) {
       question: Question? = example.question() catch problem {
@@ -65,7 +70,7 @@ pub fn read(text: Str) -> Outline {
 
   problems.append(quoted.filter_map(((place, fence)) => quoted_block(place, fence)))
   problems.sort_by(problem => problem.place.line)
-  Outline { blocks, book, grammar, entries, problems }
+  Outline { blocks, book, library, grammar, entries, problems }
 }
 
 pub fn Outline.block_at(self, line: Size) -> read Block? {
@@ -94,7 +99,7 @@ fn undefined_names(book: Rulebook, grammar: Grammar) -> List<Problem> {
   for key, rule in book.rules {
     for each in rule.definitions {
       for name in each.used_names() {
-        if grammar.roots.has(abnf.key(name)) or not reported.add((key, abnf.key(name))) { continue }
+        if grammar.roots.has(Key.own(name)) or not reported.add((key, abnf.key(name))) { continue }
         problems.push(Problem {
           place: each.place,
           message: "`{rule.name()}` uses `{name}`, which isn't defined.",
@@ -117,7 +122,7 @@ fn mistaken_label(block: Block, grammar: Grammar) -> Problem? {
     "To have this checked, put `{second}` right after the fence."
   } else if block.kind() != "abnf"
       and block.kind() != sources.kind
-      and grammar.roots.has(abnf.key(second)) {
+      and grammar.roots.has(Key.own(second)) {
     "To have this checked against `{second}`, label it as valid or invalid."
   } else {
     return none

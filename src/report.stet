@@ -6,6 +6,7 @@ import ./answer { Answer, is_checkable, is_match, is_right }
 import ./compile
 import ./example { Question }
 import ./grammar { Grammar }
+import ./library { own }
 import ./outline { Entry, Outline }
 import ./written
 
@@ -141,15 +142,15 @@ pub fn Report.verdict(self, index: Size) -> Verdict {
     entry = @outline.entries[index]
     rule = entry.example.rule()
     entry.question is some(question)
-      and not written.relies_on_undefined(@outline.book, rule)
+      and not written.relies_on_undefined(@outline.library, own, rule)
       and (result is :passed)
-        == (written.matches(@outline.book, rule, question.message)
+        == (written.matches(@outline.library, own, rule, question.message)
           == (entry.example.label is :valid))
   }
 
   // One that could be checked is left unchecked only if the parser gave up.
   claim if result is :unchecked and @outline.entries[index].question is some(question) {
-    written.relies_on_undefined(@outline.book, question.rule)
+    written.relies_on_undefined(@outline.library, own, question.rule)
       or @progress[index] is :answered(:out_of_steps)
   }
 
@@ -169,14 +170,16 @@ proof fn as_written(outline: Outline, index: Size) {
   require index < outline.entries.size
   claim if outline.entries[index].question is some(question) {
     is_checkable(outline.grammar, question)
-        != written.relies_on_undefined(outline.book, question.rule)
+        != written.relies_on_undefined(outline.library, own, question.rule)
       and is_match(outline.grammar, question)
-        == written.matches(outline.book, question.rule, question.message)
+        == written.matches(outline.library, own, question.rule, question.message)
   }
 
   if outline.entries[index].question is some(question) {
-    compile.gaps_as_written(outline.book, outline.grammar, question.rule)
-    compile.matches_as_written(outline.book, outline.grammar, question.rule, question.message)
+    compile.gaps_as_written(outline.library, outline.grammar, own, question.rule)
+    compile.matches_as_written(
+      outline.library, outline.grammar, own, question.rule, question.message,
+    )
   }
 }
 

@@ -1,0 +1,36 @@
+// The rules of the draft and of its sources. Each document is a scope, with names of its own.
+import ./abnf
+import ./rulebook { Rulebook }
+
+pub type ScopeId = Size
+
+// The draft in the editor.
+pub const own: ScopeId = 0
+
+pub data Library { scopes: List<Scope> } where scopes.size > 0
+
+// `title` is what messages call a source, such as "[URI]". `links` has each label that it lists.
+pub data Scope { title: Text, book: Frozen<Rulebook>, links: Map<Text, Link> }
+
+pub type Link = found(ScopeId) | unavailable(Trouble)
+
+// Why a label leads to no document. The words follow "its source".
+pub table Trouble | words: Str {
+  missing         | "is missing"
+  unreadable      | "can't be read"
+  not_utf8        | "isn't UTF-8"
+  not_ordinary    | "isn't an ordinary file"
+  two_paths       | "is listed with two different paths"
+}
+
+// A name in one document. `name` is its `abnf.key`.
+pub data Key { scope: ScopeId, name: Text }
+
+pub fn Key.new(scope: ScopeId, name: Str) -> Key { Key { scope, name: abnf.key(name) } }
+
+pub fn Key.own(name: Str) -> Key { Key.new(own, name) }
+
+// Returns a name as messages give it, such as "host [URI]".
+pub fn Library.full_name(self, scope: ScopeId, name: Str) -> Text {
+  if scope == own { name } else { "{name} {@scopes[scope].title}" }
+}

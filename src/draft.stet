@@ -151,3 +151,14 @@ pub fn read(text: Str) -> Draft {
 
   found
 }
+
+// Returns a file of bare ABNF as one block of rules.
+pub fn bare_rules(text: Str) -> Block {
+  var lines = List<Line>()
+  for line, each in split_lines(text) {
+    lines.push(Line { start: Place { line, offset: 0 }, text: each })
+  }
+
+  fence = Fence { indent: 0, column: 0, marks: "", words: ["abnf"] }
+  Block { fence, first_line: 0, lines, is_closed: true }
+}

@@ -1,6 +1,9 @@
-// Reads and writes the draft's file, and the files beside it.
+// Reads and writes the draft's file and the files beside it, and reads its sources.
 import file_changes { Snapshot }
+import file_details
 import io
+import system
+import ./library { Trouble }
 
 const byte_order_mark = "\u{feff}"
 
@@ -107,6 +110,63 @@ fn save_beside(draft: Path, path: Path, contents: Str) {
 
   file.sync()
   io.sync_parent(path)
+}
+
+// A document may list any file as a source. It's only ever read.
+fn source_path(path: Str) -> Path { system.any_path(path) }
+
+// Returns a path that's written in the document at `location`.
+pub fn beside(location: Str, path: Str) -> Text {
+  if path.starts_with("/") { return path }
+  if location.find_last('/') is some(slash) { location[..=slash] + path } else { path }
+}
+
+// Returns where a path leads, with no links in it. The file needn't exist, since a draft may never
+// have been saved. A path that can't be followed is left for the read to report.
+pub fn locate(path: Str) -> Text {
+  io.real_path(source_path(path)) catch _ {
+    locate_missing(path) catch _ { copy path }
+  }
+}
+
+fn locate_missing(path: Str) -> Text {
+  target = file_details.resolve_link(source_path(path)).display()
+  name = if target.find_last('/') is some(slash) { target[slash + 1..] } else { target[..] }
+  "{io.real_path(source_path(beside(target, "."))).trim_suffix("/")}/{name}"
+}
+
+// Whether two results of `locate` are one file.
+pub fn is_same(one: Str, other: Str) -> Bool {
+  one == other or (io.is_same_file(source_path(one), source_path(other)) catch _ { false })
+}
+
+pub fn read_source(location: Str) -> Text fails Trouble {
+  claim never uses files except [files.read]
+
+  contents = read_ordinary_file(source_path(location)) catch e {
+    fail match e.reason {
+      :missing | :not_folder => Trouble.missing
+      :is_folder | :not_file => Trouble.not_ordinary
+      :not_utf8 => Trouble.not_utf8
+      else => Trouble.unreadable
+    }
+  }
+
+  contents.trim_prefix(byte_order_mark)
+}
+
+// This reads no further than the file's size, since some of the system's files never end.
+fn read_ordinary_file(path: Path) -> Text fails io.Error {
+  file = file_details.open_regular_file(path)
+  file.fail_if_changed(() => {
+    size = file.size()
+
+    // A path that's half typed may name a disk's image or a film, which its start gives away.
+    start = file.read_exact(0, min(size, 4096)) else fail file.error(:changed)
+    if start.trim_partial_char().utf8() is none { fail file.error(:not_utf8) }
+    bytes = file.read_exact(0, size) else fail file.error(:changed)
+    bytes.into_text() else fail file.error(:not_utf8)
+  })
 }
 
 test "a file that isn't edited is saved byte for byte" (pieces: List<u8>) {

@@ -4,9 +4,12 @@ import ./draft { Block, Place, Problem }
 
 pub const kind = "sources"
 
-// `paths` has none for a label that's given two different paths. `places` has each label's first
-// line. They're apart so that editing the prose leaves `paths` equal to what it was.
-pub data Listing { paths: Map<Text, Text?>, places: Map<Text, Place>, errors: List<Problem> }
+// A label that's given two different paths has none.
+pub type PathsByLabel = Map<Text, Text?>
+
+// `places` has each label's first line. It's apart so that editing the prose leaves `paths` equal
+// to what it was.
+pub data Listing { paths: PathsByLabel, places: Map<Text, Place>, errors: List<Problem> }
 
 pub fn read(blocks: [Block]) -> Listing {
   var listing = Listing { paths: Map(), places: Map(), errors: [] }, first_paths = Map<Text, Text>()

@@ -59,8 +59,11 @@ pub fn App.save(edit self, path: Path, may_overwrite: Bool = false) {
   @notice = :info("Saved.")
 }
 
-// Exports the text as it is now, whether or not it's saved.
+// Exports the text as it is now, whether or not it's saved, by the sources as they are now.
 pub fn App.export(edit self, paths: Paths) {
+  claim before export.markdown(_) { Document.read_sources called }
+
+  @document.read_sources(paths.draft)
   text = export.markdown(@document.report.value) catch e {
     match e {
       Problem(problem) => {

@@ -4,11 +4,12 @@ import ./buffer { Buffer }
 import ./draft { Place }
 import ./example { Label }
 import ./report { Report }
+import ./shelf
 
 pub type Document {
   pub readonly buffer: Buffer,
   pub readonly report: Frozen<Report>,
-  // This goes up with each change to the text.
+  // This goes up with each change to the text or to a source.
   pub readonly version: Int = 0,
 }
   // The verdicts are always about the text as it is now.
@@ -25,14 +26,34 @@ pub fn Document.text(self) -> Str { @buffer.page.text }
 pub fn Document.change(edit self, action: fn(edit Buffer)) {
   action(edit @buffer)
   if @report.text.value != @buffer.page.text {
-    @report = Frozen.of(Report.new(@buffer.page.text, @report.value))
+    @report = Frozen.of(Report.new(@buffer.page.text, @report.value, @report.shelf))
     @version += 1
   }
 }
 
-// Takes a report that has got further with its checks, unless it's about another text.
+pub fn Document.lists_unread_sources(self) -> Bool {
+  @report.outline.listing.paths != @report.shelf.paths
+}
+
+// Reads the sources as they are now, and starts a new check if any has changed.
+pub fn Document.read_sources(edit self, draft_path: Path) {
+  // The verdicts are then about the sources that were just read.
+  claim any shelf.read(_, _, _) returned current { @report.shelf.value == current }
+  claim @text() == old @text()
+
+  current = shelf.read(draft_path, @report.outline.listing.paths, @report.shelf.value)
+  if current != @report.shelf.value {
+    @report = Frozen.of(Report.new(@buffer.page.text, @report.value, Frozen.of(current)))
+    @version += 1
+  }
+}
+
+// Takes a report that has got further with its checks, unless it's about another text or other
+// sources.
 pub fn Document.adopt(edit self, take report: Frozen<Report>) {
-  if report.text.value == @buffer.page.text { @report = report }
+  claim @report.shelf == old @report.shelf
+
+  if report.text.value == @buffer.page.text and report.shelf == @report.shelf { @report = report }
 }
 
 pub fn Document.handle(edit self, event: tui.Event) -> Bool {

@@ -22,3 +22,30 @@ pub fn grammar_of_all(documents: [Str]) -> Grammar {
 pub fn grammar_of(rules: Str) -> Grammar { grammar_of_all([rules]) }
 
 pub fn symbols(text: Str) -> List<u32> { text.char_list().map(char => u32(Int(char))) }
+
+pub const uri_rules = """
+  host = 1*( ALPHA / DIGIT / "." )
+  port = *DIGIT
+  authority = host [ ":" port ]
+  """
+
+pub const uri_rules_with_underscore = uri_rules.replace(`"." )`, `"." / "_" )`)
+
+// With `uri_rules` as its source, the first example passes and the second fails.
+pub const host_draft = """
+  ```sources
+  [URI] refs/uri.abnf
+  ```
+  ```abnf
+  Host = uri-host [ ":" port ]
+  uri-host = <host, see [URI], Section 3.2.2>
+  port = <port, see [URI]>
+  ```
+  ```valid Host
+  example.org:80
+  ```
+  ```valid Host
+  a_b
+  ```
+
+  """

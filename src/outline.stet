@@ -1,13 +1,14 @@
-// All that can be read from a draft's text without running the parser.
+// All that can be read from a draft's text and its sources without running the parser.
 import ./abnf
 import ./compile
 import ./draft { Block, Draft, Fence, Place, Problem }
 import ./endless
 import ./example { Example, Label, Question }
 import ./grammar { Grammar }
-import ./library { Key, Library, Scope, own }
+import ./library { Key, Library, own }
 import ./rulebook { Rulebook }
-import ./sources
+import ./shelf { Shelf }
+import ./sources { Listing }
 
 // An example that's written wrongly has a problem, and no question.
 pub data Entry { example: Example, question: Question? }
@@ -16,6 +17,7 @@ pub data Entry { example: Example, question: Question? }
 pub type Outline {
   pub readonly blocks: List<Block>,
   pub readonly book: Frozen<Rulebook>,
+  pub readonly listing: Listing,
   pub readonly library: Library,
   pub readonly grammar: Grammar,
   pub readonly entries: List<Entry>,
@@ -33,9 +35,12 @@ spec fn is_faithful(entry: Entry) -> Bool {
     and if entry.example.question() returns asked { question == asked } else { true }
 }
 
-pub fn read(text: Str) -> Outline {
+pub fn read(text: Str, shelf: Shelf = Shelf {}) -> Outline {
   claim result.blocks == draft.read(text).blocks
     and identical(result.book.value, rulebook.read(result.blocks))
+
+  claim identical(result.listing, sources.read(result.blocks))
+    and identical(result.library, shelf.library(result.book, result.listing.paths))
 
   // No example is overlooked.
   claim result.entries.map(entry => entry.example)
@@ -48,7 +53,7 @@ pub fn read(text: Str) -> Outline {
   Draft { blocks, quoted, problems: in_prose } = draft.read(text)
   book = Frozen.of(rulebook.read(blocks))
   listing = sources.read(blocks)
-  library = Library { scopes: [Scope { title: "", book, links: Map() }] }
+  library = shelf.library(book, listing.paths)
   grammar = compile.compile(library)
 
   var entries = List<Entry>()
@@ -70,7 +75,7 @@ pub fn read(text: Str) -> Outline {
 
   problems.append(quoted.filter_map(((place, fence)) => quoted_block(place, fence)))
   problems.sort_by(problem => problem.place.line)
-  Outline { blocks, book, library, grammar, entries, problems }
+  Outline { blocks, book, listing, library, grammar, entries, problems }
 }
 
 pub fn Outline.block_at(self, line: Size) -> read Block? {

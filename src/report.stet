@@ -1,4 +1,4 @@
-// The verdict on each example in one version of a draft.
+// The verdict on each example in one version of a draft and its sources.
 //
 // A check of an ambiguous rule can take very long. So each gets a few steps at first, and more on
 // each later attempt, and the quick ones never wait for the slow ones.
@@ -8,6 +8,7 @@ import ./example { Question }
 import ./grammar { Grammar }
 import ./library { own }
 import ./outline { Entry, Outline }
+import ./shelf { Shelf }
 import ./written
 
 // A million steps take some 20 ms. The last attempt ends before memory runs out.
@@ -29,11 +30,12 @@ pub type Verdict = passed | failed | unchecked | checking
 // `progress` has an item for each of the outline's entries.
 pub type Report {
   pub readonly text: Frozen<Text>,
+  pub readonly shelf: Frozen<Shelf>,
   pub readonly outline: Frozen<Outline>,
   pub readonly progress: List<Progress>,
 }
   // Nothing that's kept from an earlier version is out of date.
-  claim identical(@outline.value, outline.read(@text.value))
+  claim identical(@outline.value, outline.read(@text.value, @shelf.value))
   claim are_right(@outline.grammar, @outline.entries, @progress)
 
 spec fn are_right(grammar: Grammar, entries: [Entry], progress: [Progress]) -> Bool {
@@ -56,11 +58,15 @@ spec fn fits(grammar: Grammar, question: Question, progress: Progress) -> Bool {
 
 // Reads the text, and checks as much as there's time for between two keys. If the grammar is the
 // same as in the earlier report, its answers are kept.
-pub fn Report.new(text: Str, earlier: read Report? = none) -> Report {
-  claim result.text.value == text
+pub fn Report.new(
+  text: Str,
+  earlier: read Report? = none,
+  shelf: Frozen<Shelf> = Frozen.of(Shelf {}),
+) -> Report {
+  claim result.text.value == text and identical(result.shelf, shelf)
   claim terminates
 
-  current = outline.read(text)
+  current = outline.read(text, shelf.value)
   var known = Map<Question, Progress>()
   if earlier is some(report) and report.outline.grammar == current.grammar {
     for index, entry in report.outline.entries {
@@ -71,7 +77,7 @@ pub fn Report.new(text: Str, earlier: read Report? = none) -> Report {
   }
 
   progress = current.entries.map(entry => starting_point(entry, known))
-  var report = Report { text: Frozen.of(copy text), outline: Frozen.of(current), progress }
+  var report = Report { text: Frozen.of(copy text), shelf, outline: Frozen.of(current), progress }
   report.check(:first, steps_per_key)
   report
 }
@@ -90,7 +96,7 @@ spec fn attempts_left(progress: [Progress]) -> Int {
 
 // Does some more checking, which may take seconds.
 pub fn Report.continued(take self) -> Report {
-  claim result.text == old @text
+  claim result.text == old @text and identical(result.shelf, old @shelf)
 
   // Each call gets further, so no example is left checking forever.
   claim (old self).is_finished()
@@ -105,7 +111,7 @@ pub fn Report.continued(take self) -> Report {
 }
 
 fn Report.check(edit self, attempt: Attempt, budget: Size) {
-  claim @text == old @text
+  claim @text == old @text and identical(@shelf, old @shelf)
   claim if budget > 0 and (old @progress).has(:waiting(attempt)) {
     attempts_left(@progress) < attempts_left(old @progress)
   }

@@ -31,7 +31,7 @@ pub fn Shelf.library(self, book: Frozen<Rulebook>, paths: PathsByLabel) -> Libra
     return Library { scopes: [Scope { title: "", book, links: Map() }] }
   }
 
-  var scopes: List<Scope> = [Scope { title: "", book, links: @links }]
+  var scopes: List<Scope> = [Scope { title: "", book, links: copy @links }]
   scopes.append(@sources.map((_, source) => source.scope))
   Library { scopes }
 }

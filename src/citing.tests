@@ -1,0 +1,145 @@
+// Tests of whole drafts that cite other documents. The draft isn't in the working folder.
+import system { FakeDisk }
+import extra/term_ui as ui
+import ./app { App }
+import ./drafts { fenced, host_draft, uri_rules, uri_rules_with_underscore }
+import ./files { Paths }
+import ./keys { backspace, down, end, export, next_problem }
+import ./report { Verdict }
+import ./view
+
+with Fs, Disk, FileInfo, FileControl = FakeDisk.new()
+
+type Editor { app: App, session: ui.Session, screen: Text = "" }
+
+fn write(name: Str, text: Str) { Fs.files["work/{name}"] = copy text.bytes }
+
+fn exported() -> Text? { copy try (try Fs.files.get("work/a.export.md")).utf8() }
+
+fn open(text: Str) -> Editor {
+  write("a.md", text)
+  var editor = Editor {
+    app: App.new("a.md", files.load("work/a.md")),
+    session: ui.Session.new((120, 40)),
+  }
+
+  editor.press("")
+  editor
+}
+
+fn Editor.press(edit self, keys: Str) {
+  paths = Paths { draft: "work/a.md", export: "work/a.export.md" }
+  @session.send_keys(keys)
+  edit app = @app
+  @screen = @session
+    .render((edit provider) => with ui.View = edit provider { view.show(edit app, paths) })
+    .text()
+}
+
+fn Editor.verdicts(self) -> List<Verdict> { @app.document.report.verdicts() }
+
+// Returns the counts at the top of the screen.
+fn Editor.counts(self) -> Text {
+  @screen.lines()[0].trim_prefix(" a.md").trim_prefix(" (unsaved)").trim()
+}
+
+test "examples are checked through citations, and what could come next names the source" {
+  write("refs/uri.abnf", uri_rules)
+  editor = open(host_draft)
+  expect editor.verdicts() == [:passed, :failed] and editor.counts() == "✓ 1 passing  ✗ 1 failing"
+  expect editor.screen.contains("it stops matching `Host` at \"_\".")
+  expect editor.screen.contains(
+    `Could come next: DIGIT / "." / ALPHA in host [URI], or ":" in Host, or the end of the example`
+  )
+}
+
+test "my additions and my core rules don't reach a source, and its names don't reach me" {
+  write("refs/uri.abnf", uri_rules)
+  editor = open(
+    [
+      host_draft,
+      fenced("abnf", "port =/ \"http\"\nDIGIT = \"x\"\ntarget = <authority, see [URI]>"),
+      fenced("valid Host", "a:80"),
+      fenced("valid target", "a:80"),
+      fenced("valid Host", "a:http"),
+      fenced("invalid target", "a:http"),
+      fenced("valid authority", "a:80"),
+    ].join("")
+  )
+
+  expect editor.verdicts() == [:passed, :failed, :passed, :passed, :passed, :passed, :unchecked]
+}
+
+test "the export has my own rules alone, and no path, even if the source is missing" {
+  if each(true, false) { write("refs/uri.abnf", uri_rules) }
+  var editor = open(host_draft)
+  editor.press(export)
+  text = exported() else panic("it wasn't exported")
+  expect not text.contains("refs") and not text.contains("uri.abnf")
+  expect text.ends_with("""
+    ## Appendix: Collected grammar
+
+    ```abnf
+    Host = uri-host [ ":" port ]
+
+    uri-host = <host, see [URI], Section 3.2.2>
+
+    port = <port, see [URI]>
+    ```
+
+    """)
+}
+
+test "an export goes by a source that has only just changed" {
+  write("refs/uri.abnf", uri_rules)
+  var editor = open(host_draft)
+  write("refs/uri.abnf", uri_rules_with_underscore)
+  editor.press(export)
+  expect exported() is some(text) and text.count("Valid example of `Host`:") == 2
+}
+
+test "a circle comes back to the text in the editor, and a source's examples don't count" {
+  write(
+    "sub/b.md",
+    fenced("sources", "[A] ../a.md")
+      + fenced("abnf", `item = "x" / <list, see [A]>`)
+      + fenced("valid item", "y"),
+  )
+
+  var editor = open(
+    fenced("abnf", `list = "(" *<item, see [B]> ")"`)
+      + fenced("sources", "[B] sub/b.md")
+      + fenced("valid list", "(x(x))")
+      + fenced("valid list", "(x(nil))")
+  )
+
+  expect editor.counts() == "✓ 1 passing  ✗ 1 failing"
+  expect editor.screen.contains(`")" / "(" in list, or "x" in item [B]`)
+  editor.press("{down}{end}\rlist =/ \"nil\"")
+  expect editor.counts() == "✓ 2 passing"
+}
+
+test "a label may be listed again, but with another path it's an error and leads nowhere" {
+  for name in ["refs/uri.abnf", "other.abnf"] { write(name, uri_rules) }
+  expect open(host_draft + fenced("sources", "[URI] refs/uri.abnf")).counts()
+    == "✓ 1 passing  ✗ 1 failing"
+  expect open(host_draft + fenced("sources", "[EXTRA]")).counts()
+    == "✓ 1 passing  ✗ 1 failing  ! 1 error"
+
+  var editor = open(host_draft + fenced("sources", "[URI] " + each("other.abnf", "missing.abnf")))
+  expect editor.counts() == "? 2 unchecked  ! 1 error"
+  editor.press(export)
+  expect exported() is none and editor.screen.contains("mend the error on line 16 first")
+}
+
+test "the marks follow each key in a source's line" {
+  write("refs/uri.abnf", uri_rules)
+  write("refs/uri.abnf2", uri_rules_with_underscore)
+  var editor = open(host_draft)
+  editor.press("{down}{end}2")
+  expect editor.verdicts() == [:passed, :passed]
+  editor.press("2")
+  expect editor.verdicts() == [:unchecked, :unchecked]
+  editor.press(backspace.repeat(2))
+  expect editor.verdicts() == [:passed, :failed]
+}

@@ -46,6 +46,15 @@ pub fn names(expression: Expression) -> List<Text> {
   }
 }
 
+pub fn citations(expression: Expression) -> List<Citation> {
+  match expression {
+    :citation(citation) => [citation]
+    :sequence(parts) | :choice(parts) => parts.flat_map(part => citations(part))
+    :repeat(part, _) => citations(part)
+    else => []
+  }
+}
+
 pub type Case = any_case | exact_case
 
 // `most` is none if there's no limit.

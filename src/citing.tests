@@ -3,6 +3,7 @@ import system { FakeDisk }
 import extra/term_ui as ui
 import ./app { App }
 import ./drafts { fenced, host_draft, uri_rules, uri_rules_with_underscore }
+import ./explain
 import ./files { Paths }
 import ./keys { backspace, down, end, export, next_problem }
 import ./report { Verdict }
@@ -37,6 +38,10 @@ fn Editor.press(edit self, keys: Str) {
 }
 
 fn Editor.verdicts(self) -> List<Verdict> { @app.document.report.verdicts() }
+
+fn Editor.problems(self) -> List<Text> {
+  @app.document.report.outline.problems.map(each => "{each.place.line + 1}: {each.message}")
+}
 
 // Returns the counts at the top of the screen.
 fn Editor.counts(self) -> Text {
@@ -142,4 +147,72 @@ test "the marks follow each key in a source's line" {
   expect editor.verdicts() == [:unchecked, :unchecked]
   editor.press(backspace.repeat(2))
   expect editor.verdicts() == [:passed, :failed]
+}
+
+test "a cited rule with no meaning or no way out gets a warning, and the draft is still exported" {
+  write("s.abnf", "good = \"g\"\nbad = (\nloop = \"l\" loop")
+  rules = """
+    a = <good, see [S]>
+    b = <bad, see [S]>
+    c = <none, see [S]>
+    d = <loop, see [S]>
+    e = <good, see [T]>
+    """
+  examples = ["a", "b", "c", "d", "e"].map(name => fenced("valid {name}", "g")).join("")
+  var editor = open(fenced("abnf", rules) + fenced("sources", "[S] s.abnf") + examples)
+  expect editor.verdicts() == [:passed, :unchecked, :unchecked, :failed, :unchecked]
+  expect editor.counts().ends_with("? 3 unchecked  ! 3 warnings")
+  expect editor.problems() == [
+    "3: `b` cites `bad [S]`, whose definition can't be read.",
+    "4: `c` cites `none [S]`, which isn't defined.",
+    "5: Nothing can match `d`, since it needs a recursion with no way out.",
+  ]
+
+  editor.press(export)
+  expect exported() is not none
+}
+
+test "a source that can't be read gets one warning, on its line" {
+  var editor = open(host_draft + fenced("sources", "[URI] refs/uri.abnf"))
+  expect editor.counts() == "? 2 unchecked  ! 1 warning"
+  expect editor.screen.contains("It relies on `host [URI]`, whose source is missing, and on `port")
+  editor.press(next_problem)
+  expect editor.screen.contains("Line 2: warning") and editor.screen.contains("[URI] is missing.")
+}
+
+test "the panel says which source and rule leave an example unchecked, and why" {
+  (rule, is_mine, reason) = each(
+    ("other = BIT", true, "`x [S]`, which isn't defined"),
+    ("x = BIT\nx = CR", true, "`x [S]`, which has conflicting definitions"),
+    ("x = BIT\nx =/ (", true, "`x [S]`, whose definition can't be read"),
+    ("x =/ x", true, "`x [S]`, which is added to but isn't defined"),
+    ("x = a", false, "`a [S]`, which isn't defined"),
+    ("x = y\ny = (", false, "`y [S]`, whose definition can't be read"),
+    ("x = <a, see [S]>", false, "`<a, see [S]>` in `x [S]`, which is prose"),
+    ("x = <y, see [Empty]>", false, "`y [Empty]`, which isn't defined"),
+    ("x = <y, see [Gone]>", false, "`y [Gone] via [S]`, whose source is missing"),
+    (
+      "x = <y, see [Two]>",
+      false,
+      "`y [Two] via [S]`, whose source is listed with two different paths",
+    ),
+  )
+
+  write("empty", "")
+  listed = "[Empty] empty\n[Gone] gone\n[Two] empty\n[Two] s.md\nnonsense"
+  write("s.md", fenced("sources", listed) + fenced("abnf", "{rule}\nfine = BIT"))
+  var editor = open(
+    fenced("abnf", "a = <x, see [S]> <X, see [S], again>\nb = <fine, see [S]>")
+      + fenced("sources", "[S] s.md")
+      + fenced("invalid a", "1")
+      + fenced("valid b", "1")
+  )
+
+  expect editor.verdicts() == [:unchecked, :passed]
+  expect explain.summary(editor.app.document.report.value, 0)
+    .lower_ascii()
+    .starts_with("It relies on {reason}".lower_ascii())
+  expect editor.problems() == if is_mine { ["2: `a` cites {reason}."] } else { [] }
+  editor.press(export)
+  expect exported() is some(text) and text.contains(reason) and not text.contains("s.md")
 }

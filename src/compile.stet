@@ -5,9 +5,10 @@ import ./abnf { Case, Expression }
 import ./core_rules { CoreRule }
 import ./definition { Definition, Reading }
 import ./gaps
-import ./grammar { Grammar, Id, Node, Origin, Symbol }
-import ./library { Key, Library, ScopeId }
+import ./grammar { Gap, Grammar, Id, Node, Origin, Symbol }
+import ./library { Key, Library, ScopeId, own }
 import ./meaning { Parse, Route }
+import ./rulebook { Rule }
 import ./written { Derivation, Trail }
 
 pub fn compile(library: Library) -> Grammar {
@@ -83,7 +84,7 @@ fn rule_node(edit grammar: Grammar, library: Library, key: Key) -> Node {
   (scope, name) = (key.scope, rule_name(library, key))
   parts: List<(Definition, Reading)> = if library.scopes[scope].book.rules.get(key.name)
       is some(rule) {
-    rule.parts() catch _ { return :gap(:broken(name)) }
+    rule.parts() catch _ { return :gap(broken(scope, rule, name)) }
   } else {
     []
   }
@@ -112,6 +113,19 @@ fn rule_node(edit grammar: Grammar, library: Library, key: Key) -> Node {
 
   prove every each: Expression { meant.has(each) == written.is_option(library, key, each) }
   :choice(options)
+}
+
+fn broken(scope: ScopeId, rule: Rule, name: Str) -> Gap {
+  if scope == own { return :broken(name) }
+  if rule.definitions.any(each => each.body is :unreadable(_)) {
+    :unreadable(name)
+  } else {
+    :conflicting(name)
+  }
+}
+
+fn prose(scope: ScopeId, words: Str, origin: Origin) -> Gap {
+  if scope == own { :prose(words) } else { :prose_in(words, origin.rule) }
 }
 
 // Each use of a core rule gets a copy, so that a message can say "DIGIT in year".
@@ -160,10 +174,10 @@ fn add_expression(
         :gap(:undefined(library.full_name(source, citation.name)))
       }
       some(:unavailable(trouble)) =>
-        :gap(:unavailable("{citation.name} [{citation.label}]", trouble))
-      none => :gap(:prose(citation.words))
+        :gap(:unavailable(library.cited_name(scope, citation), trouble))
+      none => :gap(prose(scope, citation.words, origin))
     }
-    :prose(text) => :gap(:prose(text))
+    :prose(text) => :gap(prose(scope, text, origin))
     :literal(text, case) if text.size == 1 => character(text[0], case)
     :literal(text, case) => :sequence(add_characters(edit grammar, text, case, origin))
     :range(low, high) => :symbol(Symbol { low, high, case: :exact_case })

@@ -1,6 +1,6 @@
 // Splits a block of grammar into definitions, such as `name = ...` and `name =/ ...`.
 import scan
-import ./abnf { Expression }
+import ./abnf { Citation, Expression }
 import ./draft { Block, Line, Place, Problem }
 
 pub data Definition {
@@ -20,6 +20,10 @@ pub fn Definition.is_addition(self) -> Bool { @body is :readable(reading) and re
 
 pub fn Definition.used_names(self) -> List<Text> {
   if @body is :readable(reading) { abnf.names(reading.expression) } else { [] }
+}
+
+pub fn Definition.citations(self) -> List<Citation> {
+  if @body is :readable(reading) { abnf.citations(reading.expression) } else { [] }
 }
 
 // Returns the block's definitions, and a problem for each line that's part of none.

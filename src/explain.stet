@@ -2,7 +2,7 @@
 import unicode
 import ./draft { Place }
 import ./earley { Expectation, Stop }
-import ./grammar { Gap, Grammar, Id, Symbol }
+import ./grammar { Grammar, Id, Symbol }
 import ./report { Report }
 
 // Returns where the example stops matching, if it does.
@@ -39,18 +39,8 @@ pub fn summary(report: Report, index: Size) -> Text {
       none => "{opening} it ends before `{rule}` is complete."
     }
     :answered(:relies_on(gaps)) =>
-      "It relies on {Set.of(gaps.map(describe_gap)).keys().join(", and on ")}."
+      "It relies on {Set.of(gaps.map(gap => gap.description())).keys().join(", and on ")}."
     :answered(:out_of_steps) => "Checking it against `{rule}` takes too long. Try a shorter example, or a less ambiguous rule."
-  }
-}
-
-fn describe_gap(gap: Gap) -> Text {
-  match gap {
-    :undefined(name) => "`{name}`, which isn't defined"
-    :incomplete(name) => "`{name}`, which is added to but isn't defined"
-    :broken(name) => "`{name}`, whose definition has an error"
-    :prose(words) => "`<{words}>`, which is prose"
-    :unavailable(name, trouble) => "`{name}`, whose source {trouble.words}"
   }
 }
 

@@ -26,6 +26,23 @@ pub type Gap =
   | prose(Text)
   // A citation whose label leads to no document.
   | unavailable(Text, Trouble)
+  // A source has no marks to look at, so these say more than `broken` and `prose` do.
+  | unreadable(Text)
+  | conflicting(Text)
+  | prose_in(Text, rule: Text)
+
+pub fn Gap.description(self) -> Text {
+  match self {
+    :undefined(name) => "`{name}`, which isn't defined"
+    :incomplete(name) => "`{name}`, which is added to but isn't defined"
+    :broken(name) => "`{name}`, whose definition has an error"
+    :prose(words) => "`<{words}>`, which is prose"
+    :unavailable(name, trouble) => "`{name}`, whose source {trouble.words}"
+    :unreadable(name) => "`{name}`, whose definition can't be read"
+    :conflicting(name) => "`{name}`, which has conflicting definitions"
+    :prose_in(words, rule) => "`<{words}>` in `{rule}`, which is prose"
+  }
+}
 
 pub fn Symbol.accepts(self, code: u32) -> Bool {
   @low <= code <= @high or (@case is :any_case and @low <= other_case(code) <= @high)

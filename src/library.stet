@@ -1,5 +1,5 @@
 // The rules of the draft and of its sources. Each document is a scope, with names of its own.
-import ./abnf
+import ./abnf { Citation }
 import ./rulebook { Rulebook }
 
 pub type ScopeId = Size
@@ -33,4 +33,11 @@ pub fn Key.own(name: Str) -> Key { Key.new(own, name) }
 // Returns a name as messages give it, such as "host [URI]".
 pub fn Library.full_name(self, scope: ScopeId, name: Str) -> Text {
   if scope == own { name } else { "{name} {@scopes[scope].title}" }
+}
+
+// The same for a citation in `scope` that leads to no document. It says which source has that
+// label.
+pub fn Library.cited_name(self, scope: ScopeId, citation: Citation) -> Text {
+  name = "{citation.name} [{citation.label}]"
+  if scope == own { name } else { "{name} via {@scopes[scope].title}" }
 }

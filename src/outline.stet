@@ -4,7 +4,7 @@ import ./compile
 import ./draft { Block, Draft, Fence, Place, Problem }
 import ./endless
 import ./example { Example, Label, Question }
-import ./grammar { Grammar }
+import ./grammar { Gap, Grammar }
 import ./library { Key, Library, own }
 import ./rulebook { Rulebook }
 import ./shelf { Shelf }
@@ -58,7 +58,8 @@ pub fn read(text: Str, shelf: Shelf = Shelf {}) -> Outline {
 
   var entries = List<Entry>()
   var problems = in_prose + book.errors() + undefined_names(book.value, grammar)
-  problems.extend(listing.errors)
+  problems.append(listing.errors + unavailable_sources(listing, library))
+  problems.append(meaningless_citations(library, grammar))
   problems.append(endless.warnings(library, grammar))
   for block in blocks {
     if Example.of(block) is some(example) {
@@ -108,6 +109,50 @@ fn undefined_names(book: Rulebook, grammar: Grammar) -> List<Problem> {
         problems.push(Problem {
           place: each.place,
           message: "`{rule.name()}` uses `{name}`, which isn't defined.",
+          severity: :warning,
+        })
+      }
+    }
+  }
+
+  problems
+}
+
+fn unavailable_sources(listing: Listing, library: Library) -> List<Problem> {
+  library.scopes[own].links.filter_map((label, link) => {
+    :unavailable(trouble) = link else return none
+
+    // That's already an error.
+    if trouble is :two_paths { return none }
+    Problem {
+      place: listing.places[label],
+      message: "The source [{label}] {trouble.words}.",
+      severity: :warning,
+    }
+  })
+}
+
+// Only the cited name itself counts. What's wrong further on in a source isn't the draft's problem.
+fn meaningless_citations(library: Library, grammar: Grammar) -> List<Problem> {
+  scope = library.scopes[own]
+  if scope.links.is_empty() { return [] }
+
+  var problems = List<Problem>(), reported = Set<(Text, Key)>()
+  for key, rule in scope.book.rules {
+    for each in rule.definitions {
+      for citation in each.citations() {
+        some(:found(source)) = scope.links.get(citation.label) else continue
+        cited = Key(source, citation.name)
+        gap: Gap = match grammar.roots.get(cited).map(root => grammar.nodes[root]) {
+          none => :undefined(library.full_name(source, citation.name))
+          some(:gap(found)) => found
+          some(_) => continue
+        }
+
+        if not reported.add((key, cited)) { continue }
+        problems.push(Problem {
+          place: each.place,
+          message: "`{rule.name()}` cites {gap.description()}.",
           severity: :warning,
         })
       }

@@ -1,18 +1,43 @@
+import system { FakeDisk }
 import ./drafts { fenced }
 
-with Handoff = Tray.new(Notify.new(), Notify.new())
+with Handoff = Tray.new(Notify.new(), Notify.new()),
+  Fs, Disk, FileInfo, FileControl = FakeDisk.new()
 
 test "a result that arrives after the text has changed is dropped" {
   var document = Document.new(fenced("valid a", "x".repeat(150)) + fenced("abnf", `a = a a / "x"`))
-  exchange(edit document)
+  exchange(edit document, "draft.md")
   job = Handoff.take_request() else panic("nothing was requested")
   _ = document.handle(:key(:enter, :plain))
-  exchange(edit document)
+  exchange(edit document, "draft.md")
   finish(job)
-  exchange(edit document)
+  exchange(edit document, "draft.md")
   expect document.report.verdicts() == [:checking]
 
   finish(Handoff.take_request() else panic("nothing was requested"))
-  exchange(edit document)
+  exchange(edit document, "draft.md")
   expect document.report.verdicts() == [:passed]
+}
+
+test "a result that arrives after a source has changed is dropped" {
+  Fs.files["s"] = copy `a = a a / "x"`.bytes
+  var document = Document.new(
+    fenced("valid a", "x".repeat(150))
+      + fenced("abnf", "a = <a, see [S]>")
+      + fenced("sources", "[S] s")
+  )
+
+  document.read_sources("draft.md")
+  exchange(edit document, "draft.md")
+  job = Handoff.take_request() else panic("nothing was requested")
+  Fs.files["s"] = copy `a = a a / "x" / undefined`.bytes
+  finish(job)
+  Handoff.note_change()
+  for _ in 0..2 {
+    exchange(edit document, "draft.md")
+    expect document.report.verdicts() == [:unchecked]
+  }
+
+  document.adopt(job.report)
+  expect document.report.verdicts() == [:unchecked]
 }

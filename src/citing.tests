@@ -1,7 +1,9 @@
 // Tests of whole drafts that cite other documents. The draft isn't in the working folder.
 import system { FakeDisk }
+import tasks { Notify }
 import extra/term_ui as ui
 import ./app { App }
+import ./background { Handoff, Tray }
 import ./drafts { fenced, host_draft, uri_rules, uri_rules_with_underscore }
 import ./explain
 import ./files { Paths }
@@ -9,7 +11,8 @@ import ./keys { backspace, down, end, export, next_problem }
 import ./report { Verdict }
 import ./view
 
-with Fs, Disk, FileInfo, FileControl = FakeDisk.new()
+with Fs, Disk, FileInfo, FileControl = FakeDisk.new(),
+  Handoff = Tray.new(Notify.new(), Notify.new())
 
 type Editor { app: App, session: ui.Session, screen: Text = "" }
 
@@ -33,7 +36,10 @@ fn Editor.press(edit self, keys: Str) {
   @session.send_keys(keys)
   edit app = @app
   @screen = @session
-    .render((edit provider) => with ui.View = edit provider { view.show(edit app, paths) })
+    .render((edit provider) => with ui.View = edit provider {
+      background.exchange(edit app.document, paths.draft)
+      view.show(edit app, paths)
+    })
     .text()
 }
 

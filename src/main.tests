@@ -4,7 +4,7 @@ import sockets { FakeSignals }
 import system { FakeDisk, FakeEnv, FakeLog, FakeStdin, FakeStdout }
 import unix { FakeTerminal }
 import extra/tui
-import ./drafts { fenced }
+import ./drafts { fenced, host_draft, uri_rules, uri_rules_with_underscore }
 import ./keys {
   backspace, ctrl_c, discard, down, end, escape, export, overwrite, paste, pasted, quit, save,
 }
@@ -285,4 +285,58 @@ test "an export doesn't replace the draft through a link" {
   file_details.make_symlink("draft.md", "draft.export.md")
   expect run_with([export, quit]) == 0
   expect file("draft.md") == "mine" and Stdout.out.contains("is the draft itself")
+}
+
+// Waits as long as the marks may take to follow a source, and returns the top of the screen.
+fn top_line_soon() -> Text {
+  _ = tasks.sleep(2s)
+  screen().lines()[0]
+}
+
+// Runs the editor beside `meanwhile`. These keys come after 5 s, and it quits after 20 s.
+fn run_beside(keys: Str, meanwhile: concurrent fn() fails io.Error) {
+  run_as_written()
+  Stdin.after(5s, keys)
+  Stdin.after(19s, escape)
+  Stdin.after(20s, "{quit}{discard}")
+  expect tasks.all(() => main(), () => meanwhile()).0 == 0
+}
+
+test "the marks follow a source that's removed, replaced and put back, without a key" {
+  write("draft.md", host_draft)
+  write("refs/uri.abnf", uri_rules)
+  replacement = each("nothing", "folder", "pipe", "bytes")
+  run_beside("Typed\r", () => {
+    expect top_line_soon().ends_with("  ✓ 1 passing  ✗ 1 failing")
+    io.remove("refs/uri.abnf")
+    match replacement {
+      "folder" => io.make_folders("refs/uri.abnf")
+      "pipe" => file_details.make_pipe("refs/uri.abnf", 0o600)
+      "bytes" => io.save("refs/uri.abnf", [0xff])
+      else => {}
+    }
+
+    expect top_line_soon().ends_with("  ? 2 unchecked  ! 1 warning")
+    expect screen().contains("  2 ! [URI]")
+    expect top_line_soon().contains("(unsaved)") and screen().contains("  1   Typed")
+
+    io.remove("refs/uri.abnf")
+    io.save("refs/uri.abnf", uri_rules_with_underscore)
+    expect top_line_soon().ends_with("   ✓ 2 passing")
+  })
+}
+
+test "the marks follow a source's source, and a slow check of it, whatever has the keyboard" {
+  cites = fenced("abnf", "a = <a, see [S]>")
+  write("draft.md", cites + fenced("sources", "[S] b.md") + fenced("valid a", "x".repeat(150)))
+  write("b.md", cites + fenced("sources", "[S] deep/c.abnf"))
+  run_beside(each("", keys.f5, keys.find, " {quit}"), () => {
+    _ = tasks.sleep(4s)
+    expect top_line_soon().ends_with("? 1 unchecked")
+    write("deep/c.abnf", `a = a a / "x"`)
+    expect top_line_soon().ends_with("✓ 1 passing")
+    write("other.abnf", `a = a a / "y"`)
+    write("b.md", cites + fenced("sources", "[S] other.abnf"))
+    expect top_line_soon().ends_with("✗ 1 failing")
+  })
 }

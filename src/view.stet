@@ -21,7 +21,6 @@ pub fn show(edit app: App, paths: Paths) {
     false
   })
 
-  if app.document.lists_unread_sources() { app.document.read_sources(paths.draft) }
   title_bar(app)
   ui.with_size((columns, rows) => {
     if app.mode is :reading_details(_) { return details_view.show_in_full(app.document, columns) }

@@ -16,8 +16,9 @@ pub data Shelf {
 // A file is one source however its path is spelled, and so a circle comes to an end.
 pub data Identity { location: Text, is_draft: Bool }
 
-// `via` is the draft's label that first led here.
-pub data Source { text: Frozen<Text>, paths: PathsByLabel, via: Text, scope: Scope }
+// `via` is the draft's label that first led here. Maps are equal in any order, so it's `id` that
+// tells shelves apart if their sources have only traded places.
+pub data Source { id: ScopeId, text: Frozen<Text>, paths: PathsByLabel, via: Text, scope: Scope }
 
 // If the draft now lists other sources, none of these is used, so that a label never leads to a
 // file that it no longer names.
@@ -58,7 +59,6 @@ data Search {
   draft: Text,
   labels: Set<Text>,
   sources: Map<Identity, Source> = Map(),
-  scopes: Map<Identity, ScopeId> = Map(),
   followed: Map<Text, Link> = Map(),
   pending: Deque<Identity> = Deque(),
 }
@@ -89,7 +89,7 @@ fn Search.follow_all(
 fn Search.follow(edit self, path: Str, label: Str, via: Str?, earlier: Shelf) -> Link {
   identity = Identity { location: files.locate(path), is_draft: path.ends_with(".md") }
   if files.is_same(identity.location, @draft) { return :found(own) }
-  if @scopes.get(identity) is some(scope) { return :found(scope) }
+  if @sources.get(identity) is some(source) { return :found(source.id) }
   text = files.read_source(identity.location) catch trouble { return :unavailable(trouble) }
 
   (book, paths) = if earlier.sources.get(identity) is some(known) and known.text.value == text {
@@ -106,14 +106,15 @@ fn Search.follow(edit self, path: Str, label: Str, via: Str?, earlier: Shelf) ->
     "[{label}]"
   }
 
+  id = @sources.size + 1
   @sources[identity] = Source {
+    id,
     text: Frozen.of(text),
     paths,
     via: via else label,
     scope: Scope { title, book, links: Map() },
   }
 
-  @scopes[identity] = @sources.size
   @pending.push_back(identity)
-  :found(@sources.size)
+  :found(id)
 }

@@ -98,3 +98,17 @@ test "a change is seen even if it keeps the file's size and time" {
   Fs.files["a"][0] = 'b'
   expect io.stat("a") == before and contents(read_for("[A] a", earlier: earlier)) == ["[A] b"]
 }
+
+test "a change is seen if two sources with one title only trade places" {
+  for folder in ["x", "y"] {
+    write("{folder}/b.md", listing("[B] link"))
+    write("{folder}.abnf", "{folder} = BIT")
+  }
+
+  file_details.make_symlink("../x.abnf", "x/link")
+  file_details.make_symlink("../y.abnf", "y/link")
+  write("a.md", listing("[X] x/b.md\n[Y] y/b.md"))
+  earlier = read_for("[B] a.md")
+  _ = io.swap("x/link", "y/link")
+  expect read_for("[B] a.md", earlier: earlier) != earlier
+}

@@ -1,13 +1,17 @@
 // Tests of whole drafts that cite other documents. The draft isn't in the working folder.
+import arrays
 import system { FakeDisk }
 import tasks { Notify }
 import extra/term_ui as ui
 import ./app { App }
 import ./background { Handoff, Tray }
+import ./cited_model { Papers }
+import ./document { Document }
 import ./drafts { fenced, host_draft, uri_rules, uri_rules_with_underscore }
 import ./explain
 import ./files { Paths }
 import ./keys { backspace, down, end, export, next_problem }
+import ./model { Name }
 import ./report { Verdict }
 import ./view
 
@@ -221,4 +225,38 @@ test "the panel says which source and rule leave an example unchecked, and why" 
   expect editor.problems() == if is_mine { ["2: `a` cites {reason}."] } else { [] }
   editor.press(export)
   expect exported() is some(text) and text.contains(reason) and not text.contains("s.md")
+}
+
+test "verdicts and endless rules follow a plain model as the sources change" (drawn: [Papers; 2]) {
+  versions = if each(false, true) {
+    drawn
+  } else {
+    arrays.map(drawn, papers => arrays.map(papers, cited_model.without_gaps))
+  }
+
+  names = [Name.r0, :r1, :r2, :digit]
+  texts = model.short_texts().keys().filter(text => text.size <= 2)
+  examples = names.flat_map(name => texts.map(text => fenced("valid {name}", text))).join("")
+  var document = Document.new(cited_model.write(versions[0][0]) + examples)
+  for version in versions {
+    papers: Papers = [versions[0][0], version[1], version[2]]
+    for number in 1..3 {
+      write(cited_model.paths[number], cited_model.write(papers[number]))
+    }
+
+    document.read_sources("work/draft.md")
+    var report = document.report.value
+    while not report.is_finished() { report = report.continued() }
+
+    (unchecked, matching) = (cited_model.unchecked(papers), cited_model.short_matches(papers))
+    expect report.verdicts() == names.flat_map(name => texts.map(text => {
+      if unchecked[Int(name)] { return Verdict.unchecked }
+      if matching[Int(name)].has(text) { Verdict.passed } else { :failed }
+    }))
+
+    finishing = cited_model.finishing(papers)
+    expect report.outline.problems.filter_map(problem => {
+      copy (try problem.message.strip_prefix("Nothing can match `")).cut('`').0
+    }) == Name.all.filter(name => not finishing[Int(name)]).map(name => copy name.name)
+  }
 }

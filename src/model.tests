@@ -98,7 +98,7 @@ pub fn Rules.meaning(self, name: Name) -> Pattern? {
   }
 }
 
-fn is_unclear(pattern: Pattern, unclear: [Bool]) -> Bool {
+pub fn is_unclear(pattern: Pattern, unclear: [Bool]) -> Bool {
   match pattern {
     :prose => true
     :between(0, 0, :prose) => false
@@ -120,7 +120,7 @@ pub fn is_unchecked(rules: Rules, name: Name) -> Bool {
   unclear[Int(name)]
 }
 
-fn has_way_out(pattern: Pattern, finishing: [Bool]) -> Bool {
+pub fn has_way_out(pattern: Pattern, finishing: [Bool]) -> Bool {
   match pattern {
     :rule(name) => finishing[Int(name)]
     :both(first, second) => has_way_out(first, finishing) and has_way_out(second, finishing)
@@ -142,7 +142,7 @@ pub fn can_finish(rules: Rules, name: Name) -> Bool {
 }
 
 // The texts of at most `longest` letters that a pattern matches.
-type Language = Set<Text>
+pub type Language = Set<Text>
 
 pub const longest = 4
 
@@ -173,7 +173,7 @@ fn only(text: Str) -> Language { Set.of([copy text]) }
 
 fn one_of(letters: [Letter]) -> Language { Set.of(letters.map(letter => copy letter.text)) }
 
-fn language(pattern: Pattern, known: [Language]) -> Language {
+pub fn language(pattern: Pattern, known: [Language]) -> Language {
   match pattern {
     :quoted(word) => {
       var texts = only("")

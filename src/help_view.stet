@@ -10,14 +10,15 @@ const page = """
   Ctrl-F  find                   Ctrl-U  paste the cut lines
   Ctrl-Z  undo                   Ctrl-Y  redo
 
-  A draft is Markdown, with rules and examples in fenced blocks:
+  A draft is Markdown, with rules, examples and sources in fenced blocks:
+    ```abnf         ```valid year   ```invalid year   ```sources
+    year = 4DIGIT   2027            27                [URI] uri.abnf
+    ```             ```             ```               ```
 
-    ```abnf                      ```valid year      ```invalid year
-    year = 4DIGIT                2027               27
-    ```                          ```                ```
+  In a rule, <host, see [URI]> cites the rule host from the source [URI].
+  A source is a .md draft or bare ABNF. Its path starts from this draft.
 
   After an example's rule, you can add any of these words:
-
     crlf     Every line ends with CR LF. Otherwise LF joins the lines.
     escaped  \\r, \\n, \\t, \\\\ and \\xHH stand for characters.
     bytes    The rule matches bytes of UTF-8, and not characters.

@@ -290,6 +290,10 @@ test "a draft is written from nothing with the keys that start blocks" {
 test "the help fits a standard terminal, and takes the keys until it's closed" {
   expect frame_after("", f1).text().contains("and not characters.")
   expect frame_after("", f1).text().contains("F5  read the whole of the panel")
+  expect ["```sources", "<host, see [URI]>", "go back"].all(
+    words => frame_after("", f1).text().contains(words)
+  )
+  expect not frame_after("", f1).text().contains("…")
   expect frame_after("", "{f1}lost{f1}kept").text().contains("  1   kept\n")
 }
 

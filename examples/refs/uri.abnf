@@ -1,0 +1,3 @@
+host      = 1*( ALPHA / DIGIT / "." )
+port      = *DIGIT
+authority = host [ ":" port ]

@@ -1,5 +1,5 @@
 #!/usr/bin/env python3
-"""Types into the built program, PROGRAM, with a huge draft and with rules that are slow to check."""
+"""Types into the built program, PROGRAM, with a huge draft, slow rules and troublesome sources."""
 import fcntl, os, pathlib, pty, re, select, signal, struct, termios, time
 
 PROGRAM = os.environ["PROGRAM"]
@@ -107,7 +107,61 @@ def long_list():
     assert editor.wait() == 0
 
 
+def changing_source():
+    """The draft isn't in the working folder, and its source has 2,000 rules."""
+    os.makedirs("work/refs")
+    source = pathlib.Path("work/refs/big.abnf")
+    rules = "".join(f'm{n} = "M{n}" 1*(SP 1*ALPHA) [";" m{n // 2}]\n' for n in range(2000))
+    source.write_text(rules)
+    text = fenced("sources", "[BIG] refs/big.abnf") + fenced("abnf", "m = <m1999, see [BIG]>")
+    editor = Editor("work/cites.md", "\n" + text + fenced("valid m", "M1999 a;M999 b"))
+    editor.press("", "1 passing")
+    editor.press("twenty keys of prose", "twenty keys of prose")
+
+    # This keeps the file's size and time.
+    before = source.stat()
+    source.write_text(rules.replace('"M999"', '"N999"'))
+    os.utime(source, ns=(before.st_atime_ns, before.st_mtime_ns))
+    editor.press("", '"N999" in m999 [BIG]', limit=2)
+
+    source.unlink()
+    editor.press("", "whose source is missing", limit=2)
+    os.mkfifo(source)
+    editor.press("", "isn't an ordinary file", limit=2)
+    editor.press(" and more", "prose and more")
+    source.unlink()
+    source.write_text(rules)
+    editor.press(EXPORT, "Exported to work/cites.export.md.")
+    os.write(editor.terminal, (QUIT + DISCARD).encode())
+    assert editor.wait() == 0
+
+
+def tangled_sources():
+    """A circle of 1,000 documents, each of which also lists itself, the draft and endless files."""
+    count = 1000
+    os.mkdir("tangle")
+    os.symlink(".", "tangle/again")
+
+    def document(n):
+        listed = f"[NEXT] again/{(n + 1) % count}.md\n[SELF] ../tangle/{n}.md\n[DRAFT] 0.md"
+        endless = "[ZERO] /dev/zero\n[PAGES] /proc/self/pagemap"
+        rule = 'a = <a, see [NEXT]> / <a, see [SELF]> / "(" <a, see [DRAFT]> ")"'
+        return fenced("abnf", rule) + fenced("sources", listed + (f"\n{endless}" if n else ""))
+
+    for n in range(1, count):
+        pathlib.Path(f"tangle/{n}.md").write_text(document(n))
+    editor = Editor("tangle/0.md", "\n" + document(0) + fenced("valid a", "(x)"))
+    editor.press("", "1 failing  ! 1 warning")
+    editor.press("twenty keys of prose", "twenty keys of prose")
+    pathlib.Path(f"tangle/{count - 1}.md").write_text(document(count - 1) + fenced("abnf", 'a =/ "x"'))
+    editor.press("", "1 passing")
+    os.write(editor.terminal, (QUIT + DISCARD).encode())
+    assert editor.wait() == 0
+
+
 huge_draft()
+changing_source()
+tangled_sources()
 endless_rules()
 long_list()
 slow_rules()

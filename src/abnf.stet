@@ -5,7 +5,8 @@ pub type Expression =
   | name(Text)
   // A description in angle brackets, which only a person can apply.
   | prose(Text)
-  | citation(Citation)
+  // This is boxed so that it doesn't make every expression larger.
+  | citation(Box<Citation>)
   | literal(Text, Case)
   | range(u32, u32)
   | sequence(List<Expression>)
@@ -48,7 +49,7 @@ pub fn names(expression: Expression) -> List<Text> {
 
 pub fn citations(expression: Expression) -> List<Citation> {
   match expression {
-    :citation(citation) => [citation]
+    :citation(citation) => [citation.value]
     :sequence(parts) | :choice(parts) => parts.flat_map(part => citations(part))
     :repeat(part, _) => citations(part)
     else => []
@@ -205,7 +206,7 @@ fn prose(words: Str) -> Expression {
   rest = words[name.size..].strip_prefix(", see [") else return :prose(words)
   (label, after) = rest.cut(']')
   if name.is_empty() or after is none { return :prose(words) }
-  :citation(Citation { name, label, words })
+  :citation(Box.of(Citation { name, label, words }))
 }
 
 fn literal(edit input: Scanner, case: Case) -> Expression {

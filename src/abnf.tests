@@ -29,7 +29,8 @@ test "literals, numbers and prose" {
 
 test "prose that cites a rule" {
   words = "uri-Host, see [RFC 3986]" + each("", ", Section [3]")
-  expect parse("<{words}>") == :citation(Citation { name: "uri-Host", label: "RFC 3986", words })
+  expect parse("<{words}>")
+    == :citation(Box.of(Citation { name: "uri-Host", label: "RFC 3986", words }))
   expect parse("0<{words}>") == :sequence([])
 }
 

@@ -5,7 +5,7 @@ import ./abnf { Case, Expression }
 import ./core_rules { CoreRule }
 import ./definition { Definition, Reading }
 import ./gaps
-import ./grammar { Gap, Grammar, Id, Node, Origin, Symbol }
+import ./grammar { Gap, Grammar, Id, Node, Origin, Prose, Symbol }
 import ./library { Key, Library, ScopeId, own }
 import ./meaning { Parse, Route }
 import ./rulebook { Rule }
@@ -125,7 +125,7 @@ fn broken(scope: ScopeId, rule: Rule, name: Str) -> Gap {
 }
 
 fn prose(scope: ScopeId, words: Str, origin: Origin) -> Gap {
-  if scope == own { :prose(words) } else { :prose_in(words, origin.rule) }
+  if scope == own { :prose(words) } else { :prose_in(Box.of(Prose { words, rule: origin.rule })) }
 }
 
 // Each use of a core rule gets a copy, so that a message can say "DIGIT in year".
@@ -174,7 +174,7 @@ fn add_expression(
         :gap(:undefined(library.full_name(source, citation.name)))
       }
       some(:unavailable(trouble)) =>
-        :gap(:unavailable(library.cited_name(scope, citation), trouble))
+        :gap(:unavailable(library.cited_name(scope, citation.value), trouble))
       none => :gap(prose(scope, citation.words, origin))
     }
     :prose(text) => :gap(prose(scope, text, origin))

@@ -29,7 +29,10 @@ pub type Gap =
   // A source has no marks to look at, so these say more than `broken` and `prose` do.
   | unreadable(Text)
   | conflicting(Text)
-  | prose_in(Text, rule: Text)
+  | prose_in(Box<Prose>)
+
+// It's boxed in a Gap so that it doesn't make every node larger.
+pub data Prose { words: Text, rule: Text }
 
 pub fn Gap.description(self) -> Text {
   match self {
@@ -40,7 +43,7 @@ pub fn Gap.description(self) -> Text {
     :unavailable(name, trouble) => "`{name}`, whose source {trouble.words}"
     :unreadable(name) => "`{name}`, whose definition can't be read"
     :conflicting(name) => "`{name}`, which has conflicting definitions"
-    :prose_in(words, rule) => "`<{words}>` in `{rule}`, which is prose"
+    :prose_in(prose) => "`<{prose.words}>` in `{prose.rule}`, which is prose"
   }
 }
 

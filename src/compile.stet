@@ -57,7 +57,19 @@ fn all_keys(library: Library) -> Set<Key> {
       keys.has(key) == (key.scope < scope and has_root(library, key))
     }
 
-    for name in each.book.rules.keys() + core_rules.all.keys() { keys.add(Key { scope, name }) }
+    names = each.book.rules.keys() + core_rules.all.keys()
+    for index, name in names {
+      invariant every key: Key {
+        keys.has(key)
+          == if key.scope == scope {
+            names[..index].has(key.name)
+          } else {
+            key.scope < scope and has_root(library, key)
+          }
+      }
+
+      keys.add(Key { scope, name })
+    }
   }
 
   keys

@@ -59,6 +59,18 @@ proof fn written_finishes(
   } by {
     written_finishes(library, grammar, inner, part, each, depth - 1, limit - 1)
   }
+
+  if written.key_of(library, scope, expression) is some(key) and written.is_defined(library, key) {
+    prove grammar.roots.get(key) == id and is_rule(library, grammar, grammar.nodes[id], key)
+    prove any option: Expression {
+      written.is_option(library, key, option)
+        and written.finishes_within(library, key.scope, option, limit - 1)
+    }
+
+    prove any option in written.options_of(library, key) {
+      written.finishes_within(library, key.scope, option, limit - 1)
+    }
+  }
 }
 
 // The characters of a string take a level of nodes.

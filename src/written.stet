@@ -1,5 +1,7 @@
 // What the rules of a draft and its sources mean as they're written, by RFC 5234 and RFC 7405. It
 // says nothing of nodes or of the parser. `scope` is the document that an expression is written in.
+part written_citations
+
 import ./abnf { Case, Expression }
 import ./core_rules
 import ./library { Key, Library, ScopeId }

@@ -5,3 +5,5 @@ limits src/main.stet
   // The draft can be in any folder, and files are written beside it, which no narrower line allows.
   may edit anything
   only src/files may use files
+  // A document may list any file as a source, and links are followed to tell which file that is.
+  only src/files may use system.any_path, file_details.resolve_link

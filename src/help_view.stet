@@ -16,7 +16,7 @@ const page = """
     ```             ```             ```               ```
 
   In a rule, <host, see [URI]> cites the rule host from the source [URI].
-  A source is a .md draft or bare ABNF. Its path starts from this draft.
+  A source is a .md draft or bare ABNF, found from this draft's folder.
 
   After an example's rule, you can add any of these words:
     crlf     Every line ends with CR LF. Otherwise LF joins the lines.

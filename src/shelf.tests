@@ -112,3 +112,34 @@ test "a change is seen if two sources with one title only trade places" {
   _ = io.swap("x/link", "y/link")
   expect read_for("[B] a.md", earlier: earlier) != earlier
 }
+
+test "any text can be a source" (start: Text, picks: List<u8>) {
+  pieces = [
+    "a",
+    " = ",
+    "=/",
+    "\n",
+    "\r",
+    " ",
+    "\x0c",
+    "é",
+    "<",
+    ", see [",
+    "]",
+    ">",
+    "[A] ",
+    "(",
+    ";",
+    "```",
+    "```abnf\n",
+    "```sources\n",
+    "x.md",
+    "/",
+    "(".repeat(199),
+    ")".repeat(199),
+  ]
+  name = each("x", "x.md")
+  write(name, start + picks.map(pick => pieces[pick % pieces.size]).join(""))
+  shelf = read_for("[A] {name}")
+  expect shelf.links["A"] == :found(1) and read_for("[A] {name}", earlier: shelf) == shelf
+}

@@ -29,9 +29,7 @@ pub fn compile(library: Library) -> Grammar {
     grammar.roots[key] = id
   }
 
-  spec numbered = grammar.roots
   for key in keys {
-    invariant identical(grammar.roots, numbered) and is_ready(library, grammar)
     invariant every done, id in grammar.roots {
       _rest.has(done) or is_rule(library, grammar, grammar.nodes[id], done)
     }

@@ -66,10 +66,6 @@ proof fn written_finishes(
       written.is_option(library, key, option)
         and written.finishes_within(library, key.scope, option, limit - 1)
     }
-
-    prove any option in written.options_of(library, key) {
-      written.finishes_within(library, key.scope, option, limit - 1)
-    }
   }
 }
 

@@ -39,10 +39,6 @@ pub proof fn matches_as_written(
         message.size,
       )
     }
-  } else {
-    prove every derivation: Derivation {
-      not written.fits(library, scope, message, :name(name), derivation, 0, message.size)
-    }
   }
 }
 

@@ -42,17 +42,6 @@ pub proof fn citation_matches(
     fits(library, scope, message, expression, derivation, from, to)
       == fits(other, source, message, :name(citation.name), derivation, from, to)
   } by {
-    same_key_fits(
-      library,
-      scope,
-      source,
-      message,
-      expression,
-      :name(citation.name),
-      derivation,
-      from,
-      to,
-    )
     shared_parts_fit(
       library,
       other,
@@ -64,26 +53,6 @@ pub proof fn citation_matches(
       from,
       to,
     )
-  }
-}
-
-proof fn same_key_fits(
-  library: Library,
-  scope: ScopeId,
-  source: ScopeId,
-  message: [u32],
-  citation: Expression,
-  name: Expression,
-  derivation: Derivation,
-  from: Int,
-  to: Int,
-) {
-  require key_of(library, scope, citation) is some(key) and key_of(library, source, name) == key
-  claim parts_fit(library, scope, message, citation, derivation, from, to)
-    == parts_fit(library, source, message, name, derivation, from, to)
-
-  if derivation is :then(before, _, middle, _) {
-    same_key_fits(library, scope, source, message, citation, name, before, from, middle)
   }
 }
 
@@ -104,7 +73,6 @@ proof fn shared_parts_fit(
 
   if derivation is :then(before, part, middle, inside) {
     inner = inner_scope(one, scope, expression)
-    prove key_of(one, scope, expression) == key_of(other, scope, expression) and scopes.has(inner)
     shared_parts_fit(one, other, scopes, scope, message, expression, before, from, middle)
     shared_parts_fit(one, other, scopes, inner, message, part, inside, middle, to)
   }

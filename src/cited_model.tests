@@ -1,6 +1,5 @@
 // The plain model, for a draft and two sources that cite each other. It calls none of the program's
 // code. All three have the same few names, so a name that leaked would change what's matched.
-import arrays
 import ./model { Language, Name, Pattern, Rules }
 
 pub type Number = Int where 0 <= it <= 2
@@ -22,8 +21,9 @@ pub const paths: List<Text> = ["draft.md", "one.md", "two.md"]
 // Nearly every rule in generated papers leads to something with no meaning. This one has no such
 // thing.
 pub fn without_gaps(paper: Paper) -> Paper {
+  own = paper.rules.own
   rules = Rules {
-    own: arrays.map(paper.rules.own, without_prose),
+    own: [without_prose(own[0]), without_prose(own[1]), without_prose(own[2])],
     other: :defined(without_prose(paper.rules.meaning(:other) else :quoted([:y]))),
     digit: match paper.rules.digit {
       :defined(pattern) => :defined(without_prose(pattern))

@@ -1,5 +1,4 @@
 // Tests of whole drafts that cite other documents. The draft isn't in the working folder.
-import arrays
 import system { FakeDisk }
 import tasks { Notify }
 import extra/term_ui as ui
@@ -228,10 +227,11 @@ test "the panel says which source and rule leave an example unchecked, and why" 
 }
 
 test "verdicts and endless rules follow a plain model as the sources change" (drawn: [Papers; 2]) {
-  versions = if each(false, true) {
-    drawn
-  } else {
-    arrays.map(drawn, papers => arrays.map(papers, cited_model.without_gaps))
+  var versions = drawn
+  if each(false, true) {
+    for edit version in versions {
+      for edit paper in version { paper = cited_model.without_gaps(paper) }
+    }
   }
 
   names = [Name.r0, :r1, :r2, :digit]

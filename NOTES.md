@@ -1,8 +1,9 @@
 # Notes
 
 ## Open questions about the spec
-- **Should the export drop a `sources` block that's commented out?** It doesn't. Such a block doesn't
-  count, and the export keeps all comments, so the paths in it are published.
+- **What should happen if the file changes while I have unsaved text?** The ticket asks for a reload
+  at every change, but that would drop what I typed without asking, against rule 6. So the text stays,
+  the bottom line says why, and a save asks as usual. Should there be a key that takes the file's text?
 
 ## Rules that must always hold
 1. An example passes as valid only if the whole of it matches its named rule, and as invalid only if
@@ -20,6 +21,8 @@
     draft or another source uses.
 11. An example that relies on a source's missing or broken rule never passes or fails.
 12. No source hangs the editor, however the documents cite each other.
+13. After a reload, the marks and the export are just those that I'd get by opening that text afresh.
+14. A reload never writes to any file.
 
 ## Other rules
 - Rules are in ABNF, inside a Markdown file. The export is Markdown too.
@@ -27,7 +30,15 @@
 - Quitting with unsaved text, by Ctrl-Q or Ctrl-C, asks first. Ctrl-S saves and quits, Ctrl-D discards
   and quits, and Escape or Ctrl-C goes back. If that save fails, or meets someone else's change, the
   editor stays open. With nothing unsaved, both keys quit at once.
-- If something else has changed the file, a save asks first, and only Ctrl-O says yes.
+- If something else has changed the file, and it hasn't been reloaded, a save asks first, and only
+  Ctrl-O says yes. A reload withdraws that question.
+- Unsaved text holds a reload back, unless the file now has that very text. If I undo all that's
+  unsaved, the reload follows, and as after any change, there's then nothing to redo.
+- A save that failed isn't a change either, even if its text reached the file. It's still unsaved.
+- In a reload, the cursor counts characters as the arrow keys do, so a letter with its accents is one.
+  The view keeps its top line, if the cursor is then in sight.
+- A reload that leaves the text as it is, as when only the line endings change, is no step for Ctrl-Z.
+  Undoing a reload doesn't bring back the old line endings or byte order mark.
 - If a signal or a lost terminal ends the editor, unsaved text goes to a new file,
   FILE.unsaved-N, with the draft's permissions, or is printed if that fails.
 - Spaces at the end of an example's line are part of it. The fence's indentation isn't.
@@ -69,6 +80,7 @@
   checked. Failing and unchecked examples don't, and are flagged in it.
 - The export replaces the last one without asking. It names the core rules that the draft uses, and
   the rules that it leaves undefined, below the appendix's rules.
+- Comments and quotations are exported as they're written, even with a `sources` block inside.
 - An export has the permissions of any new file, even if the draft is private.
 - In a `sources` block, a label is any text but `]`, and the path is the rest of the line, without the
   spaces around it. Two paths are the same only if they're spelled the same. Each line that gives a

@@ -296,3 +296,9 @@ test "a mistake among the sources stops the export" {
   text = each(fenced("sources", each("[A]", "[A] a\n[A] b")), "```sources\n[A] a\n\n[B] b")
   expect exported(text) fails Problem { .. }
 }
+
+test "a comment or a quotation is exported as it's written, even with sources inside" {
+  block = fenced("sources", "[A] private/a.abnf")
+  text = each("<!--\n{block}-->", "> " + block.trim_end().replace("\n", "\n> "))
+  expect exported(text).starts_with("{text}\n\n## Appendix")
+}

@@ -1,4 +1,5 @@
 // The text that's being edited, with its cursor and the part of it that's in view.
+import unicode
 import extra/tui
 import ./page { Page, Row }
 
@@ -85,6 +86,21 @@ pub fn Buffer.insert_below(edit self, line: Size, before: Str, after: Str) {
   @insert("{opening}{before}{after}")
   @move_to(@cursor() - after.size)
   @update_page()
+}
+
+// Replaces the whole text, as one step for undo. The cursor and the view keep their places.
+pub fn Buffer.replace_text(edit self, text: Str) {
+  claim @page.text == text
+
+  if text == @page.text { return }
+  page = Page.new(text)
+  cursor = page.same_place(@page.value, @cursor())
+  @editor.set_text(text[..cursor], text[cursor..])
+  @move_to(cursor)
+
+  // An edit may have left the top inside a character.
+  @top = page.same_place(@page.value, unicode.grapheme_start(@page.text, @top))
+  @page = Frozen.of(page)
 }
 
 fn Buffer.cut_line(edit self) {

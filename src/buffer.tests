@@ -61,3 +61,79 @@ test "a search goes round, and ignores case" {
   expect buffer.find("é") and buffer.cursor() == 0
   expect not buffer.find("c") and buffer.cursor() == 0
 }
+
+// Returns the text with a | at the cursor.
+fn Buffer.marked(self) -> Text { "{@page.text[..@cursor()]}|{@page.text[@cursor()..]}" }
+
+test "in a new text, the cursor keeps its line and the characters before it, if it can" {
+  (before, after) = each(
+    ("a\n2|7\n", "long\né|0271\n"),
+    ("é日|x", "ab|cd"),
+    ("e\u{301}|x", "a|bc"),
+    ("a|b", "e\u{301}|x"),
+    ("a\nbcd|", "a\nb|\nlonger"),
+    ("a\nb|c", "a\n|\nlonger"),
+    ("abc|", "a|\r\nb\n"),
+    ("a\n|b", "long|"),
+    ("a\n\nb|", "long\n|"),
+    ("a|", "|"),
+    ("|", "|a"),
+  )
+
+  var buffer = Buffer.new(before.replace("|", ""))
+  buffer.jump_to(before.find('|') else panic("there's no cursor"))
+  buffer.replace_text(after.replace("|", ""))
+  expect buffer.marked() == after
+}
+
+test "in a new text, the view keeps its top line" {
+  var buffer = after_keys("1\n2\n3\n4\n5\n6", down.repeat(4) + up)
+  buffer.replace_text(each("", "a longer line") + "\nb\nc\nd\ne\nf")
+  buffer.fit(10, 3)
+  expect buffer.shown() == ["c", "d", "e"]
+}
+
+test "a new text is one step for undo and redo, apart from the typing around it" {
+  var buffer = after_keys("b", "a")
+  buffer.replace_text("new")
+  buffer.replace_text("new")
+  _ = buffer.handle(:key(:char('!'), :plain))
+  texts = "zzzyyy".char_list().map(letter => {
+    _ = buffer.handle(:key(:char(letter), :ctrl))
+    copy buffer.page.text
+  })
+
+  expect texts == ["new", "ab", "b", "ab", "new", "n!ew"]
+}
+
+test "any text can replace any other, and be undone and redone" (
+  texts: [Text; 3],
+  events: List<tui.Event>,
+) {
+  var buffer = Buffer.new(texts[0])
+  for event in events {
+    _ = buffer.handle(event)
+    buffer.fit(10, 3)
+  }
+
+  for text in texts[1..] {
+    before = copy buffer.page.text
+    buffer.replace_text(text)
+    expect buffer.page.text == text and buffer.editor.text() == text
+    if text == before { continue }
+    _ = buffer.handle(:key(:char('z'), :ctrl))
+    expect buffer.page.text == before
+    _ = buffer.handle(:key(:char('y'), :ctrl))
+    expect buffer.page.text == text
+    buffer.fit(10, 3)
+    expect buffer.visible_rows().any(row => row.start <= buffer.cursor() <= row.end)
+  }
+}
+
+test "a text can be replaced after an undo has left the view's top inside a character" {
+  var buffer = after_keys("日本語\n".repeat(6), down.repeat(5))
+  buffer.replace_text("a".repeat(each(0..80)) + "\nb\nc\nd\ne\nf")
+  _ = buffer.handle(:key(:char('z'), :ctrl))
+  buffer.replace_text("1\n2\n3\n4\n5\n6\n7")
+  expect buffer.marked() == "1\n2\n3\n4\n5\n|6\n7"
+}

@@ -31,6 +31,18 @@ pub fn Page.line_end(self, line: Size) -> Size {
 
 pub fn Page.line(self, line: Size) -> Str { @text[@line_start(line)..@line_end(line)] }
 
+// Returns the position that has the same line, and as many characters before it on that line, as
+// `offset` has in `earlier`. Failing that, it's the end of that line, or of the text.
+pub fn Page.same_place(self, earlier: Page, offset: Size) -> Size {
+  line = earlier.line_at(offset)
+  if line >= @line_count() { return @text.size }
+  count = unicode.grapheme_count(earlier.text[earlier.line_start(line)..offset])
+  kept = unicode.graphemes(@line(line)).list().first_items(count).sum(grapheme => grapheme.size)
+
+  // A line may end with a CR, which is one grapheme with the LF.
+  unicode.grapheme_start(@text, @line_start(line) + kept)
+}
+
 // Even an empty line has a row.
 fn Page.wrap_line(self, line: Size, width: Size) -> List<Row> {
   var rows = List<Row>(), start = @line_start(line)

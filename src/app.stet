@@ -26,6 +26,9 @@ pub data App {
   mode: Mode = :editing,
   notice: Notice? = none,
   search: Text = "",
+  // What the file may hold that isn't news while there's unsaved text. It's the change that the
+  // user was last told of, or what a failed save may have left there.
+  known_text: Frozen<Text>? = none,
 }
 
 pub fn App.new(name: Str, take stored: Stored) -> App {
@@ -50,13 +53,40 @@ pub fn App.save(edit self, path: Path, may_overwrite: Bool = false) {
       @mode = :confirming_overwrite
     } else {
       @notice = :failure("Not saved: {e.unquoted()}")
+      @known_text = Frozen.of(copy @document.text())
     }
 
     return
   }
 
-  @stored = Frozen.of(stored)
+  (@stored, @known_text) = (Frozen.of(stored), none)
   @notice = :info("Saved.")
+}
+
+// Shows the file's new text if something else has changed it, unless that would lose unsaved text.
+pub fn App.reload(edit self, path: Path) {
+  current = files.load_if_changed(path, @stored.value) else return
+  if @has_unsaved_changes() {
+    if @known_text is some(known) and known.value == current.text { return }
+    if current.text != @document.text() { return @tell_of_change(current.text) }
+  }
+
+  @document.change((edit buffer) => buffer.replace_text(current.text))
+
+  // Even the same list may now lead to other sources, if the draft is a link that was changed.
+  @document.read_sources(path)
+  (@stored, @known_text) = (Frozen.of(current), none)
+  @notice = :info("Reloaded: the file was changed by something else.")
+  if @mode is :confirming_overwrite { @mode = :editing }
+}
+
+fn App.tell_of_change(edit self, text: Str) {
+  @known_text = Frozen.of(copy text)
+
+  // This mustn't hide that a save or an export has failed.
+  if @notice is not some(:failure(_)) {
+    @notice = :failure("The file has changed, but your unsaved text stays. A save will ask first.")
+  }
 }
 
 // Exports the text as it is now, whether or not it's saved, by the sources as they are now.

@@ -44,6 +44,14 @@ pub fn load(path: Path) -> Stored {
   Stored { text, encoding, snapshot }
 }
 
+// Returns none if the file has the bytes that are stored, or can't be read as a draft just now.
+pub fn load_if_changed(path: Path, stored: Stored) -> Stored? {
+  contents = read_ordinary_file(path) catch _ { return none }
+  if stored.snapshot.bytes is some(bytes) and bytes == contents.bytes { return none }
+  (text, encoding) = decode(contents)
+  Stored { text, encoding, snapshot: Snapshot { bytes: contents.into_bytes() } }
+}
+
 // Fails with `changed` if someone else has changed the file, unless it may overwrite their work.
 pub fn save(path: Path, stored: Stored, text: Str, may_overwrite: Bool) -> Stored {
   claim if not may_overwrite { io.save never called }

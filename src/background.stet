@@ -1,12 +1,17 @@
-// Finishes slow checks on another thread, so that no key waits for one, and watches the sources.
+// Finishes slow checks on another thread, so that no key waits for one, and watches the files.
 import cores
 import tasks { Notify }
+import ./app { App }
 import ./document { Document }
+import ./files { Stored }
 import ./report { Report }
 import ./shelf { Shelf }
 
-// A change to a source has to show within two seconds.
+// A change to the draft or a source has to show within two seconds.
 const watch_interval = 500ms
+
+// A program that empties the draft and then writes it gets this long to finish.
+const time_to_settle = 100ms
 
 // Where the view and the worker leave reports for each other.
 pub shared port Handoff = Tray {
@@ -17,6 +22,9 @@ pub shared port Handoff = Tray {
   shown_sources,
   note_change,
   take_change,
+  shown_draft,
+  note_draft_change,
+  swap_draft,
 }
 
 pub type Tray {
@@ -29,6 +37,9 @@ pub type Tray {
   // The sources of that version, and whether the files have been seen to differ from them.
   shelf: Frozen<Shelf> = Frozen.of(Shelf {}),
   has_change: Bool = false,
+  // The same for the draft's own file.
+  stored: Frozen<Stored>? = none,
+  has_draft_change: Bool = false,
 }
 
 pub data Job { version: Int, report: Frozen<Report> }
@@ -63,6 +74,25 @@ pub fn Tray.note_change(edit self) {
 
 pub fn Tray.take_change(edit self) -> Bool { replace(edit @has_change, false) }
 
+pub fn Tray.shown_draft(self) -> Frozen<Stored>? { @stored }
+
+pub fn Tray.note_draft_change(edit self) {
+  @has_draft_change = true
+  @wake_view.wake_all()
+}
+
+// Returns whether the file has been seen to change since the last call.
+pub fn Tray.swap_draft(edit self, take stored: Frozen<Stored>) -> Bool {
+  @stored = stored
+  replace(edit @has_draft_change, false)
+}
+
+// The view calls this before `exchange`. It reads the file itself, so that a save that the watcher
+// saw too soon is never taken for someone else's change.
+pub fn follow_draft(edit app: App, path: Path) {
+  if Handoff.swap_draft(app.stored) { app.reload(path) }
+}
+
 // The view calls this before it draws. It reads the sources itself, so that what the watcher saw
 // can never replace a later reading.
 pub fn exchange(edit document: Document, draft_path: Path) {
@@ -86,6 +116,15 @@ pub fn watch_sources(draft_path: Path) {
   while tasks.sleep(watch_interval) is :woke {
     shown = Handoff.shown_sources()
     if shelf.read(draft_path, shown.paths, shown.value) != shown.value { Handoff.note_change() }
+  }
+}
+
+// Runs until it's canceled. It compares the bytes, since a file's size and time can hide a change.
+pub fn watch_draft(path: Path) {
+  while tasks.sleep(watch_interval) is :woke {
+    shown = Handoff.shown_draft() else continue
+    if files.load_if_changed(path, shown.value) is none { continue }
+    if tasks.sleep(time_to_settle) is :woke { Handoff.note_draft_change() }
   }
 }
 

@@ -21,7 +21,7 @@ Options is cli.Cli { file as "FILE" }
 // How long the program has to finish after a signal such as SIGTERM.
 const time_to_stop = 5s
 
-// Runs the view until it ends, with the slow checks and the watch on the sources beside it.
+// Runs the view until it ends, with the slow checks and the watch on the files beside it.
 fn run_editor(edit app: App, paths: Paths) -> ui.Ending {
   (wake_worker, wake_view) = (tasks.Notify.new(), tasks.Notify.new())
 
@@ -30,11 +30,15 @@ fn run_editor(edit app: App, paths: Paths) -> ui.Ending {
   with background.Handoff = background.Tray.new(wake_worker, wake_view) {
     tasks.cancel_when(
       () => ui.run(edit app, options, (edit draft, edit provider) => with ui.View = edit provider {
+        background.follow_draft(edit draft, paths.draft)
         background.exchange(edit draft.document, paths.draft)
         view.show(edit draft, paths)
       }),
-      () => _ =
-        tasks.all(() => background.work(wake_worker), () => background.watch_sources(paths.draft)),
+      () => _ = tasks.all(
+        () => background.work(wake_worker),
+        () => background.watch_sources(paths.draft),
+        () => background.watch_draft(paths.draft),
+      ),
     )
   }
 }

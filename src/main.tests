@@ -6,7 +6,8 @@ import unix { FakeTerminal }
 import extra/tui
 import ./drafts { fenced, host_draft, uri_rules, uri_rules_with_underscore }
 import ./keys {
-  backspace, ctrl_c, discard, down, end, escape, export, overwrite, paste, pasted, quit, save,
+  backspace, ctrl_c, discard, down, end, escape, export, overwrite, paste, pasted, quit, redo,
+  right, save, undo,
 }
 
 with Env = FakeEnv { vars: Map(), arguments: ["draft.md"] },
@@ -338,5 +339,215 @@ test "the marks follow a source's source, and a slow check of it, whatever has t
     write("other.abnf", `a = a a / "y"`)
     write("b.md", cites + fenced("sources", "[S] other.abnf"))
     expect top_line_soon().ends_with("✗ 1 failing")
+  })
+}
+
+const years = "# Years\n\n" + fenced("abnf", "year = 4DIGIT") + "\n" + fenced("valid year", "27")
+const mended = years.replace("4DIGIT", "2*4DIGIT")
+const reloaded = "Reloaded: the file was changed by something else."
+
+// Opens a draft, and runs `steps` beside the editor. They must leave nothing unsaved, since it then
+// has to quit at once.
+fn run_on(text: Str, steps: concurrent fn() fails io.Error) {
+  write("draft.md", text)
+  run_as_written()
+
+  // A read that's waiting only wakes for what was scheduled before it began.
+  for tick in 0..400 { Stdin.after(50ms * tick, "") }
+  (code, _) = tasks.all(
+    () => main(),
+    () => {
+      _ = tasks.sleep(250ms)
+      steps()
+      press(quit)
+      expect Terminal.mode is :normal
+    },
+  )
+
+  expect code == 0
+}
+
+fn press(keys: Str) {
+  Stdin.after(0s, keys)
+  _ = tasks.sleep(200ms)
+}
+
+// Changes the file, and waits as long as a reload may take.
+fn change_to(contents: Str) {
+  write("draft.md", contents)
+  _ = tasks.sleep(2s)
+}
+
+// Returns the words at the top of the screen.
+fn top() -> Text { screen().lines()[0].words().list().join(" ") }
+
+fn bottom() -> Text { screen().lines()[23] }
+
+test "a file that's rewritten or replaced is shown without a key, and exported" {
+  is_renamed = each(false, true)
+  run_on(years, () => {
+    expect top() == "draft.md ✗ 1 failing"
+    write(if is_renamed { "new.md" } else { "draft.md" }, mended)
+    if is_renamed { io.rename("new.md", "draft.md") }
+    _ = tasks.sleep(2s)
+    expect screen().contains("  4   year = 2*4DIGIT") and top() == "draft.md ✓ 1 passing"
+    expect bottom() == reloaded
+    _ = tasks.sleep(10s)
+    expect bottom() == reloaded
+    press(down)
+    expect bottom().contains("save")
+    press(export)
+    expect file("draft.export.md") is some(text) and text.count("year = 2*4DIGIT") == 2
+  })
+}
+
+fn cursor() -> (Int, Int)? {
+  var pane = tui.Pane.new(80, 24, 0)
+  _ = pane.push(Stdout.out)
+  pane.frame(0).cursor
+}
+
+test "a reload keeps the cursor's place, or goes to the end of its line or of the text" {
+  run_on(years, () => {
+    press(down.repeat(7) + right)
+    expect cursor() == (7, 8)
+    change_to(years.replace("27", "é0271"))
+    expect cursor() == (7, 8) and screen().contains("  8 │ é0271")
+    change_to(years.replace("27", ""))
+    expect cursor() == (6, 8)
+    change_to("# Years")
+    expect cursor() == (13, 1)
+  })
+}
+
+test "a reload is one step for Ctrl-Z and Ctrl-Y" {
+  run_on(years, () => {
+    change_to(mended)
+    press(undo)
+    _ = tasks.sleep(3s)
+    expect screen().contains("year = 4DIGIT") and top() == "draft.md (unsaved) ✗ 1 failing"
+    expect file("draft.md") == mended
+    press(redo)
+    expect screen().contains("year = 2*4DIGIT") and top() == "draft.md ✓ 1 passing"
+  })
+}
+
+test "a save after a reload doesn't ask, and keeps the new line endings and byte order mark" {
+  crlf = mended.replace("\n", "\r\n")
+  run_on(years, () => {
+    change_to("\u{feff}{crlf}")
+    press("x{save}")
+    expect bottom() == "Saved." and file("draft.md") == "\u{feff}x{crlf}"
+  })
+}
+
+test "neither the same bytes nor my own save is a change" {
+  run_on(years, () => {
+    before = screen()
+    io.save("draft.md", years)
+    _ = tasks.sleep(3s)
+    expect screen() == before
+    press("x{save}")
+    _ = tasks.sleep(3s)
+    expect bottom() == "Saved."
+    press(undo)
+    expect screen().contains("  1   # Years")
+    press(redo)
+  })
+}
+
+test "the text stays while the file can't be read, and follows it again when it can" {
+  replacement = each("nothing", "pipe", "bytes", "folder", "private")
+  run_on(years, () => {
+    before = screen()
+    io.remove("draft.md")
+    match replacement {
+      "pipe" => file_details.make_pipe("draft.md", 0o600)
+      "bytes" => io.save("draft.md", [0xff])
+      "folder" => io.make_folders("draft.md")
+      "private" => {
+        io.save("draft.md", "secret")
+        file_details.chmod("draft.md", 0o200)
+      }
+      else => {}
+    }
+
+    _ = tasks.sleep(3s)
+    expect screen() == before and io.exists("draft.md") == (replacement != "nothing")
+    press(down + right)
+    expect cursor() == (6, 3)
+    io.remove("draft.md")
+    change_to(mended)
+    expect top() == "draft.md ✓ 1 passing" and bottom() == reloaded
+  })
+}
+
+test "a reload reads the sources that the new text lists" {
+  write("y.abnf", "yy = 2DIGIT")
+  run_on(years, () => {
+    change_to(fenced("sources", "[Y] y.abnf") + years.replace("4DIGIT", "<yy, see [Y]>"))
+    expect top() == "draft.md ✓ 1 passing"
+  })
+}
+
+test "the find bar stays open through a reload, with its text and the keyboard" {
+  run_on(years, () => {
+    press("{keys.find}ye")
+    change_to(mended)
+    expect screen().contains("year = 2*4DIGIT") and bottom() == "Find: ye"
+    press("ar")
+    expect bottom() == "Find: year" and top() == "draft.md ✓ 1 passing"
+    press(escape)
+  })
+}
+
+test "the help and the whole panel stay open through a reload" {
+  key = each(keys.f1, keys.f5)
+  run_on(years, () => {
+    press(key)
+    change_to(mended)
+    expect not screen().contains("# Years") and screen().contains("╭ Help") == (key == keys.f1)
+    press(escape)
+    expect screen().contains("year = 2*4DIGIT") and top() == "draft.md ✓ 1 passing"
+  })
+}
+
+test "a change to the file doesn't take my unsaved text, and a quit and a save still ask" {
+  run_on(years, () => {
+    press("x")
+    change_to(mended)
+    expect screen().contains("x# Years") and top() == "draft.md (unsaved) ✗ 1 failing"
+    expect bottom() == "The file has changed, but your unsaved text stays. A save will ask first."
+    press(quit)
+    expect screen().contains("Save your changes")
+    press(save)
+    _ = tasks.sleep(2s)
+    expect screen().contains("Saving will replace") and file("draft.md") == mended
+    press(escape)
+    press(undo)
+    _ = tasks.sleep(2s)
+    expect top() == "draft.md ✓ 1 passing" and bottom() == reloaded
+  })
+}
+
+test "a file that's put back just after my save is reloaded, whenever that comes" {
+  delay = 50ms * each(0..10)
+  run_on(years, () => {
+    _ = tasks.sleep(delay)
+    press("x{save}")
+    change_to(years)
+    expect screen().contains("  1   # Years") and bottom() == reloaded
+  })
+}
+
+test "a file that's empty for a moment while it's written doesn't cost the cursor its place" {
+  delay = 25ms * each(0..20)
+  run_on(years, () => {
+    press(down.repeat(7))
+    _ = tasks.sleep(delay)
+    write("draft.md", "")
+    _ = tasks.sleep(50ms)
+    change_to(mended)
+    expect cursor() == (6, 8) and bottom() == reloaded
   })
 }

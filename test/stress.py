@@ -1,10 +1,10 @@
 #!/usr/bin/env python3
-"""Types into the built program, PROGRAM, with a huge draft, slow rules and troublesome sources."""
+"""Types into the built program, PROGRAM, with a huge draft, slow rules and files that change."""
 import fcntl, os, pathlib, pty, re, select, signal, struct, termios, time
 
 PROGRAM = os.environ["PROGRAM"]
 REDRAW, EXPORT, SAVE, QUIT, DISCARD, GO_BACK = "\x0c", "\x05", "\x13", "\x11", "\x04", "\x03"
-DOWN, END, F5 = "\x1b[B", "\x1b[F", "\x1b[15~"
+DOWN, END, F5, UNDO = "\x1b[B", "\x1b[F", "\x1b[15~", "\x1a"
 
 
 def fenced(label, body):
@@ -25,16 +25,16 @@ class Editor:
             os.execve(PROGRAM, [PROGRAM, name], {**os.environ, "TERM": "xterm"})
         self.press("", name)
 
-    def press(self, keys, expected, limit=10):
+    def press(self, keys, expected, limit=10, redraws=True):
         """Types the keys, and waits for the screen to show the text. Only what has changed is
-        drawn, so this keeps asking for the whole screen."""
+        drawn, so this keeps asking for the whole screen, unless no key may be pressed."""
         os.write(self.terminal, keys.encode())
         start, output = time.monotonic(), b""
         while visible(expected.encode()) not in visible(output):
             assert time.monotonic() - start < limit, f"no {expected!r} in {visible(output)[-2000:]!r}"
             if select.select([self.terminal], [], [], 0.05)[0]:
                 output += os.read(self.terminal, 1 << 16)
-            else:
+            elif redraws:
                 os.write(self.terminal, REDRAW.encode())
         print(f"{time.monotonic() - start:6.3f} s  {expected}")
 
@@ -47,15 +47,19 @@ class Editor:
         return os.waitstatus_to_exitcode(os.waitpid(self.pid, 0)[1])
 
 
-def huge_draft():
-    count = 2000
+def huge_text(count):
     sections = (
         "Some prose about this message. " * 14 + "\n"
         + fenced("abnf", f'm{n} = "M{n}" 1*(SP 1*ALPHA) [";" m{n // 2}]')
         + fenced(f"valid m{n}", f"M{n} hello world;M{n // 2} again")
         for n in range(count)
     )
-    editor = Editor("huge.md", "\n" + "".join(sections))
+    return "\n" + "".join(sections)
+
+
+def huge_draft():
+    count = 2000
+    editor = Editor("huge.md", huge_text(count))
     editor.press("", f"{count} passing", limit=30)
     editor.press("twenty keys of prose", "twenty keys of prose")
 
@@ -67,6 +71,34 @@ def huge_draft():
     assert editor.wait() == 0
     appendix = pathlib.Path("huge.export.md").read_text().split("## Appendix")[1]
     assert re.findall(r"^m(\d+) =", appendix, re.M) == [str(n) for n in range(count)]
+
+
+def changing_draft():
+    """A draft of a megabyte is rewritten, replaced by a pipe, and then renamed over."""
+    draft, text = pathlib.Path("pulled.md"), huge_text(2000)
+    editor = Editor(draft.name, "First" + text)
+    editor.press("", "2000 passing", limit=30)
+
+    # This keeps the file's size and time.
+    before = draft.stat()
+    draft.write_text("Later" + text)
+    os.utime(draft, ns=(before.st_atime_ns, before.st_mtime_ns))
+    editor.press("", "Reloaded: the file was changed by something else.", limit=2, redraws=False)
+    editor.press("", "Later")
+
+    draft.unlink()
+    os.mkfifo(draft)
+    time.sleep(1.5)
+    editor.press("x", "xLater", limit=2)
+    editor.press(SAVE, "Not saved", limit=2)
+    editor.press(UNDO, "1 Later")
+
+    pathlib.Path("new.md").write_text("Renamed" + text.replace('"M1999"', '"N1999"'))
+    os.rename("new.md", draft)
+    editor.press("", "Renamed", limit=2)
+    editor.press("", "1999 passing  ✗ 1 failing", limit=30)
+    os.write(editor.terminal, QUIT.encode())
+    assert editor.wait() == 0
 
 
 def slow_rules():
@@ -160,6 +192,7 @@ def tangled_sources():
 
 
 huge_draft()
+changing_draft()
 changing_source()
 tangled_sources()
 endless_rules()

@@ -65,6 +65,24 @@ pub fn App.save(edit self, path: Path, may_overwrite: Bool = false) {
 
 // Shows the file's new text if something else has changed it, unless that would lose unsaved text.
 pub fn App.reload(edit self, path: Path) {
+  claim never uses files except [files.read]
+
+  // What's unsaved is never replaced, and counts as saved only if the file was seen to have it.
+  claim if (old self).has_unsaved_changes() { @document.text() == old @document.text() }
+  claim (identical(@stored, old @stored) and @document.text() == old @document.text())
+    or any files.load_if_changed(_, _) returned some(loaded) {
+      identical(@stored.value, loaded) and @document.text() == loaded.text
+    }
+
+  // With nothing unsaved, any change that's found is shown, and its sources are read.
+  claim any files.load_if_changed(_, _) returned found {
+    if found is some(loaded) and not (old self).has_unsaved_changes() {
+      @document.text() == loaded.text
+        and not @has_unsaved_changes()
+        and Document.read_sources called
+    }
+  }
+
   current = files.load_if_changed(path, @stored.value) else return
   if @has_unsaved_changes() {
     if @known_text is some(known) and known.value == current.text { return }

@@ -90,6 +90,8 @@ pub fn Tray.swap_draft(edit self, take stored: Frozen<Stored>) -> Bool {
 // The view calls this before `exchange`. It reads the file itself, so that a save that the watcher
 // saw too soon is never taken for someone else's change.
 pub fn follow_draft(edit app: App, path: Path) {
+  claim never uses files except [files.read]
+
   if Handoff.swap_draft(app.stored) { app.reload(path) }
 }
 
@@ -121,6 +123,8 @@ pub fn watch_sources(draft_path: Path) {
 
 // Runs until it's canceled. It compares the bytes, since a file's size and time can hide a change.
 pub fn watch_draft(path: Path) {
+  claim never uses files except [files.read]
+
   while tasks.sleep(watch_interval) is :woke {
     shown = Handoff.shown_draft() else continue
     if files.load_if_changed(path, shown.value) is none { continue }

@@ -551,3 +551,47 @@ test "a file that's empty for a moment while it's written doesn't cost the curso
     expect cursor() == (6, 8) and bottom() == reloaded
   })
 }
+
+test "a source with a page's footer inside a rule isn't used until that's gone" {
+  rules = "   a = \"x\"\nFOOTER     / \"y\"\n   b = \"z\"\n"
+  footer = "Smith    Standards Track    [Page 4]\n"
+  write("s.abnf", rules.replace("FOOTER", footer))
+  draft = fenced("sources", "[S] s.abnf")
+    + fenced("abnf", "d = <a, see [S]>\ne = <b, see [S]>")
+    + fenced("invalid d", "y")
+    + fenced("valid e", "z")
+
+  run_on(draft, () => {
+    expect top() == "draft.md ? 2 unchecked ! 1 warning" and screen().contains("  2 ! [S]")
+    expect screen().contains("It relies on `a [S]`, whose source can't be read: its line 2 neither")
+    press(down)
+    expect screen().contains("The source [S] can't be read: its line 2 neither starts a rule")
+    press(export)
+    expect file("draft.export.md") is some(text)
+      and text.count("**Unchecked:**") == 2
+      and not text.contains("s.abnf")
+
+    whole = rules.replace("FOOTER", each("", ";{footer}"))
+    write("s.abnf", whole)
+    expect top_line_soon().ends_with("  ✓ 1 passing  ✗ 1 failing")
+    expect screen().contains("✗ ```invalid d")
+    write("s.abnf", whole.replace(`b = "z"`, "b = ("))
+    expect top_line_soon().ends_with("  ✗ 1 failing  ? 1 unchecked  ! 1 warning")
+    expect screen().contains("✗ ```invalid d")
+  })
+}
+
+test "a source with an unclosed block isn't used until that's closed" {
+  unclosed = "```abnf\na = \"x\"\n\na =/ \"y\"\n"
+  write("s.md", unclosed)
+  draft =
+    fenced("sources", "[S] s.md") + fenced("abnf", "d = <a, see [S]>") + fenced("invalid d", "y")
+
+  run_on(draft, () => {
+    expect top() == "draft.md ? 1 unchecked ! 1 warning" and screen().contains("  2 ! [S]")
+    press(down)
+    expect screen().contains("[S] can't be read: the block on its line 1 has no closing fence.")
+    write("s.md", "{unclosed}```\n")
+    expect top_line_soon().ends_with("  ✗ 1 failing")
+  })
+}

@@ -4,6 +4,9 @@
 - **What should happen if the file changes while I have unsaved text?** The ticket asks for a reload
   at every change, but that would drop what I typed without asking, against rule 6. So the text stays,
   the bottom line says why, and a save asks as usual. Should there be a key that takes the file's text?
+- **May a source's rule have its `=` on the line after its name?** RFC 5234 allows that, and so does
+  my own draft. But the name's line doesn't start with a name and `=`, so as the ticket words it, the
+  whole source can't be read. The warning gives that line.
 
 ## Rules that must always hold
 1. An example passes as valid only if the whole of it matches its named rule, and as invalid only if
@@ -23,6 +26,7 @@
 12. No source hangs the editor, however the documents cite each other.
 13. After a reload, the marks and the export are just those that I'd get by opening that text afresh.
 14. A reload never writes to any file.
+15. No example passes or fails by just a part of a source's rule.
 
 ## Other rules
 - Rules are in ABNF, inside a Markdown file. The export is Markdown too.

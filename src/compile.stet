@@ -5,7 +5,7 @@ import ./abnf { Case, Expression }
 import ./core_rules { CoreRule }
 import ./definition { Definition, Reading }
 import ./gaps
-import ./grammar { Gap, Grammar, Id, Node, Origin, Prose, Symbol }
+import ./grammar { Gap, Grammar, Id, Node, Origin, Prose, Symbol, Unavailable }
 import ./library { Key, Library, ScopeId, own }
 import ./meaning { Parse, Route }
 import ./rulebook { Rule }
@@ -183,8 +183,10 @@ fn add_expression(
         if grammar.roots.get(Key(source, citation.name)) is some(id) { return id }
         :gap(:undefined(library.full_name(source, citation.name)))
       }
-      some(:unavailable(trouble)) =>
-        :gap(:unavailable(library.cited_name(scope, citation.value), trouble))
+      some(:unavailable(trouble)) => {
+        name = library.cited_name(scope, citation.value)
+        :gap(:unavailable(Box.of(Unavailable { name, trouble })))
+      }
       none => :gap(prose(scope, citation.words, origin))
     }
     :prose(text) => :gap(prose(scope, text, origin))

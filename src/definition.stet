@@ -36,8 +36,7 @@ pub fn read_all(block: Block) -> (List<Definition>, List<Problem>) {
     if text.is_empty() or (text.starts_with(";") and not is_indented) { continue }
 
     // No = can follow a name inside a rule, so that starts a new one however it's indented.
-    has_sign = text[name.size..].trim_start().starts_with("=")
-    if not name.is_empty() and (has_sign or not is_indented) {
+    if starts_definition(text) or (not name.is_empty() and not is_indented) {
       groups.push([line])
     } else if groups.is_empty() {
       problems.push(Problem { place: line.start, message: "A rule has to start with its name." })
@@ -47,6 +46,28 @@ pub fn read_all(block: Block) -> (List<Definition>, List<Problem>) {
   }
 
   (groups.map(group => read(group)), problems)
+}
+
+// Returns the first line that isn't blank or a comment, and neither starts a definition nor
+// continues one.
+pub fn first_stray_line(block: Block) -> Size? {
+  var start: read Line? = none
+  for line in block.lines {
+    text = line.text.trim_start()
+    if text.is_empty() or text.starts_with(";") { continue }
+    if starts_definition(text) {
+      start = line
+    } else if not (start is some(first) and continues(first, line)) {
+      return line.start.line
+    }
+  }
+
+  none
+}
+
+fn starts_definition(text: Str) -> Bool {
+  name = abnf.leading_name(text)
+  not name.is_empty() and text[name.size..].trim_start().starts_with("=")
 }
 
 fn continues(first: Line, line: Line) -> Bool {

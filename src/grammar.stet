@@ -25,13 +25,14 @@ pub type Gap =
   | broken(Text)
   | prose(Text)
   // A citation whose label leads to no document.
-  | unavailable(Text, Trouble)
+  | unavailable(Box<Unavailable>)
   // A source has no marks to look at, so these say more than `broken` and `prose` do.
   | unreadable(Text)
   | conflicting(Text)
   | prose_in(Box<Prose>)
 
-// It's boxed in a Gap so that it doesn't make every node larger.
+// These are boxed in a Gap so that they don't make every node larger.
+pub data Unavailable { name: Text, trouble: Trouble }
 pub data Prose { words: Text, rule: Text }
 
 pub fn Gap.description(self) -> Text {
@@ -40,7 +41,7 @@ pub fn Gap.description(self) -> Text {
     :incomplete(name) => "`{name}`, which is added to but isn't defined"
     :broken(name) => "`{name}`, whose definition has an error"
     :prose(words) => "`<{words}>`, which is prose"
-    :unavailable(name, trouble) => "`{name}`, whose source {trouble.words}"
+    :unavailable(cited) => "`{cited.name}`, whose source {cited.trouble.words()}"
     :unreadable(name) => "`{name}`, whose definition can't be read"
     :conflicting(name) => "`{name}`, which has conflicting definitions"
     :prose_in(prose) => "`<{prose.words}>` in `{prose.rule}`, which is prose"

@@ -14,13 +14,29 @@ pub data Scope { title: Text, book: Frozen<Rulebook>, links: Map<Text, Link> }
 
 pub type Link = found(ScopeId) | unavailable(Trouble)
 
-// Why a label leads to no document. The words follow "its source".
-pub table Trouble | words: Str {
-  missing         | "is missing"
-  unreadable      | "can't be read"
-  not_utf8        | "isn't UTF-8"
-  not_ordinary    | "isn't an ordinary file"
-  two_paths       | "is listed with two different paths"
+// Why a label leads to no document.
+pub type Trouble =
+  | missing
+  | unreadable
+  | not_utf8
+  | not_ordinary
+  | two_paths
+  // Either of these could hide a part of any rule in the source.
+  | unclosed_block(line: Size)
+  | stray_line(line: Size)
+
+// The words follow "its source". They're exported, so they quote nothing from it.
+pub fn Trouble.words(self) -> Text {
+  match self {
+    :missing => "is missing"
+    :unreadable => "can't be read"
+    :not_utf8 => "isn't UTF-8"
+    :not_ordinary => "isn't an ordinary file"
+    :two_paths => "is listed with two different paths"
+    :unclosed_block(line) => "can't be read: the block on its line {line + 1} has no closing fence"
+    :stray_line(line) =>
+      "can't be read: its line {line + 1} neither starts a rule nor continues one"
+  }
 }
 
 // A name in one document. `name` is its `abnf.key`.

@@ -126,7 +126,7 @@ fn unavailable_sources(listing: Listing, library: Library) -> List<Problem> {
     if trouble is :two_paths { return none }
     Problem {
       place: listing.places[label],
-      message: "The source [{label}] {trouble.words}.",
+      message: "The source [{label}] {trouble.words()}.",
       severity: :warning,
     }
   })

@@ -1,7 +1,8 @@
 // The sources that a draft leads to, at any depth, as they were when they were last read.
-import ./draft
+import ./definition
+import ./draft { Block }
 import ./files
-import ./library { Library, Link, Scope, ScopeId, own }
+import ./library { Library, Link, Scope, ScopeId, Trouble, own }
 import ./rulebook { Rulebook }
 import ./sources { PathsByLabel }
 
@@ -11,6 +12,7 @@ pub data Shelf {
   paths: PathsByLabel = Map(),
   links: Map<Text, Link> = Map(),
   sources: Map<Identity, Source> = Map(),
+  flawed: Map<Identity, Flawed> = Map(),
 }
 
 // A file is one source however its path is spelled, and so a circle comes to an end.
@@ -19,6 +21,9 @@ pub data Identity { location: Text, is_draft: Bool }
 // `via` is the draft's label that first led here. Maps are equal in any order, so it's `id` that
 // tells shelves apart if their sources have only traded places.
 pub data Source { id: ScopeId, text: Frozen<Text>, paths: PathsByLabel, via: Text, scope: Scope }
+
+// A file whose rules can't be trusted to be whole. It's only kept so that it isn't parsed again.
+pub data Flawed { text: Frozen<Text>, trouble: Trouble }
 
 // If the draft now lists other sources, none of these is used, so that a label never leads to a
 // file that it no longer names.
@@ -51,7 +56,7 @@ pub fn read(draft_path: Path, paths: PathsByLabel, earlier: Shelf) -> Shelf {
     search.sources[identity].scope.links = found
   }
 
-  Shelf { paths, links, sources: search.sources }
+  Shelf { paths, links, sources: search.sources, flawed: search.flawed }
 }
 
 // `labels` has those that already name a document, and `followed` has where each path led.
@@ -59,6 +64,7 @@ data Search {
   draft: Text,
   labels: Set<Text>,
   sources: Map<Identity, Source> = Map(),
+  flawed: Map<Identity, Flawed> = Map(),
   followed: Map<Text, Link> = Map(),
   pending: Deque<Identity> = Deque(),
 }
@@ -91,11 +97,20 @@ fn Search.follow(edit self, path: Str, label: Str, via: Str?, earlier: Shelf) ->
   if files.is_same(identity.location, @draft) { return :found(own) }
   if @sources.get(identity) is some(source) { return :found(source.id) }
   text = files.read_source(identity.location) catch trouble { return :unavailable(trouble) }
+  if earlier.flawed.get(identity) is some(known) and known.text.value == text {
+    @flawed[identity] = known
+    return :unavailable(known.trouble)
+  }
 
   (book, paths) = if earlier.sources.get(identity) is some(known) and known.text.value == text {
     (known.scope.book, known.paths)
   } else {
     blocks = if identity.is_draft { draft.read(text).blocks } else { [draft.bare_rules(text)] }
+    if first_flaw(blocks) is some(trouble) {
+      @flawed[identity] = Flawed { text: Frozen.of(text), trouble }
+      return :unavailable(trouble)
+    }
+
     (Frozen.of(rulebook.read(blocks)), sources.read(blocks).paths)
   }
 
@@ -117,4 +132,15 @@ fn Search.follow(edit self, path: Str, label: Str, via: Str?, earlier: Shelf) ->
 
   @pending.push_back(identity)
   :found(id)
+}
+
+fn first_flaw(blocks: [Block]) -> Trouble? {
+  for block in blocks {
+    if not block.is_closed { return :unclosed_block(block.first_line) }
+    if block.kind() == "abnf" and definition.first_stray_line(block) is some(line) {
+      return :stray_line(line)
+    }
+  }
+
+  none
 }

@@ -22,7 +22,13 @@ fn contents(shelf: Shelf) -> List<Text> {
 test "a source is a draft if its name ends in .md, and otherwise is bare ABNF" {
   text = "\u{feff}a = b\r\n```abnf\r\nc = d\r\n```\r\n"
   for name in ["x.md", "x.MD", "x"] { write(name, text) }
-  expect contents(read_for("[A] x.md\n[B] x.MD\n[C] x")) == ["[A] c", "[B] a c", "[C] a c"]
+  listed = "[A] x.md\n[B] x.MD\n[C] x"
+  shelf = read_for(listed)
+  expect contents(shelf) == ["[A] c"]
+  expect shelf.links.values()[1..] == List.filled(2, Link.unavailable(:stray_line(1)))
+
+  for name in ["x.md", "x.MD", "x"] { write(name, text.replace("```", ";")) }
+  expect contents(read_for(listed, earlier: shelf)) == ["[A] ", "[B] a c", "[C] a c"]
 }
 
 test "a relative path starts from the folder that its document is really in" {
@@ -113,7 +119,7 @@ test "a change is seen if two sources with one title only trade places" {
   expect read_for("[B] a.md", earlier: earlier) != earlier
 }
 
-test "any text can be a source" (start: Text, picks: List<u8>) {
+test "any text is read as a source, or has a flaw" (start: Text, picks: List<u8>) {
   pieces = [
     "a",
     " = ",
@@ -141,5 +147,6 @@ test "any text can be a source" (start: Text, picks: List<u8>) {
   name = each("x", "x.md")
   write(name, start + picks.map(pick => pieces[pick % pieces.size]).join(""))
   shelf = read_for("[A] {name}")
-  expect shelf.links["A"] == :found(1) and read_for("[A] {name}", earlier: shelf) == shelf
+  expect shelf.links["A"] is :found(1) | :unavailable(:stray_line(_) | :unclosed_block(_))
+  expect read_for("[A] {name}", earlier: shelf) == shelf
 }

@@ -57,7 +57,10 @@
 - From a line that starts with `<!--` to the next that has `-->`, blocks don't count. A comment with
   no end is an error, and hides nothing.
 - A line that's indented further than the rule above it continues that rule, unless it starts with a
-  name and an `=`.
+  name and an `=`. There a tab reaches the next multiple of eight columns from the line's start, as on
+  the screen, in a source too. A line that's further out than its fence counts as level with it.
+- In the appendix, a rule's later lines keep the indentation that they add to its first. If their
+  tabs and spaces don't allow that, they get spaces.
 - A rule may be quoted again if it's the same, apart from spacing and comments.
 - Brackets in a rule nest at most 200 deep, and a value has at most 32 bits.
 - A name that isn't defined gets one warning for each rule that uses it, at the first definition

@@ -70,31 +70,39 @@ fn starts_definition(text: Str) -> Bool {
   not name.is_empty() and text[name.size..].trim_start().starts_with("=")
 }
 
-fn continues(first: Line, line: Line) -> Bool {
-  draft.indentation(line.text) > draft.indentation(first.text)
+fn continues(first: Line, line: Line) -> Bool { line.column > first.column }
+
+// A line of a definition's text is its `margin` and then its `words`, which are at `start`.
+data Row { margin: Text, words: Text, start: Place }
+
+// What a line's indentation adds to the first's is kept as it's written. If it can't be, because
+// they mix tabs and spaces differently, it becomes spaces.
+fn row_of(line: Line, first: Line) -> Row {
+  indent = draft.indentation(line.text)
+  added = line.text[..indent].strip_prefix(first.text[..draft.indentation(first.text)])
+  margin: Text = if added is some(written) and not written.is_empty() {
+    written
+  } else {
+    " ".repeat(max(line.column - first.column, 0))
+  }
+
+  Row { margin, words: line.text.trim(), start: line.start.moved_by(indent) }
 }
 
 fn read(group: [Line]) -> Definition {
-  indent = draft.indentation(group[0].text)
-  lines = group.map(line => {
-    skipped = min(indent, draft.indentation(line.text))
-    Line { start: line.start.moved_by(skipped), text: line.text[skipped..].trim_end() }
-  })
-
-  name = abnf.leading_name(lines[0].text)
-  text = lines.map(line => line.text).join("\n")
-  body: Body = if lines[1..].first_where(line => not continues(lines[0], line)) is some(stray) {
+  rows = group.map(line => row_of(line, group[0]))
+  name = abnf.leading_name(rows[0].words)
+  text = rows.map(row => row.margin + row.words).join("\n")
+  body: Body = if group[1..].find_where(line => not continues(group[0], line)) is some(index) {
+    stray = rows[index + 1]
     :unreadable(Problem { place: stray.start, message: "Indent this line to continue `{name}`." })
   } else {
     Body.readable(read_body(text, name.size)) catch e {
-      :unreadable(Problem {
-        place: place_of(lines, e.offset),
-        message: "In `{name}`, {e.message}.",
-      })
+      :unreadable(Problem { place: place_of(rows, e.offset), message: "In `{name}`, {e.message}." })
     }
   }
 
-  Definition { name, place: lines[0].start, text, body }
+  Definition { name, place: rows[0].start, text, body }
 }
 
 fn read_body(text: Str, name_size: Size) -> Reading fails abnf.SyntaxError {
@@ -113,12 +121,14 @@ fn read_body(text: Str, name_size: Size) -> Reading fails abnf.SyntaxError {
   Reading { is_addition, sign, expression }
 }
 
-// `offset` is in the text that joins these lines.
-fn place_of(lines: [Line], offset: Size) -> Place {
-  var rest = offset
-  for line in lines {
-    if rest <= line.text.size { return line.start.moved_by(rest) }
-    rest -= line.text.size + 1
+// `offset` is in the text that joins these rows. One in a margin is taken for the start of the
+// words.
+fn place_of(rows: [Row], offset: Size) -> Place {
+  var rest: Int = offset
+  for row in rows {
+    rest -= row.margin.size
+    if rest <= row.words.size { return row.start.moved_by(max(rest, 0)) }
+    rest -= row.words.size + 1
   }
 
   panic("the offset is inside the text")

@@ -7,8 +7,10 @@ pub data Place { line: Size, offset: Size }
 pub data Problem { place: Place, message: Text, severity: Severity = :error }
 pub type Severity = error | warning
 
-// A line of a block. `start` is where `text` begins, after the fence's indentation.
-pub data Line { start: Place, text: Text }
+// A line of a block. `start` is where `text` begins, after the fence's indentation. `column`
+// is how far in the screen shows what follows all of its indentation, but never less than the
+// fence's `column`.
+pub data Line { start: Place, text: Text, column: Size }
 
 // The blocks that a reader of the draft sees, and the problems in the prose between them. A
 // quotation is prose, so its fences make no blocks, and are only listed in `quoted`.
@@ -45,14 +47,17 @@ pub fn indentation(line: Str) -> Size { line.size - line.trim_start().size }
 // Unlike `Str.lines`, this keeps a last line that's empty, as the editor does.
 pub fn split_lines(text: Str) -> List<Str> { text.split('\n').map(line => line.trim_suffix("\r")) }
 
-// Markdown has a tab stop at every fourth column.
-fn column_after(column: Size, byte: u8) -> Size {
-  if byte == '\t' { (column / 4 + 1) * 4 } else { column + 1 }
+// The columns between tab stops. Fences go by Markdown's, and rules by the screen's.
+const markdown_tab = 4
+const screen_tab = 8
+
+fn column_after(column: Size, byte: u8, tab: Size) -> Size {
+  if byte == '\t' { (column / tab + 1) * tab } else { column + 1 }
 }
 
-fn width(margin: Str) -> Size {
+fn width(margin: Str, tab: Size) -> Size {
   var column: Size = 0
-  for byte in margin.bytes { column = column_after(column, byte) }
+  for byte in margin.bytes { column = column_after(column, byte, tab) }
   column
 }
 
@@ -60,7 +65,7 @@ fn width(margin: Str) -> Size {
 fn indentation_within(line: Str, columns: Size) -> Size {
   var column: Size = 0
   for at, byte in line.bytes {
-    column = column_after(column, byte)
+    column = column_after(column, byte, markdown_tab)
     if byte is not ' ' | '\t' or column > columns { return at }
   }
 
@@ -95,7 +100,7 @@ fn read_fence(line: Str, indent: Size) -> Fence? {
   if text[0] == '`' and text[size..].has('`') { return none }
   Fence {
     indent,
-    column: width(line[..indent]),
+    column: width(line[..indent], markdown_tab),
     marks: text[..size],
     words: text[size..].words().map(word => copy word),
   }
@@ -108,6 +113,12 @@ fn Fence.ending(self, line: Str) -> Fence? {
   if other.marks.starts_with(@marks) and other.column <= max(@column, 3) { other } else { none }
 }
 
+fn Fence.line_inside(self, number: Size, line: Str) -> Line {
+  offset = indentation_within(line, @column)
+  column = max(width(line[..indentation(line)], screen_tab), @column)
+  Line { start: Place { line: number, offset }, text: line[offset..], column }
+}
+
 // A block that's still being typed mustn't swallow the rest of the draft. So if the next fence
 // opens another block, or there's none, this one is unclosed and ends at its first blank line.
 fn read_block(lines: [Str], first_line: Size, take fence: Fence) -> Block {
@@ -118,8 +129,7 @@ fn read_block(lines: [Str], first_line: Size, take fence: Fence) -> Block {
   var body = List<Line>()
   for index, line in rest[..next else rest.size] {
     if not is_closed and line.is_blank() { break }
-    offset = indentation_within(line, fence.column)
-    body.push(Line { start: Place { line: first_line + 1 + index, offset }, text: line[offset..] })
+    body.push(fence.line_inside(first_line + 1 + index, line))
   }
 
   Block { fence, first_line, lines: body, is_closed }
@@ -154,11 +164,8 @@ pub fn read(text: Str) -> Draft {
 
 // Returns a file of bare ABNF as one block of rules.
 pub fn bare_rules(text: Str) -> Block {
-  var lines = List<Line>()
-  for line, each in split_lines(text) {
-    lines.push(Line { start: Place { line, offset: 0 }, text: each })
-  }
-
   fence = Fence { indent: 0, column: 0, marks: "", words: ["abnf"] }
+  var lines = List<Line>()
+  for number, line in split_lines(text) { lines.push(fence.line_inside(number, line)) }
   Block { fence, first_line: 0, lines, is_closed: true }
 }

@@ -137,3 +137,10 @@ test "a text can be replaced after an undo has left the view's top inside a char
   buffer.replace_text("1\n2\n3\n4\n5\n6\n7")
   expect buffer.marked() == "1\n2\n3\n4\n5\n|6\n7"
 }
+
+test "large new texts don't push what I typed out of reach" {
+  var buffer = after_keys("", "mine")
+  for letter in "abcdefghijklmnopqrst".chars { buffer.replace_text("{letter}".repeat(1 << 20)) }
+  for _ in 0..20 { _ = buffer.handle(:key(:char('z'), :ctrl)) }
+  expect buffer.page.text.first_bytes(5) == "mine"
+}

@@ -595,3 +595,27 @@ test "a source with an unclosed block isn't used until that's closed" {
     expect top_line_soon().ends_with("  ✗ 1 failing")
   })
 }
+
+test "text that I've undone can be brought back after a reload" {
+  is_undone_first = each(false, true)
+  run_on(years, () => {
+    press(pasted("My paragraph.\n\n"))
+    if is_undone_first { press(undo) }
+    change_to(mended)
+    if not is_undone_first { press(undo) }
+    _ = tasks.sleep(2s)
+    changes = Fs.changes_tried
+    expect screen().contains("year = 2*4DIGIT")
+
+    for has_paragraph in [false, true, false] {
+      press(undo)
+      expect screen().contains("year = 4DIGIT")
+      expect screen().contains("My paragraph.") == has_paragraph
+    }
+
+    press(redo.repeat(3))
+    expect screen().contains("year = 2*4DIGIT") and not screen().contains("My paragraph.")
+    expect top() == "draft.md ✓ 1 passing"
+    expect file("draft.md") == mended and Fs.changes_tried == changes
+  })
+}

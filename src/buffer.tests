@@ -144,3 +144,72 @@ test "large new texts don't push what I typed out of reach" {
   for _ in 0..20 { _ = buffer.handle(:key(:char('z'), :ctrl)) }
   expect buffer.page.text.first_bytes(5) == "mine"
 }
+
+// Presses Ctrl and a letter for as long as there's a step to take, and returns the text after each.
+fn Buffer.walk(edit self, letter: Char) -> List<Text> {
+  var texts = List<Text>()
+  loop {
+    var probe = copy @editor
+    if not (if letter == 'z' { probe.undo() } else { probe.redo() }) { return texts }
+    _ = @handle(:key(:char(letter), :ctrl))
+    texts.push(@page.text)
+  }
+}
+
+// Returns every text that undo and redo reach, oldest first, and how many are yet to be redone.
+fn history(buffer: Buffer) -> (List<Text>, Size) {
+  var walker = copy buffer
+  undone = walker.walk('y').size
+  newest: List<Text> = [walker.page.text]
+  texts = (newest + walker.walk('z')).reversed()
+  expect walker.walk('y') == texts[1..]
+  (texts, undone)
+}
+
+type Step = keys(u8) | undo | redo | new_text(u8)
+
+test "a new text adds to what undo and redo can reach, and takes nothing away" (steps: List<Step>) {
+  texts = ["", "a", "\u{301}\r\n", "one\ntwo"]
+  edits: List<Text> = [
+    "a",
+    "\r",
+    keys.backspace,
+    right,
+    cut,
+    paste,
+    keys.pasted("é b"),
+    "x{right}{keys.backspace}",
+  ]
+
+  var buffer = Buffer.new(each(texts)), parser = tui.InputParser.new(1000)
+  for step in steps.first_items(20) {
+    match step {
+      :keys(pick) => parser.push(edits[pick % edits.size])
+      :undo => parser.push(undo)
+      :redo => parser.push(redo)
+      :new_text(pick) => {
+        (shown, text) = (copy buffer.page.text, copy texts[pick % texts.size])
+        (before, undone) = history(buffer)
+        buffer.replace_text(text)
+        added: List<Text> = if undone > 0 { [shown, text] } else { [text] }
+        expect history(buffer) == if text == shown { (before, undone) } else { (before + added, 0) }
+      }
+    }
+
+    while parser.next() is some(event) { _ = buffer.handle(event) }
+  }
+}
+
+test "redoing everything is a step before a new text, even if it ends where it began" {
+  text = each("", "\u{301}b")
+  var buffer = after_keys(text, "{keys.pasted("\n")}{keys.backspace}{undo}{undo}")
+  buffer.replace_text("new")
+  expect buffer.walk('z') == [text, text, "\n{text}", text]
+}
+
+test "undoing a new text puts the cursor back, even if there was something to redo" {
+  var buffer = after_keys("abc", "x{undo}{right}{right}")
+  buffer.replace_text("")
+  _ = buffer.handle(:key(:char('z'), :ctrl))
+  expect buffer.marked() == "ab|c"
+}

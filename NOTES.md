@@ -27,6 +27,7 @@
 13. After a reload, the marks and the export are just those that I'd get by opening that text afresh.
 14. A reload never writes to any file.
 15. No example passes or fails by just a part of a source's rule.
+16. Whatever Ctrl-Z or Ctrl-Y could bring back before a reload, they can bring back after it.
 
 ## Other rules
 - Rules are in ABNF, inside a Markdown file. The export is Markdown too.
@@ -37,7 +38,8 @@
 - If something else has changed the file, and it hasn't been reloaded, a save asks first, and only
   Ctrl-O says yes. A reload withdraws that question.
 - Unsaved text holds a reload back, unless the file now has that very text. If I undo all that's
-  unsaved, the reload follows, and as after any change, there's then nothing to redo.
+  unsaved, the reload follows.
+- Undo has no limit, so each reload keeps the part of the text that it replaced until the editor ends.
 - A save that failed isn't a change either, even if its text reached the file. It's still unsaved.
 - In a reload, the cursor counts characters as the arrow keys do, so a letter with its accents is one.
   The view keeps its top line, if the cursor is then in sight.

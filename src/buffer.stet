@@ -20,6 +20,9 @@ pub type Buffer {
 pub fn Buffer.new(text: Str) -> Buffer {
   var editor = tui.Editor.with_text(text, [])
   editor.set_cursor(0)
+
+  // Under a limit, a large reload would push the oldest edits out of reach.
+  editor.max_undo_bytes = Size.largest()
   Buffer { page: Frozen.of(Page.new(text)), editor }
 }
 
@@ -95,12 +98,30 @@ pub fn Buffer.replace_text(edit self, text: Str) {
   if text == @page.text { return }
   page = Page.new(text)
   cursor = page.same_place(@page.value, @cursor())
+  @keep_undone_steps()
   @editor.set_text(text[..cursor], text[cursor..])
   @move_to(cursor)
 
   // An edit may have left the top inside a character.
   @top = page.same_place(@page.value, unicode.grapheme_start(@page.text, @top))
   @page = Frozen.of(page)
+}
+
+// A change drops whatever could be redone. So this redoes it all, and then comes back to the same
+// text and cursor by one more step, which leaves all of that to be undone.
+fn Buffer.keep_undone_steps(edit self) {
+  cursor = @cursor()
+  if not @editor.redo() { return }
+  while @editor.redo() {}
+  if @editor.text() == @page.text {
+    // `set_text` would make no step of this.
+    _ = @editor.replace(0, 0, "\n")
+    _ = @editor.replace(0, 1, "")
+  } else {
+    @editor.set_text(@page.text[..cursor], @page.text[cursor..])
+  }
+
+  @editor.set_cursor(cursor)
 }
 
 fn Buffer.cut_line(edit self) {

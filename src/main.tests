@@ -619,3 +619,29 @@ test "text that I've undone can be brought back after a reload" {
     expect file("draft.md") == mended and Fs.changes_tried == changes
   })
 }
+
+test "an export is refused if its name is a symbolic link, even to nothing" {
+  other: Text? = if each(true, false) { "Other" } else { none }
+  if other is some(text) { write("other.txt", text) }
+  file_details.make_symlink("other.txt", "draft.export.md")
+  run_on(years, () => {
+    press(export)
+    expect bottom() == "Not exported: draft.export.md is a symbolic link."
+    expect file("other.txt") == other
+    expect file_details.link_target("draft.export.md") == "other.txt".bytes
+  })
+}
+
+test "an export is refused while it's listed as a source, by my draft or by a source" {
+  write("draft.export.md", "Earlier")
+  write("t.md", fenced("sources", "[E] draft.export.md"))
+  listed = each("[S] ./draft.export.md", "[T] t.md")
+  run_on(years, () => {
+    press(pasted(fenced("sources", listed)) + export)
+    expect bottom() == "Not exported: draft.export.md is listed as a source."
+    expect file("draft.export.md") == "Earlier"
+    press(undo + export)
+    expect bottom().starts_with("Exported to draft.export.md")
+    expect file("draft.export.md") is some(text) and text.starts_with("# Years")
+  })
+}

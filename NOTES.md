@@ -28,6 +28,7 @@
 14. A reload never writes to any file.
 15. No example passes or fails by just a part of a source's rule.
 16. Whatever Ctrl-Z or Ctrl-Y could bring back before a reload, they can bring back after it.
+17. An export changes no file but its own, and never a source.
 
 ## Other rules
 - Rules are in ABNF, inside a Markdown file. The export is Markdown too.
@@ -87,8 +88,11 @@
   levels of right recursion, or 700 characters under `a = a a / "x"`.
 - A conflicting or unreadable rule refuses the export, and so does an example that's still being
   checked. Failing and unchecked examples don't, and are flagged in it.
-- The export replaces the last one without asking. It names the core rules that the draft uses, and
-  the rules that it leaves undefined, below the appendix's rules.
+- The export names the core rules that the draft uses, and the rules that it leaves undefined, below
+  the appendix's rules.
+- A file is kept from an export even if it's listed by a damaged source, under a label with two paths,
+  or by a hard link. A source that can't be opened or isn't UTF-8 lists nothing. If a listed file is
+  missing, an export may create it, and the next is refused.
 - Comments and quotations are exported as they're written, even with a `sources` block inside.
 - An export has the permissions of any new file, even if the draft is private.
 - In a `sources` block, a label is any text but `]`, and the path is the rest of the line, without the

@@ -5,6 +5,7 @@ import ./document { Document }
 import ./draft { Place, Problem }
 import ./export
 import ./files { Paths, Stored }
+import ./shelf
 
 // What has the keyboard.
 pub type Mode =
@@ -110,6 +111,8 @@ fn App.tell_of_change(edit self, text: Str) {
 // Exports the text as it is now, whether or not it's saved, by the sources as they are now.
 pub fn App.export(edit self, paths: Paths) {
   claim before export.markdown(_) { Document.read_sources called }
+  claim never uses files except [files.read, files.export]
+  claim before files.export(_, _, spared) { shelf.listed_files returned spared }
 
   @document.read_sources(paths.draft)
   text = export.markdown(@document.report.value) catch e {
@@ -125,10 +128,11 @@ pub fn App.export(edit self, paths: Paths) {
     return
   }
 
-  files.export(paths, text) catch e {
+  sources = shelf.listed_files(paths.draft, @document.report.outline.listing.all_paths)
+  files.export(paths, text, sources) catch e {
     @notice = :failure(match e {
       io.Error(error) => "Not exported: {error.unquoted()}"
-      files.ExportIsDraft(_) => "Not exported: {paths.export.display()} is the draft itself."
+      files.Clash(clash) => "Not exported: {paths.export.display()} {clash.words}."
     })
 
     return

@@ -9,7 +9,12 @@ const byte_order_mark = "\u{feff}"
 
 pub data Paths { draft: Path, export: Path }
 
-pub data ExportIsDraft {}
+// Why the export's file mustn't be replaced. The words follow its name.
+pub table Clash | words: Str {
+  the_draft     | "is the draft itself"
+  link          | "is a symbolic link"
+  source        | "is listed as a source"
+}
 
 // What a file has that the editor hides, and puts back when it saves.
 data Encoding { has_mark: Bool, uses_crlf: Bool }
@@ -70,12 +75,32 @@ pub fn save(path: Path, stored: Stored, text: Str, may_overwrite: Bool) -> Store
   Stored { text, encoding: stored.encoding, snapshot: Snapshot { bytes } }
 }
 
-pub fn export(paths: Paths, text: Str) {
-  claim before io.save(_, _, _) { io.is_same_file returned false }
+// `sources` has the location of each file that's listed as one.
+pub fn export(paths: Paths, text: Str, sources: [Text]) {
+  claim never uses files except [files.read, save_unless_link]
+  claim before save_unless_link(_, _) { io.is_same_file returned false }
+
+  is_link = file_details.metadata(paths.export, follow: false)?.kind == :link
 
   // One of them could be a link to the other.
-  if io.is_same_file(paths.draft, paths.export) { fail ExportIsDraft {} }
-  io.save(paths.export, text)
+  is_draft = io.is_same_file(paths.draft, paths.export) catch e {
+    if is_link { false } else { fail e }
+  }
+
+  if is_draft { fail Clash.the_draft }
+  if is_link { fail Clash.link }
+  for location in sources {
+    // A source's path that can't be followed leads to no file.
+    is_source = io.is_same_file(source_path(location), paths.export) catch _ { false }
+    if is_source { fail Clash.source }
+  }
+
+  save_unless_link(paths.export, text)
+}
+
+// Unlike `io.save`, this never writes through a link, even one that has only just been made.
+fn save_unless_link(path: Path, text: Str) {
+  file_details.with_parent(path, (folder, name) => folder.save(name, text))
 }
 
 // Keeps unsaved text in a new file beside the draft, and returns that file's path.

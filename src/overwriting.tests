@@ -59,12 +59,11 @@ fn is_export_listed(papers: [Paper]) -> Bool {
   reached.has(3)
 }
 
+// Returns each name but the export's and the symbolic links', and what it holds.
 fn other_files() -> List<(Text, List<u8>)> {
-  Fs.files
-    .filter_map((name, bytes) => {
-      if name == "work/d.export.md" { none } else { (copy name, copy bytes) }
-    })
-    .sorted()
+  io.list_names("work")
+    .filter(name => name != "d.export.md" and not name.starts_with("soft-"))
+    .map(name => (name, io.read("work/{name}")))
 }
 
 test "an export changes no file but its own, and that only if it's neither a link nor a source" (
@@ -102,4 +101,14 @@ test "an export changes no file but its own, and that only if it's neither a lin
       and message.starts_with("Not exported: work/d.export.md is ")
     expect Fs.changes_tried == changes
   }
+}
+
+test "a source that's only listed in the draft's file, and not in the editor, doesn't count" {
+  Fs.files["d.md"] = fenced("sources", "[T] t.md").into_bytes()
+  var app = App.new("d.md", files.load("d.md"))
+  Fs.files["d.md"] = fenced("sources", "[E] d.export.md").into_bytes()
+  Fs.files["t.md"] = fenced("sources", "[D] d.md").into_bytes()
+  io.save("d.export.md", "Earlier")
+  app.export(Paths { draft: "d.md", export: "d.export.md" })
+  expect io.read_text("d.export.md").contains("## Appendix")
 }

@@ -18,6 +18,10 @@ pub data Shelf {
 // A file is one source however its path is spelled, and so a circle comes to an end.
 pub data Identity { location: Text, is_draft: Bool }
 
+fn Identity.of(path: Str) -> Identity {
+  Identity { location: files.locate(path), is_draft: path.ends_with(".md") }
+}
+
 // `via` is the draft's label that first led here. Maps are equal in any order, so it's `id` that
 // tells shelves apart if their sources have only traded places.
 pub data Source { id: ScopeId, text: Frozen<Text>, paths: PathsByLabel, via: Text, scope: Scope }
@@ -59,6 +63,24 @@ pub fn read(draft_path: Path, paths: PathsByLabel, earlier: Shelf) -> Shelf {
   Shelf { paths, links, sources: search.sources, flawed: search.flawed }
 }
 
+// Returns the location of every file that the draft or its sources list, at any depth. Unlike
+// `read`, this goes on past a flaw or a label with two paths, since those will be mended.
+pub fn listed_files(draft_path: Path, paths: [Text]) -> List<Text> {
+  draft_location = files.locate(draft_path.display())
+  var found = Set<Identity>(), pending = paths.map(path => files.beside(draft_location, path))
+  while pending.pop() is some(path) {
+    identity = Identity.of(path)
+    location = identity.location
+    if found.add(identity) and identity.is_draft and not files.is_same(location, draft_location) {
+      text = files.read_source(location) catch _ { continue }
+      listing = sources.read(draft.read(text).blocks)
+      pending.append(listing.all_paths.map(each => files.beside(location, each)))
+    }
+  }
+
+  found.map(identity => identity.location)
+}
+
 // `labels` has those that already name a document, and `followed` has where each path led.
 data Search {
   draft: Text,
@@ -93,7 +115,7 @@ fn Search.follow_all(
 }
 
 fn Search.follow(edit self, path: Str, label: Str, via: Str?, earlier: Shelf) -> Link {
-  identity = Identity { location: files.locate(path), is_draft: path.ends_with(".md") }
+  identity = Identity.of(path)
   if files.is_same(identity.location, @draft) { return :found(own) }
   if @sources.get(identity) is some(source) { return :found(source.id) }
   text = files.read_source(identity.location) catch trouble { return :unavailable(trouble) }

@@ -8,11 +8,16 @@ pub const kind = "sources"
 pub type PathsByLabel = Map<Text, Text?>
 
 // `places` has each label's first line. It's apart so that editing the prose leaves `paths` equal
-// to what it was.
-pub data Listing { paths: PathsByLabel, places: Map<Text, Place>, errors: List<Problem> }
+// to what it was. `all_paths` has even those of a label with several.
+pub data Listing {
+  paths: PathsByLabel = Map(),
+  all_paths: List<Text> = [],
+  places: Map<Text, Place> = Map(),
+  errors: List<Problem> = [],
+}
 
 pub fn read(blocks: [Block]) -> Listing {
-  var listing = Listing { paths: Map(), places: Map(), errors: [] }, first_paths = Map<Text, Text>()
+  var listing = Listing {}, first_paths = Map<Text, Text>()
   for block in blocks {
     if block.kind() != kind { continue }
     for line in block.lines {
@@ -27,6 +32,7 @@ pub fn read(blocks: [Block]) -> Listing {
         continue
       }
 
+      listing.all_paths.push(path)
       if not first_paths.has(label) {
         first_paths[label] = path
         listing.paths[label] = some(copy path)

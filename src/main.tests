@@ -345,6 +345,7 @@ test "the marks follow a source's source, and a slow check of it, whatever has t
 const years = "# Years\n\n" + fenced("abnf", "year = 4DIGIT") + "\n" + fenced("valid year", "27")
 const mended = years.replace("4DIGIT", "2*4DIGIT")
 const reloaded = "Reloaded: the file was changed by something else."
+const held_back = "The file has changed, but your unsaved text stays. A save will ask first."
 
 // Opens a draft, and runs `steps` beside the editor. They must leave nothing unsaved, since it then
 // has to quit at once.
@@ -517,7 +518,7 @@ test "a change to the file doesn't take my unsaved text, and a quit and a save s
     press("x")
     change_to(mended)
     expect screen().contains("x# Years") and top() == "draft.md (unsaved) ✗ 1 failing"
-    expect bottom() == "The file has changed, but your unsaved text stays. A save will ask first."
+    expect bottom() == held_back
     press(quit)
     expect screen().contains("Save your changes")
     press(save)
@@ -643,5 +644,45 @@ test "an export is refused while it's listed as a source, by my draft or by a so
     press(undo + export)
     expect bottom().starts_with("Exported to draft.export.md")
     expect file("draft.export.md") is some(text) and text.starts_with("# Years")
+  })
+}
+
+fn shows_keys() -> Bool {
+  ["help", "save", "export", "quit"].all(word => bottom().contains(word))
+}
+
+test "the bottom line says that the file has changed until I save, and so does an export" {
+  run_on(years, () => {
+    press("{down.repeat(3)}{end} ({export}")
+    change_to(mended)
+    _ = tasks.sleep(1s)
+    expect bottom().starts_with("Not exported:")
+    for key in [backspace, down, down, right, keys.up, keys.left] {
+      press(key)
+      expect bottom() == held_back
+    }
+
+    press(export)
+    _ = tasks.sleep(2s)
+    expect bottom().starts_with("The file has changed. Exported to draft.export.md, with 1 example")
+    expect file("draft.export.md") is some(text) and text.count("year = 4DIGIT") == 2
+    press(down)
+    expect bottom() == held_back
+    press(save + overwrite + down)
+    expect shows_keys()
+  })
+}
+
+test "a change that comes behind the help or a failed search is told, until it's taken back" {
+  opening = each(keys.f1, "{keys.find}zzz\r")
+  run_on(years, () => {
+    press("x{opening}")
+    change_to(mended)
+    _ = tasks.sleep(1s)
+    press(escape)
+    expect bottom() == held_back
+    change_to(years)
+    expect shows_keys() and top().contains("(unsaved)")
+    press(undo)
   })
 }

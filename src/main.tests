@@ -686,3 +686,47 @@ test "a change that comes behind the help or a failed search is told, until it's
     press(undo)
   })
 }
+
+type Deed = write_more | save_anyway | look_away(u8)
+
+// I do something, and then the file gets one of its versions, or is removed if there's none.
+data Round { deed: Deed, version: u8?, exports_at_once: Bool }
+
+test "I'm told that the file has changed just while my unsaved text holds a reload back" (
+  rounds: [Round; 5],
+) {
+  covers: List<Text> = [keys.f1, keys.f5, "{keys.find}zzz\r", quit, save, export]
+  run_on(years, () => {
+    var known = copy years
+    press("x")
+    for round in rounds {
+      match round.deed {
+        :write_more => press("x")
+        :save_anyway => press("{save}{overwrite}x")
+        :look_away(pick) => press(covers[pick % covers.size])
+      }
+
+      if bottom() == "Saved." or round.deed is :save_anyway {
+        known = file("draft.md") else panic("it wasn't saved")
+        press("x")
+      }
+
+      versions = [mended, known, "Other\n{known}"]
+      contents = round.version.map(pick => versions[pick % versions.size])
+      if contents is some(text) { write("draft.md", text) } else { io.remove("draft.md") }
+      is_changed = contents is some(text) and text != known
+      if round.exports_at_once {
+        press(escape)
+        press(export)
+        warning = if is_changed { "The file has changed. " } else { "" }
+        expect bottom().starts_with("{warning}Exported to")
+      }
+
+      _ = tasks.sleep(2s)
+      press(escape)
+      expect if is_changed { bottom() == held_back } else { shows_keys() }
+    }
+
+    press(save + overwrite)
+  })
+}

@@ -1,9 +1,6 @@
 # Notes
 
 ## Open questions about the spec
-- **What should happen if the file changes while I have unsaved text?** The ticket asks for a reload
-  at every change, but that would drop what I typed without asking, against rule 6. So the text stays,
-  the bottom line says why, and a save asks as usual. Should there be a key that takes the file's text?
 - **May a source's rule have its `=` on the line after its name?** RFC 5234 allows that, and so does
   my own draft. But the name's line doesn't start with a name and `=`, so as the ticket words it, the
   whole source can't be read. The warning gives that line.
@@ -39,7 +36,11 @@
 - If something else has changed the file, and it hasn't been reloaded, a save asks first, and only
   Ctrl-O says yes. A reload withdraws that question.
 - Unsaved text holds a reload back, unless the file now has that very text. If I undo all that's
-  unsaved, the reload follows.
+  unsaved, the reload follows. No key takes the file's text.
+- The message that a reload is held back replaces an earlier one of success, but not one of failure.
+  It goes while the file is missing or can't be read.
+- An export looks at the draft's file just then. If its message starts `The file has changed.`, it
+  keeps to one row, and its end may be cut off.
 - Undo has no limit, so each reload keeps the part of the text that it replaced until the editor ends.
 - A save that failed isn't a change either, even if its text reached the file. It's still unsaved.
 - In a reload, the cursor counts characters as the arrow keys do, so a letter with its accents is one.

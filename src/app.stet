@@ -17,7 +17,7 @@ pub type Mode =
   | confirming_overwrite
 
 // The result of the last command, which is shown until the next key.
-pub type Notice = info(Text) | failure(Text)
+pub type Notice = info(Text) | warning(Text) | failure(Text)
 
 // The event loop copies this for each key, so what's large is Frozen.
 pub data App {
@@ -27,9 +27,10 @@ pub data App {
   mode: Mode = :editing,
   notice: Notice? = none,
   search: Text = "",
-  // What the file may hold that isn't news while there's unsaved text. It's the change that the
-  // user was last told of, or what a failed save may have left there.
-  known_text: Frozen<Text>? = none,
+  // What a failed save may have left in the file, which is no change while there's unsaved text.
+  failed_save: Frozen<Text>? = none,
+  // Whether the file had a change that unsaved text kept out, when it was last read.
+  has_waiting_change: Bool = false,
 }
 
 pub fn App.new(name: Str, take stored: Stored) -> App {
@@ -37,6 +38,8 @@ pub fn App.new(name: Str, take stored: Stored) -> App {
 }
 
 pub fn App.has_unsaved_changes(self) -> Bool { @document.text() != @stored.text }
+
+pub fn App.holds_reload_back(self) -> Bool { @has_waiting_change and @has_unsaved_changes() }
 
 pub fn App.save(edit self, path: Path, may_overwrite: Bool = false) {
   // Someone else's changes are overwritten only from the dialog that asks about them.
@@ -54,13 +57,13 @@ pub fn App.save(edit self, path: Path, may_overwrite: Bool = false) {
       @mode = :confirming_overwrite
     } else {
       @notice = :failure("Not saved: {e.unquoted()}")
-      @known_text = Frozen.of(copy @document.text())
+      @failed_save = Frozen.of(copy @document.text())
     }
 
     return
   }
 
-  (@stored, @known_text) = (Frozen.of(stored), none)
+  (@stored, @failed_save, @has_waiting_change) = (Frozen.of(stored), none, false)
   @notice = :info("Saved.")
 }
 
@@ -84,28 +87,28 @@ pub fn App.reload(edit self, path: Path) {
     }
   }
 
-  current = files.load_if_changed(path, @stored.value) else return
-  if @has_unsaved_changes() {
-    if @known_text is some(known) and known.value == current.text { return }
-    if current.text != @document.text() { return @tell_of_change(current.text) }
-  }
-
+  current = @look_at_file(path) else return
   @document.change((edit buffer) => buffer.replace_text(current.text))
 
   // Even the same list may now lead to other sources, if the draft is a link that was changed.
   @document.read_sources(path)
-  (@stored, @known_text) = (Frozen.of(current), none)
+  (@stored, @failed_save) = (Frozen.of(current), none)
   @notice = :info("Reloaded: the file was changed by something else.")
   if @mode is :confirming_overwrite { @mode = :editing }
 }
 
-fn App.tell_of_change(edit self, text: Str) {
-  @known_text = Frozen.of(copy text)
+// Returns the file if it has changed and may be reloaded. If it may not, the change is noted.
+fn App.look_at_file(edit self, path: Path) -> Stored? {
+  was_waiting = replace(edit @has_waiting_change, false)
+  current = try files.load_if_changed(path, @stored.value)
+  if not @has_unsaved_changes() { return current }
+  if @failed_save is some(text) and text.value == current.text { return none }
+  if current.text == @document.text() { return current }
+  (@has_waiting_change, @failed_save) = (true, none)
 
-  // This mustn't hide that a save or an export has failed.
-  if @notice is not some(:failure(_)) {
-    @notice = :failure("The file has changed, but your unsaved text stays. A save will ask first.")
-  }
+  // The news goes before an earlier success, but mustn't hide that a save or an export has failed.
+  if not was_waiting and @notice is some(:info(_)) { @notice = none }
+  none
 }
 
 // Exports the text as it is now, whether or not it's saved, by the sources as they are now.
@@ -145,7 +148,14 @@ pub fn App.export(edit self, paths: Paths) {
     ""
   }
 
-  @notice = :info("Exported to {paths.export.display()}{remark}.")
+  // The watcher may not have seen a change yet.
+  _ = @look_at_file(paths.draft)
+  message = "Exported to {paths.export.display()}{remark}."
+  @notice = if @holds_reload_back() {
+    :warning("The file has changed. {message}")
+  } else {
+    :info(message)
+  }
 }
 
 pub fn App.go_to_next_trouble(edit self) {

@@ -45,17 +45,17 @@ test "a change to just the line endings is reloaded, and later saves keep it" {
   expect Fs.files["d.md"] == "xa\r\n".bytes
 }
 
-test "unsaved text holds a reload back, which is said once, until it's undone" {
+test "unsaved text holds a reload back until it's undone" {
   write("old")
   var app = open()
   app.type_x()
   app.reload_as("theirs")
-  expect app.says("The file has changed") and app.document.text() == "xold"
-  app.notice = none
+  expect app.holds_reload_back() and app.document.text() == "xold"
   app.reload("d.md")
-  expect app.notice is none and app.has_unsaved_changes()
+  expect app.holds_reload_back() and app.has_unsaved_changes()
 
   app.undo()
+  expect not app.holds_reload_back()
   app.reload("d.md")
   expect app.says("Reloaded") and app.document.text() == "theirs"
 }
@@ -69,6 +69,16 @@ test "unsaved text counts as saved if the file is changed to that very text" {
   expect app.says("Reloaded") and app.document.text() == "old" and not app.has_unsaved_changes()
 }
 
+test "a reload isn't held back once I've typed the file's very text" {
+  write("old")
+  var app = open()
+  app.type_x()
+  app.reload_as("xxold")
+  app.type_x()
+  app.reload("d.md")
+  expect not app.holds_reload_back() and not app.has_unsaved_changes()
+}
+
 test "a save that fails isn't a change, however far it got" {
   write("old")
   var app = open()
@@ -78,10 +88,10 @@ test "a save that fails isn't a change, however far it got" {
   app.save("d.md")
   expect Fs.files["d.md"] == ["old", "xold"][syncs].bytes
   app.reload("d.md")
-  expect app.says("Not saved") and app.has_unsaved_changes()
+  expect app.says("Not saved") and app.has_unsaved_changes() and not app.holds_reload_back()
 
   app.reload_as("theirs")
-  expect app.says("Not saved") and app.document.text() == "xold"
+  expect app.says("Not saved") and app.document.text() == "xold" and app.holds_reload_back()
 }
 
 test "a reload withdraws the question about overwriting, and one that's held back doesn't" {

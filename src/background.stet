@@ -23,8 +23,10 @@ pub shared port Handoff = Tray {
   note_change,
   take_change,
   shown_draft,
+  is_change_waiting,
+  show_draft,
   note_draft_change,
-  swap_draft,
+  take_draft_change,
 }
 
 pub type Tray {
@@ -40,6 +42,8 @@ pub type Tray {
   // The same for the draft's own file.
   stored: Frozen<Stored>? = none,
   has_draft_change: Bool = false,
+  // Whether the view has a change to that file that it can't reload yet.
+  has_waiting_change: Bool = false,
 }
 
 pub data Job { version: Int, report: Frozen<Report> }
@@ -76,23 +80,26 @@ pub fn Tray.take_change(edit self) -> Bool { replace(edit @has_change, false) }
 
 pub fn Tray.shown_draft(self) -> Frozen<Stored>? { @stored }
 
+pub fn Tray.is_change_waiting(self) -> Bool { @has_waiting_change }
+
+pub fn Tray.show_draft(edit self, take stored: Frozen<Stored>, has_waiting_change: Bool) {
+  (@stored, @has_waiting_change) = (stored, has_waiting_change)
+}
+
 pub fn Tray.note_draft_change(edit self) {
   @has_draft_change = true
   @wake_view.wake_all()
 }
 
-// Returns whether the file has been seen to change since the last call.
-pub fn Tray.swap_draft(edit self, take stored: Frozen<Stored>) -> Bool {
-  @stored = stored
-  replace(edit @has_draft_change, false)
-}
+pub fn Tray.take_draft_change(edit self) -> Bool { replace(edit @has_draft_change, false) }
 
 // The view calls this before `exchange`. It reads the file itself, so that a save that the watcher
 // saw too soon is never taken for someone else's change.
 pub fn follow_draft(edit app: App, path: Path) {
   claim never uses files except [files.read]
 
-  if Handoff.swap_draft(app.stored) { app.reload(path) }
+  if Handoff.take_draft_change() { app.reload(path) }
+  Handoff.show_draft(app.stored, app.has_waiting_change)
 }
 
 // The view calls this before it draws. It reads the sources itself, so that what the watcher saw
@@ -127,7 +134,12 @@ pub fn watch_draft(path: Path) {
 
   while tasks.sleep(watch_interval) is :woke {
     shown = Handoff.shown_draft() else continue
-    if files.load_if_changed(path, shown.value) is none { continue }
+
+    // While a change waits, the view also has to learn if the file gets its old bytes back.
+    if not Handoff.is_change_waiting() and files.load_if_changed(path, shown.value) is none {
+      continue
+    }
+
     if tasks.sleep(time_to_settle) is :woke { Handoff.note_draft_change() }
   }
 }

@@ -730,3 +730,22 @@ test "I'm told that the file has changed just while my unsaved text holds a relo
     press(save + overwrite)
   })
 }
+
+test "a change takes the place of an export's success, and goes if only an export saw it" {
+  delay = 100ms * each(0..6)
+  run_on(years, () => {
+    press("x{export}")
+    change_to(mended)
+    expect bottom() == held_back
+    change_to(years)
+
+    _ = tasks.sleep(delay)
+    write("draft.md", mended)
+    press(export)
+    expect bottom().starts_with("The file has changed. Exported")
+    change_to(years)
+    press(down)
+    expect shows_keys()
+    press(undo)
+  })
+}

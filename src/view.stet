@@ -10,6 +10,8 @@ import ./marks
 import ./report { Verdict }
 import ./text_view
 
+const held_back = "The file has changed, but your unsaved text stays. A save will ask first."
+
 pub fn show(edit app: App, paths: Paths) {
   // Whatever has the keyboard, it takes a Ctrl key to end the editor, so typing can't.
   claim before ui.quit() {
@@ -91,10 +93,14 @@ fn title_bar(app: App) {
 }
 
 fn status_line(app: App) {
+  urgent = Style { color: :red, bold: true }
   match app.notice {
+    none if app.holds_reload_back() => ui.text(held_back, style: urgent)
     none => ui.key_help()
     some(:info(message)) => ui.text(message, style: Style { color: :green })
-    some(:failure(message)) => ui.text(message, style: Style { color: :red, bold: true })
+    // This keeps to one row, so that the bottom line starts with the warning.
+    some(:warning(message)) => ui.label(message, style: urgent)
+    some(:failure(message)) => ui.text(message, style: urgent)
   }
 }
 

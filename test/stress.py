@@ -4,7 +4,7 @@ import fcntl, os, pathlib, pty, re, select, signal, struct, termios, time
 
 PROGRAM = os.environ["PROGRAM"]
 REDRAW, EXPORT, SAVE, QUIT, DISCARD, GO_BACK = "\x0c", "\x05", "\x13", "\x11", "\x04", "\x03"
-DOWN, END, F5, UNDO = "\x1b[B", "\x1b[F", "\x1b[15~", "\x1a"
+DOWN, END, F5, UNDO, NEXT_PROBLEM = "\x1b[B", "\x1b[F", "\x1b[15~", "\x1a", "\x0e"
 
 
 def fenced(label, body):
@@ -101,6 +101,26 @@ def changing_draft():
     assert editor.wait() == 0
 
 
+def many_reloads():
+    """An undone edit outlasts 24 reloads, each of which replaces a megabyte."""
+    draft, text = pathlib.Path("often.md"), "Some prose about this message.\n" * 34000
+    editor = Editor(draft.name, "Start\n" + text)
+    editor.press("Mine", "MineStart")
+    editor.press(UNDO, "1 Start")
+    for n in range(24):
+        draft.write_text(f"Version{n}.\n{text}{n}")
+        editor.press("", f"Version{n}.")
+    editor.press(UNDO * 25, "MineStart", limit=30)
+    draft.write_text("Last")
+    editor.press("", "your unsaved text stays")
+
+    # Asking for a redraw would clear a message, so another comes between the two that start alike.
+    editor.press(NEXT_PROBLEM, "No problems have been found.", redraws=False)
+    editor.press(EXPORT, "The file has changed. Exported to often.export.md.", redraws=False)
+    os.write(editor.terminal, (QUIT + DISCARD).encode())
+    assert editor.wait() == 0
+
+
 def slow_rules():
     rules = 'ambiguous = ambiguous ambiguous / "x"\nright = "x" right / "x"'
     text = "\n" + fenced("valid ambiguous", "x" * 3000) + fenced("valid right", "x" * 1000)
@@ -156,6 +176,9 @@ def changing_source():
     os.utime(source, ns=(before.st_atime_ns, before.st_mtime_ns))
     editor.press("", '"N999" in m999 [BIG]', limit=2)
 
+    source.write_text(rules + "Smith [Page 4]\n")
+    editor.press("", "its line 2001 neither", limit=2)
+
     source.unlink()
     editor.press("", "whose source is missing", limit=2)
     os.mkfifo(source)
@@ -187,12 +210,22 @@ def tangled_sources():
     editor.press("twenty keys of prose", "twenty keys of prose")
     pathlib.Path(f"tangle/{count - 1}.md").write_text(document(count - 1) + fenced("abnf", 'a =/ "x"'))
     editor.press("", "1 passing")
+
+    export = pathlib.Path("tangle/0.export.md")
+    export.symlink_to("other.txt")
+    editor.press(EXPORT, "Not exported: tangle/0.export.md is a symbolic link.", redraws=False)
+    assert not os.path.exists("tangle/other.txt")
+    export.unlink()
+    editor.press(EXPORT, "Exported to tangle/0.export.md.", redraws=False)
+    pathlib.Path("tangle/500.md").write_text(document(500) + fenced("sources", "[E] again/0.export.md"))
+    editor.press(EXPORT, "Not exported: tangle/0.export.md is listed as a source.", redraws=False)
     os.write(editor.terminal, (QUIT + DISCARD).encode())
     assert editor.wait() == 0
 
 
 huge_draft()
 changing_draft()
+many_reloads()
 changing_source()
 tangled_sources()
 endless_rules()

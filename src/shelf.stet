@@ -118,6 +118,7 @@ fn Search.follow(edit self, path: Str, label: Str, via: Str?, earlier: Shelf) ->
   identity = Identity.of(path)
   if files.is_same(identity.location, @draft) { return :found(own) }
   if @sources.get(identity) is some(source) { return :found(source.id) }
+  if @flawed.get(identity) is some(flawed) { return :unavailable(flawed.trouble) }
   text = files.read_source(identity.location) catch trouble { return :unavailable(trouble) }
   if earlier.flawed.get(identity) is some(known) and known.text.value == text {
     @flawed[identity] = known

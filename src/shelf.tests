@@ -49,6 +49,17 @@ test "a file is one source, however many paths and circles lead to it" {
     == [List.filled(3, Link.found(1))]
 }
 
+test "a file with a flaw has it by every path, until it's mended" {
+  write("a", "a = BIT\n[Page 4]")
+  listed = "[A] a\n[B] ./a"
+  shelf = read_for(listed)
+  expect shelf.links.values() == List.filled(2, Link.unavailable(:stray_line(1)))
+  expect shelf.flawed.size == 1 and read_for(listed, earlier: shelf) == shelf
+
+  write("a", "a = BIT\n;Page 4]")
+  expect read_for(listed, earlier: shelf).links.values() == [:found(1), :found(1)]
+}
+
 test "a circle comes back to the draft by any path, even if it has never been saved" {
   if each(false, true) { write("draft.md", "Old.") }
   file_details.make_symlink("draft.md", "link")

@@ -78,7 +78,7 @@ pub fn save(path: Path, stored: Stored, text: Str, may_overwrite: Bool) -> Store
 // `sources` has the location of each file that's listed as one.
 pub fn export(paths: Paths, text: Str, sources: [Text]) {
   claim never uses files except [files.read, save_unless_link]
-  claim before save_unless_link(_, _) { io.is_same_file returned false }
+  claim before save_unless_link(written, _) { io.is_same_file(paths.draft, written) returned false }
 
   is_link = file_details.metadata(paths.export, follow: false)?.kind == :link
 

@@ -1,11 +1,10 @@
 // Tests of when a reload happens, and what it leaves. main.tests runs the whole program.
 import file_details
 import system { FakeDisk }
+import ./disk { file, write }
 import ./drafts { fenced }
 
 with Fs, Disk, FileInfo, FileControl = FakeDisk.new()
-
-fn write(contents: Str) { Fs.files["d.md"] = copy contents.bytes }
 
 fn open() -> App {
   var app = App.new("d.md", files.load("d.md"))
@@ -14,7 +13,7 @@ fn open() -> App {
 }
 
 fn App.reload_as(edit self, contents: Str) {
-  write(contents)
+  write("d.md", contents)
   @reload("d.md")
 }
 
@@ -36,17 +35,17 @@ test "a file that's created is loaded, even if it's empty" {
 }
 
 test "a change to just the line endings is reloaded, and later saves keep it" {
-  write("a\n")
+  write("d.md", "a\n")
   var app = open()
   app.reload_as("a\r\n")
   expect app.says("Reloaded")
   app.type_x()
   app.save("d.md")
-  expect Fs.files["d.md"] == "xa\r\n".bytes
+  expect file("d.md") == "xa\r\n"
 }
 
 test "unsaved text holds a reload back until it's undone" {
-  write("old")
+  write("d.md", "old")
   var app = open()
   app.type_x()
   app.reload_as("theirs")
@@ -61,7 +60,7 @@ test "unsaved text holds a reload back until it's undone" {
 }
 
 test "unsaved text counts as saved if the file is changed to that very text" {
-  write("old")
+  write("d.md", "old")
   var app = open()
   app.reload_as("new")
   app.undo()
@@ -70,7 +69,7 @@ test "unsaved text counts as saved if the file is changed to that very text" {
 }
 
 test "a reload isn't held back once I've typed the file's very text" {
-  write("old")
+  write("d.md", "old")
   var app = open()
   app.type_x()
   app.reload_as("xxold")
@@ -80,13 +79,13 @@ test "a reload isn't held back once I've typed the file's very text" {
 }
 
 test "a save that fails isn't a change, however far it got" {
-  write("old")
+  write("d.md", "old")
   var app = open()
   app.type_x()
   syncs = each(0, 1)
   Fs.syncs_before_failure = syncs
   app.save("d.md")
-  expect Fs.files["d.md"] == ["old", "xold"][syncs].bytes
+  expect file("d.md") == ["old", "xold"][syncs]
   app.reload("d.md")
   expect app.says("Not saved") and app.has_unsaved_changes() and not app.holds_reload_back()
 
@@ -95,11 +94,11 @@ test "a save that fails isn't a change, however far it got" {
 }
 
 test "a reload withdraws the question about overwriting, and one that's held back doesn't" {
-  write("old")
+  write("d.md", "old")
   var app = open()
   has_typed = each(false, true)
   if has_typed { app.type_x() }
-  write("theirs")
+  write("d.md", "theirs")
   app.save("d.md")
   expect app.mode is :confirming_overwrite
   app.reload("d.md")
@@ -109,8 +108,8 @@ test "a reload withdraws the question about overwriting, and one that's held bac
 test "a link that now leads to another folder brings that folder's sources" {
   text = fenced("sources", "[S] s") + fenced("abnf", "a = <a, see [S]>") + fenced("valid a", "2")
   for folder in ["1", "2"] {
-    Fs.files["{folder}/d.md"] = "{text}{folder}".into_bytes()
-    Fs.files["{folder}/s"] = "a = \"{folder}\"".into_bytes()
+    write("{folder}/d.md", "{text}{folder}")
+    write("{folder}/s", "a = \"{folder}\"")
   }
 
   file_details.make_symlink("1/d.md", "d.md")
@@ -154,10 +153,10 @@ fn App.exported(self) -> Text? {
 test "a reload writes nothing, and leaves what opening the file afresh would" (
   versions: [Version; 4],
 ) {
-  Fs.files["s"] = copy `a = "s"`.bytes
+  write("s", `a = "s"`)
   var app = open()
   for version in versions {
-    write(version.contents())
+    write("d.md", version.contents())
     changes = Fs.changes_tried
     app.reload("d.md")
     expect Fs.changes_tried == changes
@@ -169,6 +168,6 @@ test "a reload writes nothing, and leaves what opening the file afresh would" (
     expect app.exported() == fresh.exported()
 
     app.save("d.md")
-    expect app.says("Saved.") and Fs.files["d.md"] == version.contents().bytes
+    expect app.says("Saved.") and file("d.md") == version.contents()
   }
 }

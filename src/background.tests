@@ -1,11 +1,12 @@
 import system { FakeDisk }
-import ./drafts { fenced }
+import ./disk { write }
+import ./drafts { fenced, slow_draft, slow_message, slow_rule }
 
 with Handoff = Tray.new(Notify.new(), Notify.new()),
   Fs, Disk, FileInfo, FileControl = FakeDisk.new()
 
 test "a result that arrives after the text has changed is dropped" {
-  var document = Document.new(fenced("valid a", "x".repeat(150)) + fenced("abnf", `a = a a / "x"`))
+  var document = Document.new(slow_draft)
   exchange(edit document, "draft.md")
   job = Handoff.take_request() else panic("nothing was requested")
   _ = document.handle(:key(:enter, :plain))
@@ -20,9 +21,9 @@ test "a result that arrives after the text has changed is dropped" {
 }
 
 test "a result that arrives after a source has changed is dropped" {
-  Fs.files["s"] = copy `a = a a / "x"`.bytes
+  write("s", slow_rule)
   var document = Document.new(
-    fenced("valid a", "x".repeat(150))
+    fenced("valid a", slow_message)
       + fenced("abnf", "a = <a, see [S]>")
       + fenced("sources", "[S] s")
   )
@@ -30,7 +31,7 @@ test "a result that arrives after a source has changed is dropped" {
   document.read_sources("draft.md")
   exchange(edit document, "draft.md")
   job = Handoff.take_request() else panic("nothing was requested")
-  Fs.files["s"] = copy `a = a a / "x" / undefined`.bytes
+  write("s", "{slow_rule} / undefined")
   finish(job)
   Handoff.note_change()
   for _ in 0..2 {

@@ -5,8 +5,9 @@ import extra/term_ui as ui
 import ./app { App }
 import ./background { Handoff, Tray }
 import ./cited_model { Papers }
+import ./disk { file, write }
 import ./document { Document }
-import ./drafts { fenced, host_draft, uri_rules, uri_rules_with_underscore }
+import ./drafts { fenced, finished, host_draft, uri_rules, uri_rules_with_underscore }
 import ./explain
 import ./files { Paths }
 import ./keys { backspace, down, end, export, next_problem }
@@ -19,12 +20,10 @@ with Fs, Disk, FileInfo, FileControl = FakeDisk.new(),
 
 type Editor { app: App, session: ui.Session, screen: Text = "" }
 
-fn write(name: Str, text: Str) { Fs.files["work/{name}"] = copy text.bytes }
-
-fn exported() -> Text? { copy try (try Fs.files.get("work/a.export.md")).utf8() }
+fn exported() -> Text? { file("work/a.export.md") }
 
 fn open(text: Str) -> Editor {
-  write("a.md", text)
+  write("work/a.md", text)
   var editor = Editor {
     app: App.new("a.md", files.load("work/a.md")),
     session: ui.Session.new((120, 40)),
@@ -58,7 +57,7 @@ fn Editor.counts(self) -> Text {
 }
 
 test "examples are checked through citations, and what could come next names the source" {
-  write("refs/uri.abnf", uri_rules)
+  write("work/refs/uri.abnf", uri_rules)
   editor = open(host_draft)
   expect editor.verdicts() == [:passed, :failed] and editor.counts() == "✓ 1 passing  ✗ 1 failing"
   expect editor.screen.contains("it stops matching `Host` at \"_\".")
@@ -68,7 +67,7 @@ test "examples are checked through citations, and what could come next names the
 }
 
 test "my additions and my core rules don't reach a source, and its names don't reach me" {
-  write("refs/uri.abnf", uri_rules)
+  write("work/refs/uri.abnf", uri_rules)
   editor = open(
     [
       host_draft,
@@ -85,7 +84,7 @@ test "my additions and my core rules don't reach a source, and its names don't r
 }
 
 test "the export has my own rules alone, and no path, even if the source is missing" {
-  if each(true, false) { write("refs/uri.abnf", uri_rules) }
+  if each(true, false) { write("work/refs/uri.abnf", uri_rules) }
   var editor = open(host_draft)
   editor.press(export)
   text = exported() else panic("it wasn't exported")
@@ -105,16 +104,16 @@ test "the export has my own rules alone, and no path, even if the source is miss
 }
 
 test "an export goes by a source that has only just changed" {
-  write("refs/uri.abnf", uri_rules)
+  write("work/refs/uri.abnf", uri_rules)
   var editor = open(host_draft)
-  write("refs/uri.abnf", uri_rules_with_underscore)
+  write("work/refs/uri.abnf", uri_rules_with_underscore)
   editor.press(export)
   expect exported() is some(text) and text.count("Valid example of `Host`:") == 2
 }
 
 test "a circle comes back to the text in the editor, and a source's examples don't count" {
   write(
-    "sub/b.md",
+    "work/sub/b.md",
     fenced("sources", "[A] ../a.md")
       + fenced("abnf", `item = "x" / <list, see [A]>`)
       + fenced("valid item", "y"),
@@ -134,7 +133,7 @@ test "a circle comes back to the text in the editor, and a source's examples don
 }
 
 test "a label may be listed again, but with another path it's an error and leads nowhere" {
-  for name in ["refs/uri.abnf", "other.abnf"] { write(name, uri_rules) }
+  for name in ["refs/uri.abnf", "other.abnf"] { write("work/{name}", uri_rules) }
   expect open(host_draft + fenced("sources", "[URI] refs/uri.abnf")).counts()
     == "✓ 1 passing  ✗ 1 failing"
   expect open(host_draft + fenced("sources", "[EXTRA]")).counts()
@@ -147,8 +146,8 @@ test "a label may be listed again, but with another path it's an error and leads
 }
 
 test "the marks follow each key in a source's line" {
-  write("refs/uri.abnf", uri_rules)
-  write("refs/uri.abnf2", uri_rules_with_underscore)
+  write("work/refs/uri.abnf", uri_rules)
+  write("work/refs/uri.abnf2", uri_rules_with_underscore)
   var editor = open(host_draft)
   editor.press("{down}{end}2")
   expect editor.verdicts() == [:passed, :passed]
@@ -159,7 +158,7 @@ test "the marks follow each key in a source's line" {
 }
 
 test "a cited rule with no meaning or no way out gets a warning, and the draft is still exported" {
-  write("s.abnf", "good = \"g\"\nbad = (\nloop = \"l\" loop")
+  write("work/s.abnf", "good = \"g\"\nbad = (\nloop = \"l\" loop")
   rules = """
     a = <good, see [S]>
     b = <bad, see [S]>
@@ -207,9 +206,9 @@ test "the panel says which source and rule leave an example unchecked, and why" 
     ),
   )
 
-  write("empty", "")
+  write("work/empty", "")
   listed = "[Empty] empty\n[Gone] gone\n[Two] empty\n[Two] s.md\nnonsense"
-  write("s.md", fenced("sources", listed) + fenced("abnf", "{rule}\nfine = BIT"))
+  write("work/s.md", fenced("sources", listed) + fenced("abnf", "{rule}\nfine = BIT"))
   var editor = open(
     fenced("abnf", "a = <x, see [S]> <X, see [S], again>\nb = <fine, see [S]>")
       + fenced("sources", "[S] s.md")
@@ -241,12 +240,11 @@ test "verdicts and endless rules follow a plain model as the sources change" (dr
   for version in versions {
     papers: Papers = [versions[0][0], version[1], version[2]]
     for number in 1..3 {
-      write(cited_model.paths[number], cited_model.write(papers[number]))
+      write("work/{cited_model.paths[number]}", cited_model.write(papers[number]))
     }
 
     document.read_sources("work/draft.md")
-    var report = document.report.value
-    while not report.is_finished() { report = report.continued() }
+    report = finished(document.report.value)
 
     (unchecked, matching) = (cited_model.unchecked(papers), cited_model.short_matches(papers))
     expect report.verdicts() == names.flat_map(name => texts.map(text => {
@@ -267,7 +265,7 @@ const sample_source: [u8] = embed "../examples/refs/uri.abnf"
 
 test "the README's example runs as it's shown" {
   expect readme.contains(sample) and readme.contains(sample_source)
-  write("refs/uri.abnf", sample_source.utf8_lossy())
+  write("work/refs/uri.abnf", sample_source.utf8_lossy())
   editor = open(sample.utf8_lossy())
   expect editor.counts() == "✓ 1 passing  ✗ 1 failing"
 
@@ -278,7 +276,7 @@ test "the README's example runs as it's shown" {
 
 test "a line that starts with a tab continues a rule that's indented as in an RFC" {
   rules = "   date = 4DIGIT \"-\"\n\t  month\n   month = 2DIGIT"
-  write("s.abnf", rules)
+  write("work/s.abnf", rules)
   cites = fenced("sources", "[S] s.abnf") + fenced("abnf", "d = <date, see [S]>")
   examples = fenced("valid d", "2027-") + fenced("invalid d", "2027-01")
   expect open(cites + examples).counts() == "✗ 2 failing"

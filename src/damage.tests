@@ -1,5 +1,6 @@
 // Draws sources that may have been damaged in pasting, and checks what a draft makes of them.
 import system { FakeDisk }
+import ./disk { write }
 import ./document { Document }
 import ./drafts { fenced }
 import ./explain
@@ -95,8 +96,8 @@ test "an example goes by the whole of a source's rule, or is told of the source'
 
   name = if is_draft { "s.md" } else { "s.abnf" }
   cites = fenced("abnf", "a = <a, see [S]>")
-  Fs.files[name] = paste.lines.join(each("\n", "\r\n")).into_bytes()
-  Fs.files["t.md"] = (fenced("sources", "[S] {name}") + cites).into_bytes()
+  write(name, paste.lines.join(each("\n", "\r\n")))
+  write("t.md", fenced("sources", "[S] {name}") + cites)
   var document = Document.new(
     fenced("sources", "[S] {if is_nested { "t.md" } else { name }}")
       + cites
@@ -116,14 +117,13 @@ test "an example goes by the whole of a source's rule, or is told of the source'
 }
 
 test "my own draft's flaws are still just errors, even in a circle" {
-  Fs.files["s.md"] =
-    (fenced("sources", "[D] d.md") + fenced("abnf", "b = <a, see [D]>")).into_bytes()
+  write("s.md", fenced("sources", "[D] d.md") + fenced("abnf", "b = <a, see [D]>"))
   text = fenced("sources", "[S] s.md")
     + fenced("abnf", "a = \"x\"\nc = <b, see [S]>")
     + fenced("valid c", "x")
     + each(fenced("abnf", "Smith [Page 4]"), "```abnf\n")
 
-  Fs.files["d.md"] = copy text.bytes
+  write("d.md", text)
   var document = Document.new(text)
   document.read_sources("d.md")
   expect document.report.verdicts() == [:passed]

@@ -3,9 +3,22 @@ import ./compile
 import ./draft
 import ./grammar { Grammar }
 import ./library { Library, Link, Scope }
+import ./report { Report }
 import ./rulebook
 
 pub fn fenced(label: Str, body: Str) -> Text { "```{label}\n{body}\n```\n" }
+
+// This rule is ambiguous: it can split a run of x's at any place, so a check takes some n³ steps
+// for n of them. With 150 that's more than a key waits for, and little enough to finish soon after.
+pub const slow_rule = `a = a a / "x"`
+pub const slow_message = "x".repeat(150)
+pub const slow_draft = fenced("valid a", slow_message) + fenced("abnf", slow_rule)
+
+// Runs all the checks that are left, as the background would.
+pub fn finished(take report: Report) -> Report {
+  while not report.is_finished() { report = report.continued() }
+  report
+}
 
 // The first rules are the draft's. Every document lists the nth as [n].
 pub fn grammar_of_all(documents: [Str]) -> Grammar {

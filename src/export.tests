@@ -1,6 +1,6 @@
 import extra/tui
 import ./abnf { Expression }
-import ./drafts { fenced }
+import ./drafts { fenced, finished }
 import ./model
 import ./report { Verdict }
 import ./spelling { Form, Writer }
@@ -106,8 +106,7 @@ test "the appendix defines each rule once, and means what the draft means" (
     fenced(if matching.has(each) { "valid r0" } else { "invalid r0" }, each)
   })
 
-  var report = Report.new(fenced("abnf", rules) + examples.join(""))
-  while not report.is_finished() { report = report.continued() }
+  report = finished(Report.new(fenced("abnf", rules) + examples.join("")))
   expected: Verdict = if model.is_unchecked(whole, :r0) { :unchecked } else { :passed }
   expect report.verdicts().all(verdict => verdict == expected)
 }

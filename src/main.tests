@@ -4,7 +4,10 @@ import sockets { FakeSignals }
 import system { FakeDisk, FakeEnv, FakeLog, FakeStdin, FakeStdout }
 import unix { FakeTerminal }
 import extra/tui
-import ./drafts { fenced, host_draft, uri_rules, uri_rules_with_underscore }
+import ./disk { file, write }
+import ./drafts {
+  fenced, host_draft, slow_draft, slow_message, slow_rule, uri_rules, uri_rules_with_underscore,
+}
 import ./keys {
   backspace, ctrl_c, discard, down, end, escape, export, overwrite, paste, pasted, quit, redo,
   right, save, undo,
@@ -17,10 +20,6 @@ with Env = FakeEnv { vars: Map(), arguments: ["draft.md"] },
   Stdin = FakeStdin { input: [], stays_open: true },
   Stdout, Console = FakeStdout.new(),
   Terminal = FakeTerminal.new()
-
-fn file(name: Str) -> Text? { copy try (try Fs.files.get(name)).utf8() }
-
-fn write(name: Str, text: Str) { Fs.files[name] = copy text.bytes }
 
 // Types each group of keys a second after the one before it, and returns the exit code.
 fn run_with(groups: [Str]) -> u8 {
@@ -217,7 +216,7 @@ test "it says so if there's no terminal" {
 }
 
 test "slow checks finish by themselves, and keys that come meanwhile replace them" {
-  write("draft.md", fenced("valid a", "x".repeat(150)) + fenced("abnf", `a = a a / "x"`))
+  write("draft.md", slow_draft)
   (keys, expected) =
     each(("", "✓ 1 passing"), ("y", "✗ 1 failing"), ("y{backspace}x", "✓ 1 passing"))
   var seen = ""
@@ -329,14 +328,14 @@ test "the marks follow a source that's removed, replaced and put back, without a
 
 test "the marks follow a source's source, and a slow check of it, whatever has the keyboard" {
   cites = fenced("abnf", "a = <a, see [S]>")
-  write("draft.md", cites + fenced("sources", "[S] b.md") + fenced("valid a", "x".repeat(150)))
+  write("draft.md", cites + fenced("sources", "[S] b.md") + fenced("valid a", slow_message))
   write("b.md", cites + fenced("sources", "[S] deep/c.abnf"))
   run_beside(each("", keys.f5, keys.find, " {quit}"), () => {
     _ = tasks.sleep(4s)
     expect top_line_soon().ends_with("? 1 unchecked")
-    write("deep/c.abnf", `a = a a / "x"`)
+    write("deep/c.abnf", slow_rule)
     expect top_line_soon().ends_with("✓ 1 passing")
-    write("other.abnf", `a = a a / "y"`)
+    write("other.abnf", slow_rule.replace("x", "y"))
     write("b.md", cites + fenced("sources", "[S] other.abnf"))
     expect top_line_soon().ends_with("✗ 1 failing")
   })

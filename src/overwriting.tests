@@ -3,6 +3,7 @@ import file_details
 import io
 import system { FakeDisk }
 import ./app { App }
+import ./disk { write }
 import ./drafts { fenced }
 import ./files { Paths }
 
@@ -72,7 +73,7 @@ test "an export changes no file but its own, and that only if it's neither a lin
 ) {
   var papers = drawn.map(paper => Paper { ..paper, listed: paper.listed.first_items(3) })
   papers[0].flaw = :sound  // An error in the draft would refuse any export.
-  for number, paper in papers { Fs.files["work/{names[number]}"] = paper.text().into_bytes() }
+  for number, paper in papers { write("work/{names[number]}", paper.text()) }
   match occupant {
     :nothing => {}
     :earlier_export => io.save("work/d.export.md", "Earlier")
@@ -104,10 +105,10 @@ test "an export changes no file but its own, and that only if it's neither a lin
 }
 
 test "a source that's only listed in the draft's file, and not in the editor, doesn't count" {
-  Fs.files["d.md"] = fenced("sources", "[T] t.md").into_bytes()
+  write("d.md", fenced("sources", "[T] t.md"))
   var app = App.new("d.md", files.load("d.md"))
-  Fs.files["d.md"] = fenced("sources", "[E] d.export.md").into_bytes()
-  Fs.files["t.md"] = fenced("sources", "[D] d.md").into_bytes()
+  write("d.md", fenced("sources", "[E] d.export.md"))
+  write("t.md", fenced("sources", "[D] d.md"))
   io.save("d.export.md", "Earlier")
   app.export(Paths { draft: "d.md", export: "d.export.md" })
   expect io.read_text("d.export.md").contains("## Appendix")

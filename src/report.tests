@@ -1,10 +1,5 @@
-import ./drafts { fenced }
+import ./drafts { fenced, finished, slow_draft }
 import ./model
-
-fn finished(take report: Report) -> Report {
-  while not report.is_finished() { report = report.continued() }
-  report
-}
 
 test "each label meets each answer" {
   examples = ["valid a", "invalid a"].flat_map(label => [fenced(label, "7"), fenced(label, "7x")])
@@ -14,20 +9,18 @@ test "each label meets each answer" {
     == [:passed, :failed, :failed, :passed, :unchecked, :unchecked, :unchecked]
 }
 
-const slow = fenced("valid a", "x".repeat(150)) + fenced("abnf", `a = a a / "x"`)
-
 test "a slow example doesn't hold up the others, and gets its verdict later" {
-  report = Report.new(slow + fenced("valid a", "xx"))
+  report = Report.new(slow_draft + fenced("valid a", "xx"))
   expect report.verdicts() == [:checking, :passed]
   expect finished(report).verdicts() == [:passed, :passed]
 }
 
 test "an answer is kept until the grammar or the example changes" {
-  report = finished(Report.new(slow))
-  expect Report.new("More prose.\n{slow}", report).verdicts() == [:passed]
-  expect Report.new(slow.replace("valid", "invalid"), report).verdicts() == [:failed]
-  expect Report.new(slow.replace(`"x"`, `"y"`), report).verdicts() == [:failed]
-  expect Report.new(slow.replace("x\n", "xx\n"), report).verdicts() == [:checking]
+  report = finished(Report.new(slow_draft))
+  expect Report.new("More prose.\n{slow_draft}", report).verdicts() == [:passed]
+  expect Report.new(slow_draft.replace("valid", "invalid"), report).verdicts() == [:failed]
+  expect Report.new(slow_draft.replace(`"x"`, `"y"`), report).verdicts() == [:failed]
+  expect Report.new(slow_draft.replace("x\n", "xx\n"), report).verdicts() == [:checking]
 }
 
 test "a key doesn't wait for all of a great many examples" {

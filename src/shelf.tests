@@ -1,12 +1,11 @@
 import file_details
 import io
 import system { FakeDisk }
+import ./disk { write }
 import ./drafts { fenced }
 import ./library { Trouble }
 
 with Fs, Disk, FileInfo, FileControl = FakeDisk.new()
-
-fn write(name: Str, text: Str) { Fs.files[name] = copy text.bytes }
 
 fn listing(lines: Str) -> Text { fenced("sources", lines) }
 

@@ -2,7 +2,8 @@
 import system { FakeDisk }
 import unicode
 import ./app { Mode }
-import ./drafts { fenced }
+import ./disk { file, write }
+import ./drafts { fenced, slow_message, slow_rule }
 import ./files
 import ./keys {
   backspace, ctrl_c, down, end, f1, f2, f3, f4, f5, find, next_problem, previous_problem, undo,
@@ -12,7 +13,7 @@ with Fs, Disk, FileInfo, FileControl = FakeDisk.new()
 
 fn frame_after(text: Str, keys: Str, columns: Size = 80) -> tui.Frame {
   paths = Paths { draft: "draft.md", export: "draft.export.md" }
-  Fs.files["draft.md"] = copy text.bytes
+  write("draft.md", text)
   var app = App.new("draft.md", files.load("draft.md")), session = ui.Session.new((columns, 24))
   session.send_keys(keys)
   session.render((edit provider) => with ui.View = edit provider { show(edit app, paths) })
@@ -167,7 +168,7 @@ fn commands(count: Size) -> List<Text> {
 // Returns the screen after each of the keys.
 fn screens_after(text: Str, presses: [Text], columns: Size = 80) -> List<Text> {
   paths = Paths { draft: "draft.md", export: "draft.export.md" }
-  Fs.files["draft.md"] = copy text.bytes
+  write("draft.md", text)
   var app = App.new("draft.md", files.load(paths.draft)), session = ui.Session.new((columns, 24))
   presses.map(key => {
     session.send_keys(key)
@@ -310,15 +311,15 @@ test "no key that's used in writing, and no paste, answers a question or ends th
   )
 
   paths = Paths { draft: "draft.md", export: "draft.export.md" }
-  Fs.files["draft.md"] = copy "Old.".bytes
+  write("draft.md", "Old.")
   var app = App.new("draft.md", files.load(paths.draft)), session = ui.Session.new((80, 24))
-  Fs.files["draft.md"] = copy "Theirs.".bytes
+  write("draft.md", "Theirs.")
   session.send_keys("Work {opening}{key}{key}\r")
   _ = session.render((edit provider) => with ui.View = edit provider { show(edit app, paths) })
 
   expect not session.has_quit() and app.mode == mode
   expect mode is :editing or app.document.text() == "Work Old."
-  expect Fs.files["draft.md"] == "Theirs.".bytes
+  expect file("draft.md") == "Theirs."
 }
 
 const pieces = [
@@ -366,7 +367,7 @@ test "any keys on any screen leave the verdicts as a fresh check would" (
   rows: u8,
 ) {
   paths = Paths { draft: "draft.md", export: "draft.export.md" }
-  Fs.files["draft.md"] = copy (start + "\n" + year).bytes
+  write("draft.md", start + "\n" + year)
   var app = App.new("draft.md", files.load(paths.draft))
   var session = ui.Session.new((columns % 100, rows % 30))
   for pick in picks.first_items(60) {
@@ -377,7 +378,7 @@ test "any keys on any screen leave the verdicts as a fresh check would" (
 }
 
 test "an export that comes before a check has finished doesn't call a failing example unchecked" {
-  text = fenced("valid a", "x".repeat(150) + "y") + fenced("abnf", `a = a a / "x"`)
+  text = fenced("valid a", "{slow_message}y") + fenced("abnf", slow_rule)
   screen = frame_after(text, keys.export).text()
   expect screen.contains("… 1 checking") and not Fs.files.has("draft.export.md")
   expect screen.contains("Not exported: some examples are still being checked.")

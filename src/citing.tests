@@ -1,67 +1,27 @@
 // Tests of whole drafts that cite other documents. The draft isn't in the working folder.
 import system { FakeDisk }
-import tasks { Notify }
-import extra/term_ui as ui
-import ./app { App }
-import ./background { Handoff, Tray }
 import ./cited_model { Papers }
 import ./disk { file, write }
 import ./document { Document }
 import ./drafts { fenced, finished, host_draft, uri_rules, uri_rules_with_underscore }
+import ./editor { Editor }
 import ./explain
-import ./files { Paths }
 import ./keys { backspace, down, end, export, next_problem }
 import ./model { Name }
 import ./report { Verdict }
-import ./view
 
-with Fs, Disk, FileInfo, FileControl = FakeDisk.new(),
-  Handoff = Tray.new(Notify.new(), Notify.new())
+with Fs, Disk, FileInfo, FileControl = FakeDisk.new()
 
-type Editor { app: App, session: ui.Session, screen: Text = "" }
+fn open(text: Str) -> Editor { Editor.open(text, columns: 120, rows: 40, folder: "work") }
 
-fn exported() -> Text? { file("work/a.export.md") }
-
-fn open(text: Str) -> Editor {
-  write("work/a.md", text)
-  var editor = Editor {
-    app: App.new("a.md", files.load("work/a.md")),
-    session: ui.Session.new((120, 40)),
-  }
-
-  editor.press("")
-  editor
-}
-
-fn Editor.press(edit self, keys: Str) {
-  paths = Paths { draft: "work/a.md", export: "work/a.export.md" }
-  @session.send_keys(keys)
-  edit app = @app
-  @screen = @session
-    .render((edit provider) => with ui.View = edit provider {
-      background.exchange(edit app.document, paths.draft)
-      view.show(edit app, paths)
-    })
-    .text()
-}
-
-fn Editor.verdicts(self) -> List<Verdict> { @app.document.report.verdicts() }
-
-fn Editor.problems(self) -> List<Text> {
-  @app.document.report.outline.problems.map(each => "{each.place.line + 1}: {each.message}")
-}
-
-// Returns the counts at the top of the screen.
-fn Editor.counts(self) -> Text {
-  @screen.lines()[0].trim_prefix(" a.md").trim_prefix(" (unsaved)").trim()
-}
+fn exported() -> Text? { file("work/draft.export.md") }
 
 test "examples are checked through citations, and what could come next names the source" {
   write("work/refs/uri.abnf", uri_rules)
   editor = open(host_draft)
   expect editor.verdicts() == [:passed, :failed] and editor.counts() == "✓ 1 passing  ✗ 1 failing"
-  expect editor.screen.contains("it stops matching `Host` at \"_\".")
-  expect editor.screen.contains(
+  expect editor.screen().contains("it stops matching `Host` at \"_\".")
+  expect editor.screen().contains(
     `Could come next: DIGIT / "." / ALPHA in host [URI], or ":" in Host, or the end of the example`
   )
 }
@@ -114,7 +74,7 @@ test "an export goes by a source that has only just changed" {
 test "a circle comes back to the text in the editor, and a source's examples don't count" {
   write(
     "work/sub/b.md",
-    fenced("sources", "[A] ../a.md")
+    fenced("sources", "[A] ../draft.md")
       + fenced("abnf", `item = "x" / <list, see [A]>`)
       + fenced("valid item", "y"),
   )
@@ -127,7 +87,7 @@ test "a circle comes back to the text in the editor, and a source's examples don
   )
 
   expect editor.counts() == "✓ 1 passing  ✗ 1 failing"
-  expect editor.screen.contains(`")" / "(" in list, or "x" in item [B]`)
+  expect editor.screen().contains(`")" / "(" in list, or "x" in item [B]`)
   editor.press("{down}{end}\rlist =/ \"nil\"")
   expect editor.counts() == "✓ 2 passing"
 }
@@ -142,7 +102,7 @@ test "a label may be listed again, but with another path it's an error and leads
   var editor = open(host_draft + fenced("sources", "[URI] " + each("other.abnf", "missing.abnf")))
   expect editor.counts() == "? 2 unchecked  ! 1 error"
   editor.press(export)
-  expect exported() is none and editor.screen.contains("mend the error on line 16 first")
+  expect exported() is none and editor.screen().contains("mend the error on line 16 first")
 }
 
 test "the marks follow each key in a source's line" {
@@ -183,9 +143,11 @@ test "a cited rule with no meaning or no way out gets a warning, and the draft i
 test "a source that can't be read gets one warning, on its line" {
   var editor = open(host_draft + fenced("sources", "[URI] refs/uri.abnf"))
   expect editor.counts() == "? 2 unchecked  ! 1 warning"
-  expect editor.screen.contains("It relies on `host [URI]`, whose source is missing, and on `port")
+  expect editor.screen()
+    .contains("It relies on `host [URI]`, whose source is missing, and on `port")
   editor.press(next_problem)
-  expect editor.screen.contains("Line 2: warning") and editor.screen.contains("[URI] is missing.")
+  expect editor.screen().contains("Line 2: warning")
+    and editor.screen().contains("[URI] is missing.")
 }
 
 test "the panel says which source and rule leave an example unchecked, and why" {
@@ -269,7 +231,7 @@ test "the README's example runs as it's shown" {
   editor = open(sample.utf8_lossy())
   expect editor.counts() == "✓ 1 passing  ✗ 1 failing"
 
-  panel = editor.screen.lines().filter(line => line.starts_with("│"))
+  panel = editor.screen().lines().filter(line => line.starts_with("│"))
   expect panel.size == 4
     and panel.all(line => readme.contains(line.trim_suffix("│").trim_end() + " "))
 }

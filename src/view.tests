@@ -4,7 +4,7 @@ import unicode
 import ./app { Mode }
 import ./disk { file, write }
 import ./drafts { fenced, slow_message, slow_rule }
-import ./files
+import ./editor { Editor }
 import ./keys {
   backspace, ctrl_c, down, end, f1, f2, f3, f4, f5, find, next_problem, previous_problem, undo,
 }
@@ -12,11 +12,9 @@ import ./keys {
 with Fs, Disk, FileInfo, FileControl = FakeDisk.new()
 
 fn frame_after(text: Str, keys: Str, columns: Size = 80) -> tui.Frame {
-  paths = Paths { draft: "draft.md", export: "draft.export.md" }
-  write("draft.md", text)
-  var app = App.new("draft.md", files.load("draft.md")), session = ui.Session.new((columns, 24))
-  session.send_keys(keys)
-  session.render((edit provider) => with ui.View = edit provider { show(edit app, paths) })
+  var editor = Editor.open(text, columns)
+  editor.press(keys)
+  editor.frame
 }
 
 test "the screen shows the text as it's typed, with line numbers and the cursor" {
@@ -167,12 +165,10 @@ fn commands(count: Size) -> List<Text> {
 
 // Returns the screen after each of the keys.
 fn screens_after(text: Str, presses: [Text], columns: Size = 80) -> List<Text> {
-  paths = Paths { draft: "draft.md", export: "draft.export.md" }
-  write("draft.md", text)
-  var app = App.new("draft.md", files.load(paths.draft)), session = ui.Session.new((columns, 24))
+  var editor = Editor.open(text, columns)
   presses.map(key => {
-    session.send_keys(key)
-    session.render((edit provider) => with ui.View = edit provider { show(edit app, paths) }).text()
+    editor.press(key)
+    editor.screen()
   })
 }
 
@@ -310,15 +306,12 @@ test "no key that's used in writing, and no paste, answers a question or ends th
     (keys.save, Mode.confirming_overwrite),
   )
 
-  paths = Paths { draft: "draft.md", export: "draft.export.md" }
-  write("draft.md", "Old.")
-  var app = App.new("draft.md", files.load(paths.draft)), session = ui.Session.new((80, 24))
+  var editor = Editor.open("Old.")
   write("draft.md", "Theirs.")
-  session.send_keys("Work {opening}{key}{key}\r")
-  _ = session.render((edit provider) => with ui.View = edit provider { show(edit app, paths) })
+  editor.press("Work {opening}{key}{key}\r")
 
-  expect not session.has_quit() and app.mode == mode
-  expect mode is :editing or app.document.text() == "Work Old."
+  expect not editor.session.has_quit() and editor.app.mode == mode
+  expect mode is :editing or editor.app.document.text() == "Work Old."
   expect file("draft.md") == "Theirs."
 }
 
@@ -366,14 +359,10 @@ test "any keys on any screen leave the verdicts as a fresh check would" (
   columns: u8,
   rows: u8,
 ) {
-  paths = Paths { draft: "draft.md", export: "draft.export.md" }
-  write("draft.md", start + "\n" + year)
-  var app = App.new("draft.md", files.load(paths.draft))
-  var session = ui.Session.new((columns % 100, rows % 30))
+  var editor = Editor.open(start + "\n" + year, columns % 100, rows % 30)
   for pick in picks.first_items(60) {
-    session.send_keys(pieces[pick % pieces.size])
-    _ = session.render((edit provider) => with ui.View = edit provider { show(edit app, paths) })
-    expect app.document.report.verdicts() == report.Report.new(app.document.text()).verdicts()
+    editor.press(pieces[pick % pieces.size])
+    expect editor.verdicts() == report.Report.new(editor.app.document.text()).verdicts()
   }
 }
 

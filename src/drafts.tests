@@ -36,6 +36,10 @@ pub fn grammar_of(rules: Str) -> Grammar { grammar_of_all([rules]) }
 
 pub fn symbols(text: Str) -> List<u32> { text.char_list().map(char => u32(Int(char))) }
 
+// Its example fails.
+pub const years =
+  "# Years\n\n" + fenced("abnf", "year = 4DIGIT") + "\n" + fenced("valid year", "27")
+
 pub const uri_rules = """
   host = 1*( ALPHA / DIGIT / "." )
   port = *DIGIT

@@ -235,28 +235,3 @@ test "the README's example runs as it's shown" {
   expect panel.size == 4
     and panel.all(line => readme.contains(line.trim_suffix("│").trim_end() + " "))
 }
-
-test "a line that starts with a tab continues a rule that's indented as in an RFC" {
-  rules = "   date = 4DIGIT \"-\"\n\t  month\n   month = 2DIGIT"
-  write("work/s.abnf", rules)
-  cites = fenced("sources", "[S] s.abnf") + fenced("abnf", "d = <date, see [S]>")
-  examples = fenced("valid d", "2027-") + fenced("invalid d", "2027-01")
-  expect open(cites + examples).counts() == "✗ 2 failing"
-
-  var editor = open(fenced("abnf", rules) + examples.replace(" d\n", " date\n"))
-  expect editor.counts() == "✗ 2 failing"
-  editor.press(export)
-  expect exported() is some(text)
-    and text.contains("```abnf\ndate = 4DIGIT \"-\"\n       month\n\nmonth = 2DIGIT\n```")
-}
-
-test "a tab before a rule or its next line is as wide as eight spaces" {
-  (first, second, counts) = each(
-    ("   ", "\t", "✓ 1 passing"),
-    ("\t", "      ", "? 1 unchecked  ! 1 error"),
-    ("        ", "      ", "? 1 unchecked  ! 1 error"),
-  )
-
-  rules = "{first}a = \"x\"\n{second}/ \"y\""
-  expect open(fenced("abnf", rules) + fenced("valid a", "y")).counts() == counts
-}

@@ -1,14 +1,13 @@
-import extra/tui
 import ./abnf { Expression }
 import ./drafts { fenced, finished }
 import ./model
 import ./report { Verdict }
 import ./spelling { Form, Writer }
 
-fn exported(text: Str) -> Text { markdown(Report.new(text)) }
+pub fn exported(text: Str) -> Text { markdown(Report.new(text)) }
 
 // Returns the rules in the export's last block.
-fn appendix_rules(text: Str) -> Text {
+pub fn appendix_rules(text: Str) -> Text {
   block = draft.read(exported(text)).blocks.last() else panic("there's no appendix")
   block.lines.map(line => line.text).join("\n")
 }
@@ -301,40 +300,4 @@ test "a comment or a quotation is exported as it's written, even with sources in
   block = fenced("sources", "[A] private/a.abnf")
   text = each("<!--\n{block}-->", "> " + block.trim_end().replace("\n", "\n> "))
   expect exported(text).starts_with("{text}\n\n## Appendix")
-}
-
-type Margin = List<Bool>
-
-fn margin_text(margin: Margin) -> Text {
-  margin.first_items(5).map(is_tab => if is_tab { "\t" } else { "   " }).join("")
-}
-
-test "a line continues a rule just when the screen shows it further in, and is exported with it" (
-  margins: [Margin; 2],
-  has_extra_space: Bool,
-) {
-  (fence_margin, fence_column) = each(("", 0), ("  ", 2), ("    ", 4), ("\t", 4), ("\t\t", 8))
-  first = margin_text(margins[0])
-  second = margin_text(margins[1]) + if has_extra_space { " " } else { "" }
-  rules = "{first}a = \"x\"\n{second}/ \"y\""
-  text = "{fence_margin}```abnf\n{rules}\n{fence_margin}```\n" + fenced("valid a", "y")
-  is_further_in = tui.display_width(second) > tui.display_width(first)
-  expect (definition.first_stray_line(draft.bare_rules(rules)) is none) == is_further_in
-
-  // In Markdown, no line of a block is further out than its fence.
-  if is_further_in and tui.display_width(second) > fence_column {
-    expect Report.new(text).verdicts() == [:passed]
-    expect Report.new(fenced("abnf", appendix_rules(text)) + fenced("valid a", "y")).verdicts()
-      == [:passed]
-    expect Report.new(text.replace("/ ", "| ")).outline.problems.map(problem => problem.place)
-      == [draft.Place { line: 2, offset: second.size }]
-  } else {
-    expect Report.new(text).verdicts() == [:unchecked]
-    expect exported(text) fails Problem { message: "Indent this line to continue `a`.", .. }
-  }
-}
-
-test "the appendix keeps the tabs that follow a rule's own margin" {
-  margin = each("", "  ", "\t")
-  expect appendix_rules(fenced("abnf", "{margin}a = b\n{margin}\t/ c")) == "a = b\n\t/ c"
 }

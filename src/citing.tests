@@ -105,6 +105,18 @@ test "a label may be listed again, but with another path it's an error and leads
   expect exported() is none and editor.screen().contains("mend the error on line 16 first")
 }
 
+test "a source with two labels is named by the first, even if the other cites it" {
+  write("s.abnf", `a = "x"`)
+  editor = Editor.open(
+    fenced("sources", "[B] s.abnf\n[A] ./s.abnf")
+      + fenced("abnf", "d = <a, see [A]>")
+      + fenced("valid d", "y")
+  )
+
+  expect editor.verdicts() == [:failed]
+  expect editor.screen().contains(`Could come next: "x" in a [B]`)
+}
+
 test "the marks follow each key in a source's line" {
   write("work/refs/uri.abnf", uri_rules)
   write("work/refs/uri.abnf2", uri_rules_with_underscore)

@@ -10,6 +10,20 @@ import ./report { Report }
 
 with Fs, Disk, FileInfo, FileControl = FakeDisk.new()
 
+test "a rule's = may be on the line after its name in my draft, but not in a source" {
+  rule = "a\n  = \"x\""
+  expect Editor.open(fenced("abnf", rule) + fenced("valid a", "x")).counts() == "✓ 1 passing"
+
+  write("s.abnf", rule)
+  editor = Editor.open(
+    fenced("sources", "[S] s.abnf") + fenced("abnf", "d = <a, see [S]>") + fenced("valid d", "x")
+  )
+
+  expect editor.counts() == "? 1 unchecked  ! 1 warning"
+  expect editor.problems()
+    == ["2: The source [S] can't be read: its line 1 neither starts a rule nor continues one."]
+}
+
 test "a line that starts with a tab continues a rule that's indented as in an RFC" {
   rules = "   date = 4DIGIT \"-\"\n\t  month\n   month = 2DIGIT"
   write("s.abnf", rules)

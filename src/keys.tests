@@ -7,6 +7,8 @@ pub const page_up = "\x1b[5~"
 pub const page_down = "\x1b[6~"
 pub const home = "\x1b[H"
 pub const end = "\x1b[F"
+pub const ctrl_home = "\x1b[1;5H"
+pub const ctrl_end = "\x1b[1;5F"
 pub const escape = "\x1b"
 pub const ctrl_c = "\x03"
 pub const quit = "\x11"

@@ -33,6 +33,11 @@ test "a draft keeps its line endings and its byte order mark" {
   expect file("draft.md") == "\u{feff}a\r\nb\r\n"
 }
 
+test "Tab types four spaces, and Ctrl-Home and Ctrl-End go to the ends of the text" {
+  run_on("a\nb", () => press("{keys.ctrl_end}\tc{keys.ctrl_home}\t{save}{quit}"))
+  expect file("draft.md") == "    a\nb    c"
+}
+
 test "typing changes nothing else in a draft, whatever it holds" (text: Text) {
   contents = "a{text}"
   run_on(contents, () => press("x{save}{quit}"))

@@ -4,7 +4,7 @@ import io
 import ./disk { file, write }
 import ./drafts { fenced, years }
 import ./keys { discard, export, pasted, quit, undo }
-import ./main { bottom, press, press_each, run_on }
+import ./main { bottom, press, press_each, run_on, time_to_follow, top, wait }
 
 with main
 
@@ -55,6 +55,20 @@ test "an export that's refused leaves the last one alone" {
   expect file("draft.export.md") == "earlier" and Stdout.out.contains("error on line 3")
 }
 
+test "an export that's refused puts the cursor at the error" {
+  write("d.md", "Prose\n\n" + fenced("abnf", "a = BIT | CR"))
+  Env.arguments = ["d.md"]
+  run_on(none, () => {
+    press(export)
+    expect bottom() == "Not exported: mend the error on line 4 first."
+    press("{keys.delete}/{export}")
+    expect bottom() == "Exported to d.export.md."
+    press("{quit}{discard}")
+  })
+
+  expect file("d.export.md") is some(text) and text.count("a = BIT / CR") == 2
+}
+
 test "an export doesn't replace the draft through a link" {
   file_details.make_symlink("draft.md", "draft.export.md")
   run_on("mine", () => press_each([export, quit]))
@@ -85,6 +99,21 @@ test "an export is refused while it's listed as a source, by my draft or by a so
     press(undo + export)
     expect bottom().starts_with("Exported to draft.export.md")
     expect file("draft.export.md") is some(text) and text.starts_with("# Years")
+    press(quit)
+  })
+}
+
+test "an export may create a source that's missing, and the next is refused" {
+  write("d.md", fenced("sources", "[E] d.export.md"))
+  Env.arguments = ["d.md"]
+  run_on(none, () => {
+    expect top() == "d.md ! 1 warning"
+    press(export)
+    expect bottom() == "Exported to d.export.md."
+    wait(time_to_follow - 200ms)
+    expect top() == "d.md"
+    press(export)
+    expect bottom() == "Not exported: d.export.md is listed as a source."
     press(quit)
   })
 }

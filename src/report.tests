@@ -1,3 +1,4 @@
+import ./draft
 import ./drafts { fenced, finished, slow_draft }
 import ./model
 
@@ -51,6 +52,22 @@ test "verdicts follow a plain model as the rules are edited" (
       })
     })
   }
+}
+
+test "my own DIGIT replaces the core rule, and leaves HEXDIG as it is" {
+  examples =
+    fenced("valid HEXDIG", "7") + fenced("invalid HEXDIG", "x") + fenced("invalid DIGIT", "7")
+  expect Report.new(fenced("abnf", `DIGIT = "x"`) + examples).verdicts()
+    == [:passed, :passed, :passed]
+}
+
+test "brackets nest at most 199 deep" {
+  (depth, verdict, errors) = each((199, Verdict.passed, 0), (200, Verdict.unchecked, 1))
+  rule = "a = {"(".repeat(depth)}BIT{")".repeat(depth)}"
+  report = Report.new(fenced("abnf", rule) + fenced("valid a", "1"))
+  expect report.verdicts() == [verdict]
+  expect report.outline.problems.map(problem => problem.severity)
+    == List.filled(errors, draft.Severity.error)
 }
 
 const sample: [u8] = embed "../examples/parcel.md"

@@ -80,6 +80,24 @@ test "the example at the cursor is explained, even if it passes" {
   expect details(frame_after(text, ""))[0] == "✓ Line 2: passing example"
 }
 
+test "from the prose, the panel prefers an error, a failure, an unchecked example and a warning" {
+  blocks = [
+    fenced("abnf", "w = nowhere"),
+    fenced("valid w", "x"),
+    fenced("valid BIT", "2"),
+    fenced("abnf", "e = ("),
+  ]
+
+  (count, title) = each(
+    (4, "! Line 12: error"),
+    (3, "✗ Line 9: failing example"),
+    (2, "? Line 5: unchecked example"),
+    (1, "! Line 3: warning"),
+  )
+
+  expect details(frame_after("Prose\n" + blocks[..count].join(""), ""))[0] == title
+}
+
 test "a long line is cut down to the place that matters" {
   text = fenced("valid a", "{"a".repeat(300)}1{"b".repeat(300)}") + fenced("abnf", "a = *ALPHA")
   rows = details(frame_after(text, ""))

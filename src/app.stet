@@ -3,6 +3,7 @@ import io
 import ./attention
 import ./document { Document }
 import ./draft { Place, Problem }
+import ./draft_file { DraftFile }
 import ./export
 import ./files { Paths, Stored }
 import ./shelf
@@ -23,23 +24,19 @@ pub type Notice = info(Text) | warning(Text) | failure(Text)
 pub data App {
   name: Text,
   document: Document,
-  stored: Frozen<Stored>,
+  file: DraftFile,
   mode: Mode = :editing,
   notice: Notice? = none,
   search: Text = "",
-  // What a failed save may have left in the file, which is no change while there's unsaved text.
-  failed_save: Frozen<Text>? = none,
-  // Whether the file had a change that unsaved text kept out, when it was last read.
-  has_waiting_change: Bool = false,
 }
 
 pub fn App.new(name: Str, take stored: Stored) -> App {
-  App { name, document: Document.new(stored.text), stored: Frozen.of(stored) }
+  App { name, document: Document.new(stored.text), file: DraftFile.new(stored) }
 }
 
-pub fn App.has_unsaved_changes(self) -> Bool { @document.text() != @stored.text }
+pub fn App.has_unsaved_changes(self) -> Bool { @document.text() != @file.stored.text }
 
-pub fn App.holds_reload_back(self) -> Bool { @has_waiting_change and @has_unsaved_changes() }
+pub fn App.holds_reload_back(self) -> Bool { @file.has_waiting_change and @has_unsaved_changes() }
 
 pub fn App.save(edit self, path: Path, may_overwrite: Bool = false) {
   // Someone else's changes are overwritten only from the dialog that asks about them.
@@ -47,23 +44,23 @@ pub fn App.save(edit self, path: Path, may_overwrite: Bool = false) {
 
   // The text counts as saved only once it has been.
   claim @document.text() == old @document.text()
-  claim @stored.text == old @stored.text or any files.save(_, _, text, _) returned _ {
-    text == @stored.text and text == @document.text()
+  claim @file.stored.text == old @file.stored.text or any files.save(_, _, text, _) returned _ {
+    text == @file.stored.text and text == @document.text()
   }
 
   @mode = :editing
-  stored = files.save(path, @stored.value, @document.text(), may_overwrite) catch e {
+  stored = files.save(path, @file.stored.value, @document.text(), may_overwrite) catch e {
     if e.reason is :changed and not may_overwrite {
       @mode = :confirming_overwrite
     } else {
       @notice = :failure("Not saved: {e.unquoted()}")
-      @failed_save = Frozen.of(copy @document.text())
+      @file.remember_failed_save(@document.text())
     }
 
     return
   }
 
-  (@stored, @failed_save, @has_waiting_change) = (Frozen.of(stored), none, false)
+  @file = DraftFile.new(stored)
   @notice = :info("Saved.")
 }
 
@@ -73,9 +70,9 @@ pub fn App.reload(edit self, path: Path) {
 
   // What's unsaved is never replaced, and counts as saved only if the file was seen to have it.
   claim if (old self).has_unsaved_changes() { @document.text() == old @document.text() }
-  claim (identical(@stored, old @stored) and @document.text() == old @document.text())
+  claim (identical(@file.stored, old @file.stored) and @document.text() == old @document.text())
     or any files.load_if_changed(_, _) returned some(loaded) {
-      identical(@stored.value, loaded) and @document.text() == loaded.text
+      identical(@file.stored.value, loaded) and @document.text() == loaded.text
     }
 
   // With nothing unsaved, any change that's found is shown, and its sources are read.
@@ -87,28 +84,21 @@ pub fn App.reload(edit self, path: Path) {
     }
   }
 
-  current = @look_at_file(path) else return
+  state = @file.state(path, @document.text())
+
+  // The news goes before an earlier success, but mustn't hide that a save or an export has failed.
+  is_news = state is :held_back and not @file.has_waiting_change
+  if is_news and @notice is some(:info(_)) { @notice = none }
+  @file.remember(state)
+
+  :reloadable(current) = take state else return
   @document.change((edit buffer) => buffer.replace_text(current.text))
 
   // Even the same list may now lead to other sources, if the draft is a link that was changed.
   @document.read_sources(path)
-  (@stored, @failed_save) = (Frozen.of(current), none)
+  @file = DraftFile.new(current)
   @notice = :info("Reloaded: the file was changed by something else.")
   if @mode is :confirming_overwrite { @mode = :editing }
-}
-
-// Returns the file if it has changed and may be reloaded. If it may not, the change is noted.
-fn App.look_at_file(edit self, path: Path) -> Stored? {
-  was_waiting = replace(edit @has_waiting_change, false)
-  current = try files.load_if_changed(path, @stored.value)
-  if not @has_unsaved_changes() { return current }
-  if @failed_save is some(text) and text.value == current.text { return none }
-  if current.text == @document.text() { return current }
-  (@has_waiting_change, @failed_save) = (true, none)
-
-  // The news goes before an earlier success, but mustn't hide that a save or an export has failed.
-  if not was_waiting and @notice is some(:info(_)) { @notice = none }
-  none
 }
 
 // Exports the text as it is now, whether or not it's saved, by the sources as they are now.
@@ -149,7 +139,7 @@ pub fn App.export(edit self, paths: Paths) {
   }
 
   // The watcher may not have seen a change yet.
-  _ = @look_at_file(paths.draft)
+  @file.remember(@file.state(paths.draft, @document.text()))
   message = "Exported to {paths.export.display()}{remark}."
   @notice = if @holds_reload_back() {
     :warning("The file has changed. {message}")

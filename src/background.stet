@@ -99,7 +99,7 @@ pub fn follow_draft(edit app: App, path: Path) {
   claim never uses files except [files.read]
 
   if Handoff.take_draft_change() { app.reload(path) }
-  Handoff.show_draft(app.stored, app.has_waiting_change)
+  Handoff.show_draft(app.file.stored, app.file.has_waiting_change)
 }
 
 // The view calls this before it draws. It reads the sources itself, so that what the watcher saw

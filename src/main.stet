@@ -58,7 +58,7 @@ fn run_on_screen(edit app: App, paths: Paths) -> ui.Ending {
 fn rescue_changes(app: App, path: Path) {
   if not app.has_unsaved_changes() { return }
   text = app.document.text()
-  rescued = files.rescue(path, app.stored.value, text) catch e {
+  rescued = files.rescue(path, app.file.stored.value, text) catch e {
     Console.print(text)
     return io.print_error("specimen: your text is printed above, since it can't be saved: {e}")
   }

@@ -1,10 +1,10 @@
 // The editor's state, and what the user can do to it. It knows nothing about the screen.
-import io
 import ./attention
 import ./document { Document }
-import ./draft { Place, Problem }
+import ./draft { Place }
 import ./draft_file { DraftFile }
 import ./export
+import ./export_file
 import ./files { Paths, Stored }
 import ./shelf
 
@@ -18,7 +18,11 @@ pub type Mode =
   | confirming_overwrite
 
 // The result of the last command, which is shown until the next key.
-pub type Notice = info(Text) | warning(Text) | failure(Text)
+pub type Notice =
+  | info(Text)
+  | failure(Text)
+  // This looks like a failure, but it's cut off and not wrapped, so the bottom line has its start.
+  | one_row_alert(Text)
 
 // The event loop copies this for each key, so what's large is Frozen.
 pub data App {
@@ -108,41 +112,17 @@ pub fn App.export(edit self, paths: Paths) {
   claim before files.export(_, _, spared) { shelf.listed_files returned spared }
 
   @document.read_sources(paths.draft)
-  text = export.markdown(@document.report.value) catch e {
-    match e {
-      Problem(problem) => {
-        @document.go_to(problem.place)
-        @notice = :failure("Not exported: mend the error on line {problem.place.line + 1} first.")
-      }
-      export.StillChecking(_) =>
-        @notice = :failure("Not exported: some examples are still being checked. Try again soon.")
-    }
-
+  export_file.write(@document.report.value, paths) catch refusal {
+    if refusal.error_at is some(place) { @document.go_to(place) }
+    @notice = :failure(refusal.message)
     return
-  }
-
-  sources = shelf.listed_files(paths.draft, @document.report.outline.listing.all_paths)
-  files.export(paths, text, sources) catch e {
-    @notice = :failure(match e {
-      io.Error(error) => "Not exported: {error.unquoted()}"
-      files.Clash(clash) => "Not exported: {paths.export.display()} {clash.words}."
-    })
-
-    return
-  }
-
-  doubtful = @document.report.verdicts().count(verdict => verdict is not :passed)
-  remark = if doubtful > 0 {
-    ", with {doubtful.with_noun("example", "examples")} marked as failing or unchecked"
-  } else {
-    ""
   }
 
   // The watcher may not have seen a change yet.
   @file.remember(@file.state(paths.draft, @document.text()))
-  message = "Exported to {paths.export.display()}{remark}."
+  message = export_file.success_message(@document.report.value, paths)
   @notice = if @holds_reload_back() {
-    :warning("The file has changed. {message}")
+    :one_row_alert("The file has changed. {message}")
   } else {
     :info(message)
   }

@@ -1,5 +1,6 @@
 // Tests of when a reload happens, and what it leaves. main.tests runs the whole program.
 import file_details
+import io
 import system { FakeDisk }
 import ./disk { file, write }
 import ./drafts { fenced }

@@ -98,9 +98,8 @@ fn status_line(app: App) {
     none if app.holds_reload_back() => ui.text(held_back, style: urgent)
     none => ui.key_help()
     some(:info(message)) => ui.text(message, style: Style { color: :green })
-    // This keeps to one row, so that the bottom line starts with the warning.
-    some(:warning(message)) => ui.label(message, style: urgent)
     some(:failure(message)) => ui.text(message, style: urgent)
+    some(:one_row_alert(message)) => ui.label(message, style: urgent)
   }
 }
 

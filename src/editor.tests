@@ -3,11 +3,11 @@ import tasks { Notify }
 import extra/term_ui as ui
 import extra/tui
 import ./app { App }
-import ./background { Handoff, Tray }
 import ./disk { write }
 import ./files { Paths }
 import ./report { Verdict }
 import ./view
+import ./watch { SourcesWatch, Watch }
 
 // `frame` is what was last drawn.
 pub data Editor { app: App, paths: Paths, session: ui.Session, frame: tui.Frame }
@@ -32,9 +32,9 @@ pub fn Editor.press(edit self, keys: Str) {
 }
 
 fn render(edit session: ui.Session, edit app: App, paths: Paths) -> tui.Frame {
-  with Handoff = Tray.new(Notify.new(), Notify.new()) {
+  with SourcesWatch = Watch.new(Notify.new()) {
     session.render((edit provider) => with ui.View = edit provider {
-      background.exchange(edit app.document, paths.draft)
+      watch.follow_sources(edit app.document, paths.draft)
       view.show(edit app, paths)
     })
   }

@@ -12,6 +12,7 @@ import ./app { App }
 import ./background
 import ./files { Paths }
 import ./view
+import ./watch { DraftWatch, SourcesWatch, Watch }
 
 // Edits a draft, and checks its examples against its grammar as you type.
 data Options { file: cli.File }
@@ -27,17 +28,20 @@ fn run_editor(edit app: App, paths: Paths) -> ui.Ending {
 
   // Without the mouse, the terminal's own selecting and copying still work.
   options = ui.Options { uses_mouse: false, redraw_on: wake_view }
-  with background.Handoff = background.Tray.new(wake_worker, wake_view) {
+  with background.Handoff = background.Tray.new(wake_worker, wake_view),
+      DraftWatch = Watch.new(wake_view),
+      SourcesWatch = Watch.new(wake_view) {
     tasks.cancel_when(
       () => ui.run(edit app, options, (edit draft, edit provider) => with ui.View = edit provider {
-        background.follow_draft(edit draft, paths.draft)
-        background.exchange(edit draft.document, paths.draft)
+        watch.follow_draft(edit draft, paths.draft)
+        watch.follow_sources(edit draft.document, paths.draft)
+        background.exchange(edit draft.document)
         view.show(edit draft, paths)
       }),
       () => _ = tasks.all(
         () => background.work(wake_worker),
-        () => background.watch_sources(paths.draft),
-        () => background.watch_draft(paths.draft),
+        () => watch.watch_sources(paths.draft),
+        () => watch.watch_draft(paths.draft),
       ),
     )
   }

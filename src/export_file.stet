@@ -12,7 +12,8 @@ pub data Refusal { message: Text, error_at: Place? }
 pub fn write(report: Report, paths: Paths) fails Refusal {
   {
     text = export.markdown(report)
-    files.export(paths, text, shelf.listed_files(paths.draft, report.outline.listing.all_paths))
+    listed = shelf.listed_files(paths.draft, report.outline.listing.all_paths, report.shelf.value)
+    files.export(paths, text, listed)
   } catch e {
     reason = match e {
       Problem(problem) => "mend the error on line {problem.place.line + 1} first."

@@ -21,7 +21,7 @@ pub type Trouble =
   | not_utf8
   | not_ordinary
   | two_paths
-  // Either of these could hide a part of any rule in the source.
+  // The source is damaged.
   | unclosed_block(line: Size)
   | stray_line(line: Size)
 

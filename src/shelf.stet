@@ -1,33 +1,19 @@
 // The sources that a draft leads to, at any depth, as they were when they were last read.
-import ./definition
-import ./draft { Block }
 import ./files
 import ./library { Library, Link, Scope, ScopeId, Trouble, own }
 import ./rulebook { Rulebook }
+import ./source_file { Identity, SourceFile, SourceFiles }
 import ./sources { PathsByLabel }
 
-// `paths` is what the draft listed, and `links` is where that led. The scopes of `sources` follow
-// the draft's, in order.
 pub data Shelf {
+  // What the draft listed, and where that led.
   paths: PathsByLabel = Map(),
   links: Map<Text, Link> = Map(),
-  sources: Map<Identity, Source> = Map(),
-  flawed: Map<Identity, Flawed> = Map(),
+  // One for each source that's whole. In a library they follow the draft's, in this order.
+  scopes: List<Scope> = [],
+  // Each file that was read, whole or damaged, so that it isn't parsed again until it changes.
+  files: SourceFiles = Map(),
 }
-
-// A file is one source however its path is spelled, and so a circle comes to an end.
-pub data Identity { location: Text, is_draft: Bool }
-
-fn Identity.of(path: Str) -> Identity {
-  Identity { location: files.locate(path), is_draft: path.ends_with(".md") }
-}
-
-// `via` is the draft's label that first led here. Maps are equal in any order, so it's `id` that
-// tells shelves apart if their sources have only traded places.
-pub data Source { id: ScopeId, text: Frozen<Text>, paths: PathsByLabel, via: Text, scope: Scope }
-
-// A file whose rules can't be trusted to be whole. It's only kept so that it isn't parsed again.
-pub data Flawed { text: Frozen<Text>, trouble: Trouble }
 
 // If the draft now lists other sources, none of these is used, so that a label never leads to a
 // file that it no longer names.
@@ -42,69 +28,69 @@ pub fn Shelf.library(self, book: Frozen<Rulebook>, paths: PathsByLabel) -> Libra
   }
 
   var scopes: List<Scope> = [Scope { title: "", book, links: copy @links }]
-  scopes.append(@sources.map((_, source) => source.scope))
+  scopes.extend(@scopes)
   Library { scopes }
 }
 
-// Reads every source again, since a file's size and time can hide a change. Those that are as they
-// were in `earlier` aren't parsed again.
+// Reads every source that a citation could reach.
 pub fn read(draft_path: Path, paths: PathsByLabel, earlier: Shelf) -> Shelf {
   if paths.is_empty() { return Shelf {} }
-  var search = Search { draft: files.locate(draft_path.display()), labels: Set.of(paths.keys()) }
-  links = search.follow_all(search.draft, paths, none, earlier)
+  draft_location = files.locate(draft_path.display())
+  var search = Search { draft_location, earlier: earlier.files, labels: Set.of(paths.keys()) }
+  links = search.follow_all(draft_location, paths, via: none)
 
   // Going level by level gives each source the label that's nearest to the draft.
-  while search.pending.pop_front() is some(identity) {
-    source = search.sources[identity]
-    found = search.follow_all(identity.location, source.paths, source.via, earlier)
-    search.sources[identity].scope.links = found
+  while search.pending.pop_front() is some(next) {
+    found = search.follow_all(next.location, next.file.listing.paths, next.via)
+    search.scopes[next.index].links = found
   }
 
-  Shelf { paths, links, sources: search.sources, flawed: search.flawed }
+  Shelf { paths, links, scopes: search.scopes, files: search.files }
 }
 
-// Returns the location of every file that the draft or its sources list, at any depth. Unlike
-// `read`, this goes on past a flaw or a label with two paths, since those will be mended.
-pub fn listed_files(draft_path: Path, paths: [Text]) -> List<Text> {
+// Returns the location of each of these paths of the draft's, and of every file that they list, at
+// any depth. Unlike `read`, this goes on past damage or a label with two paths, since those will be
+// mended.
+pub fn listed_files(draft_path: Path, paths: [Text], earlier: Shelf) -> List<Text> {
   draft_location = files.locate(draft_path.display())
-  var found = Set<Identity>(), pending = paths.map(path => files.beside(draft_location, path))
+  var seen = Set<Identity>(), pending = paths.map(path => files.beside(draft_location, path))
   while pending.pop() is some(path) {
     identity = Identity.of(path)
     location = identity.location
-    if found.add(identity) and identity.is_draft and not files.is_same(location, draft_location) {
-      text = files.read_source(location) catch _ { continue }
-      listing = sources.read(draft.read(text).blocks)
-      pending.append(listing.all_paths.map(each => files.beside(location, each)))
+    if seen.add(identity) and identity.is_draft and not files.is_same(location, draft_location) {
+      found = source_file.read(identity, earlier.files) catch _ { continue }
+      pending.append(found.all_paths().map(each => files.beside(location, each)))
     }
   }
 
-  found.map(identity => identity.location)
+  seen.map(identity => identity.location)
 }
 
-// `labels` has those that already name a document, and `followed` has where each path led.
 data Search {
-  draft: Text,
+  draft_location: Str,
+  earlier: read SourceFiles,
+  // Those that already name a document.
   labels: Set<Text>,
-  sources: Map<Identity, Source> = Map(),
-  flawed: Map<Identity, Flawed> = Map(),
-  followed: Map<Text, Link> = Map(),
-  pending: Deque<Identity> = Deque(),
+  // Where each has led. A path is remembered too, since it takes a while to find its identity.
+  by_path: Map<Text, Link> = Map(),
+  by_identity: Map<Identity, Link> = Map(),
+  pending: Deque<Pending> = Deque(),
+  scopes: List<Scope> = [],
+  files: SourceFiles = Map(),
 }
+
+// A source whose own labels are yet to be followed. `index` is its place in `scopes`, and `via` is
+// the draft's label that first led to it.
+data Pending { index: Size, location: Text, file: Frozen<SourceFile>, via: Text }
 
 // Returns where each label leads, for the document at `location`. `via` is none for the draft.
-fn Search.follow_all(
-  edit self,
-  location: Str,
-  paths: PathsByLabel,
-  via: Str?,
-  earlier: Shelf,
-) -> Map<Text, Link> {
+fn Search.follow_all(edit self, location: Str, paths: PathsByLabel, via: Str?) -> Map<Text, Link> {
   var links = Map<Text, Link>()
   for label, listed in paths {
     links[label] = if listed is some(relative) {
       path = files.beside(location, relative)
-      link = @followed.get(path) else @follow(path, label, via, earlier)
-      @followed[path] = link
+      link = @by_path.get(path) else @follow(Identity.of(path), label, via)
+      @by_path[path] = link
       link
     } else {
       :unavailable(:two_paths)
@@ -114,56 +100,32 @@ fn Search.follow_all(
   links
 }
 
-fn Search.follow(edit self, path: Str, label: Str, via: Str?, earlier: Shelf) -> Link {
-  identity = Identity.of(path)
-  if files.is_same(identity.location, @draft) { return :found(own) }
-  if @sources.get(identity) is some(source) { return :found(source.id) }
-  if @flawed.get(identity) is some(flawed) { return :unavailable(flawed.trouble) }
-  text = files.read_source(identity.location) catch trouble { return :unavailable(trouble) }
-  if earlier.flawed.get(identity) is some(known) and known.text.value == text {
-    @flawed[identity] = known
-    return :unavailable(known.trouble)
-  }
-
-  (book, paths) = if earlier.sources.get(identity) is some(known) and known.text.value == text {
-    (known.scope.book, known.paths)
-  } else {
-    blocks = if identity.is_draft { draft.read(text).blocks } else { [draft.bare_rules(text)] }
-    if first_flaw(blocks) is some(trouble) {
-      @flawed[identity] = Flawed { text: Frozen.of(text), trouble }
-      return :unavailable(trouble)
-    }
-
-    (Frozen.of(rulebook.read(blocks)), sources.read(blocks).paths)
-  }
-
-  is_new_label = @labels.add(label)
-  title = if via is some(first) and not is_new_label {
-    "[{label}] via [{first}]"
-  } else {
-    "[{label}]"
-  }
-
-  id = @sources.size + 1
-  @sources[identity] = Source {
-    id,
-    text: Frozen.of(text),
-    paths,
-    via: via else label,
-    scope: Scope { title, book, links: Map() },
-  }
-
-  @pending.push_back(identity)
-  :found(id)
+fn Search.follow(edit self, take identity: Identity, label: Str, via: Str?) -> Link {
+  if files.is_same(identity.location, @draft_location) { return :found(own) }
+  if @by_identity.get(identity) is some(link) { return link }
+  link = Link.found(@add(identity, label, via)) catch trouble { :unavailable(trouble) }
+  @by_identity[identity] = link
+  link
 }
 
-fn first_flaw(blocks: [Block]) -> Trouble? {
-  for block in blocks {
-    if not block.is_closed { return :unclosed_block(block.first_line) }
-    if block.kind() == "abnf" and definition.first_stray_line(block) is some(line) {
-      return :stray_line(line)
-    }
+// Reads a file that the search hasn't met, and gives it a scope if it's whole.
+fn Search.add(edit self, identity: Identity, label: Str, via: Str?) -> ScopeId fails Trouble {
+  file = source_file.read(identity, @earlier).parsed()
+  @files[identity] = file
+  book = match file.rules {
+    :whole(rules) => rules
+    :damaged(trouble) => fail trouble
   }
 
-  none
+  index = @scopes.size
+  title = @take_title(label, via)
+  @scopes.push(Scope { title, book, links: Map() })
+  @pending.push_back(Pending { index, location: identity.location, file, via: via else label })
+  own + 1 + index
+}
+
+// If a source's label already names another document, the title says how the draft leads there.
+fn Search.take_title(edit self, label: Str, via: Str?) -> Text {
+  is_new = @labels.add(label)
+  if via is some(first) and not is_new { "[{label}] via [{first}]" } else { "[{label}]" }
 }

@@ -2,6 +2,7 @@ import file_details
 import io
 import system { FakeDisk }
 import ./disk { write }
+import ./draft
 import ./drafts { fenced }
 import ./library { Trouble }
 
@@ -15,7 +16,7 @@ fn read_for(lines: Str, draft_path: Path = "draft.md", earlier: Shelf = Shelf {}
 
 // Returns each source's title and the names of its rules.
 fn contents(shelf: Shelf) -> List<Text> {
-  shelf.sources.map((_, each) => "{each.scope.title} {each.scope.book.rules.keys().join(" ")}")
+  shelf.scopes.map(scope => "{scope.title} {scope.book.rules.keys().join(" ")}")
 }
 
 test "a source is a draft if its name ends in .md, and otherwise is bare ABNF" {
@@ -44,8 +45,7 @@ test "a file is one source, however many paths and circles lead to it" {
   file_details.make_symlink(".", "loop")
   shelf = read_for("[A] a.md\n[B] loop/a.md")
   expect shelf.links.values() == [:found(1), :found(1)]
-  expect shelf.sources.map((_, each) => each.scope.links.values())
-    == [List.filled(3, Link.found(1))]
+  expect shelf.scopes.map(scope => scope.links.values()) == [List.filled(3, Link.found(1))]
 }
 
 test "a file with a flaw has it by every path, until it's mended" {
@@ -53,7 +53,8 @@ test "a file with a flaw has it by every path, until it's mended" {
   listed = "[A] a\n[B] ./a"
   shelf = read_for(listed)
   expect shelf.links.values() == List.filled(2, Link.unavailable(:stray_line(1)))
-  expect shelf.flawed.size == 1 and read_for(listed, earlier: shelf) == shelf
+  expect shelf.files.size == 1 and shelf.scopes.is_empty()
+  expect read_for(listed, earlier: shelf) == shelf
 
   write("a", "a = BIT\n;Page 4]")
   expect read_for(listed, earlier: shelf).links.values() == [:found(1), :found(1)]
@@ -64,7 +65,7 @@ test "a circle comes back to the draft by any path, even if it has never been sa
   file_details.make_symlink("draft.md", "link")
   write("sub/b.md", listing("[A] " + each("../draft.md", "/here/sub/../draft.md", "../link")))
   shelf = read_for("[B] sub/b.md", if each(false, true) { "link" } else { "draft.md" })
-  expect shelf.sources.map((_, source) => source.scope.links.values()) == [[:found(own)]]
+  expect shelf.scopes.map(scope => scope.links.values()) == [[:found(own)]]
 }
 
 test "a source that can't be read says why" {

@@ -26,51 +26,72 @@ pub fn Definition.citations(self) -> List<Citation> {
   if @body is :readable(reading) { abnf.citations(reading.expression) } else { [] }
 }
 
+// What a line of grammar is to the rule above it.
+type Role =
+  // A blank line, or a comment that isn't indented further than the rule.
+  | spacing
+  // A name and an =. No = can follow a name inside a rule, so this is one however it's indented.
+  | start
+  // Anything else that's indented further than the rule, even a comment.
+  | continuation
+  // The other two are stray lines. The draft makes the best of them, since it can point to any
+  // mistake, but either damages a source. This one has a name, whose = may be on a later line.
+  | bare_name
+  | nameless
+
+// `first` is the first line of the rule above, if there is one.
+fn role_of(line: Line, first: read Line?) -> Role {
+  text = line.text.trim_start()
+  if text.is_empty() { return :spacing }
+  if name_before_sign(text) is some(name) and not name.is_empty() { return :start }
+  if first is some(above) and line.column > above.column { return :continuation }
+  if text.starts_with(";") { return :spacing }
+  if abnf.leading_name(text).is_empty() { :nameless } else { :bare_name }
+}
+
+// If the text has an = with no more than a name before it, returns that name, which may be empty.
+pub fn name_before_sign(text: Str) -> Str? {
+  name = abnf.leading_name(text)
+  if text[name.size..].trim_start().starts_with("=") { name } else { none }
+}
+
+// The lines of one definition. `unindented` is the index of the first that's there only because it
+// has no name to start another.
+data Group { lines: List<Line>, unindented: Size? = none }
+
 // Returns the block's definitions, and a problem for each line that's part of none.
 pub fn read_all(block: Block) -> (List<Definition>, List<Problem>) {
-  var groups = List<List<Line>>(), problems = List<Problem>()
+  var groups = List<Group>(), problems = List<Problem>()
   for line in block.lines {
-    text = line.text.trim_start()
-    name = abnf.leading_name(text)
-    is_indented = groups.last() is some(group) and continues(group[0], line)
-    if text.is_empty() or (text.starts_with(";") and not is_indented) { continue }
-
-    // No = can follow a name inside a rule, so that starts a new one however it's indented.
-    if starts_definition(text) or (not name.is_empty() and not is_indented) {
-      groups.push([line])
-    } else if groups.is_empty() {
-      problems.push(Problem { place: line.start, message: "A rule has to start with its name." })
-    } else {
-      groups[groups.size - 1].push(line)
+    match role_of(line, groups.last()?.lines[0]) {
+      :spacing => {}
+      :start | :bare_name => groups.push(Group { lines: [line] })
+      :continuation => groups[groups.size - 1].lines.push(line)
+      :nameless if groups.is_empty() =>
+        problems.push(Problem { place: line.start, message: "A rule has to start with its name." })
+      :nameless => {
+        edit group = groups[groups.size - 1]
+        if group.unindented is none { group.unindented = group.lines.size }
+        group.lines.push(line)
+      }
     }
   }
 
   (groups.map(group => read(group)), problems)
 }
 
-// Returns the first line that isn't blank or a comment, and neither starts a definition nor
-// continues one.
 pub fn first_stray_line(block: Block) -> Size? {
-  var start: read Line? = none
+  var first: read Line? = none
   for line in block.lines {
-    text = line.text.trim_start()
-    if text.is_empty() or text.starts_with(";") { continue }
-    if starts_definition(text) {
-      start = line
-    } else if not (start is some(first) and continues(first, line)) {
-      return line.start.line
+    match role_of(line, first) {
+      :spacing | :continuation => {}
+      :start => first = line
+      :bare_name | :nameless => return line.start.line
     }
   }
 
   none
 }
-
-fn starts_definition(text: Str) -> Bool {
-  name = abnf.leading_name(text)
-  not name.is_empty() and text[name.size..].trim_start().starts_with("=")
-}
-
-fn continues(first: Line, line: Line) -> Bool { line.column > first.column }
 
 // A line of a definition's text is its `margin` and then its `words`, which are at `start`.
 data Row { margin: Text, words: Text, start: Place }
@@ -89,13 +110,13 @@ fn row_of(line: Line, first: Line) -> Row {
   Row { margin, words: line.text.trim(), start: line.start.moved_by(indent) }
 }
 
-fn read(group: [Line]) -> Definition {
-  rows = group.map(line => row_of(line, group[0]))
+fn read(group: Group) -> Definition {
+  rows = group.lines.map(line => row_of(line, group.lines[0]))
   name = abnf.leading_name(rows[0].words)
   text = rows.map(row => row.margin + row.words).join("\n")
-  body: Body = if group[1..].find_where(line => not continues(group[0], line)) is some(index) {
-    stray = rows[index + 1]
-    :unreadable(Problem { place: stray.start, message: "Indent this line to continue `{name}`." })
+  body: Body = if group.unindented is some(index) {
+    place = rows[index].start
+    :unreadable(Problem { place, message: "Indent this line to continue `{name}`." })
   } else {
     Body.readable(read_body(text, name.size)) catch e {
       :unreadable(Problem { place: place_of(rows, e.offset), message: "In `{name}`, {e.message}." })

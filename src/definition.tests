@@ -10,6 +10,24 @@ import ./report { Report }
 
 with Fs, Disk, FileInfo, FileControl = FakeDisk.new()
 
+test "each line has one role, which goes by the rule above it" {
+  (text, role) = each(
+    ("      ", Role.spacing),
+    ("  ; level", Role.spacing),
+    ("b = c", Role.start),
+    ("    b =/ c", Role.start),
+    ("    ; further in", Role.continuation),
+    ("    b", Role.continuation),
+    ("    = c", Role.continuation),
+    ("  b", Role.bare_name),
+    ("  / b", Role.nameless),
+    ("= c", Role.nameless),
+  )
+
+  lines = draft.bare_rules("  a = b\n{text}").lines
+  expect role_of(lines[1], lines[0]) == role
+}
+
 test "a rule's = may be on the line after its name in my draft, but not in a source" {
   rule = "a\n  = \"x\""
   expect Editor.open(fenced("abnf", rule) + fenced("valid a", "x")).counts() == "✓ 1 passing"

@@ -6,25 +6,25 @@ import ./draft { Block, Problem }
 // Every definition of one name, in the draft's order.
 pub data Rule { definitions: List<Definition> } where definitions.size > 0
 
-// `rules` is keyed by `abnf.key`, in the order that the names are first defined. `strays` are the
-// lines of grammar that belong to no rule.
-pub data Rulebook { rules: Map<Text, Rule>, strays: List<Problem> }
+// `rules` is keyed by `abnf.key`, in the order that the names are first defined. `ownerless` has an
+// error for each line of grammar that belongs to no rule, since it's above its block's first.
+pub data Rulebook { rules: Map<Text, Rule>, ownerless: List<Problem> }
 
 pub fn read(blocks: [Block]) -> Rulebook {
   // No block of rules is overlooked, and no other block is taken for one.
   claim has_exactly(result.rules, blocks.flat_map(block => definitions_in(block)))
 
-  var definitions = List<Definition>(), strays = List<Problem>()
+  var definitions = List<Definition>(), ownerless = List<Problem>()
   for index, block in blocks {
     invariant definitions == blocks[..index].flat_map(done => definitions_in(done))
 
     if block.kind() != "abnf" { continue }
     (found, problems) = definition.read_all(block)
     definitions.append(found)
-    strays.append(problems)
+    ownerless.append(problems)
   }
 
-  Rulebook { rules: gather(definitions), strays }
+  Rulebook { rules: gather(definitions), ownerless }
 }
 
 spec fn definitions_in(block: Block) -> [Definition] {
@@ -144,7 +144,7 @@ pub fn Rule.parts(self) -> List<(Definition, Reading)> fails Problem {
 }
 
 pub fn Rulebook.errors(self) -> List<Problem> {
-  var errors = copy @strays
+  var errors = copy @ownerless
   for _, rule in @rules {
     _ = rule.parts() catch problem { errors.push(problem) }
   }

@@ -2,7 +2,7 @@
 import unicode
 import extra/term_ui as ui
 import extra/tui { Frame, Style, StyledRange }
-import ./abnf
+import ./definition
 import ./document { Document }
 import ./draft { Place }
 import ./explain
@@ -131,9 +131,14 @@ fn syntax(report: Report, line: Size, text: Str) -> List<StyledRange> {
   }
 
   if block.kind() != "abnf" { return [] }
-  end = draft.indentation(text) + abnf.leading_name(text.trim_start()).size
-  if not text[end..].trim_start().starts_with("=") { return [] }
-  [StyledRange { start: 0, end, style: Style { color: :cyan } }]
+  name = definition.name_before_sign(text.trim_start()) else return []
+  [
+    StyledRange {
+      start: 0,
+      end: draft.indentation(text) + name.size,
+      style: Style { color: :cyan },
+    },
+  ]
 }
 
 fn whole(text: Str, style: Style) -> StyledRange { StyledRange { start: 0, end: text.size, style } }

@@ -44,7 +44,7 @@ fn role_of(line: Line, first: read Line?) -> Role {
   text = line.text.trim_start()
   if text.is_empty() { return :spacing }
   if name_before_sign(text) is some(name) and not name.is_empty() { return :start }
-  if first is some(above) and line.column > above.column { return :continuation }
+  if first is some(above) and line.screen_column > above.screen_column { return :continuation }
   if text.starts_with(";") { return :spacing }
   if abnf.leading_name(text).is_empty() { :nameless } else { :bare_name }
 }
@@ -104,7 +104,7 @@ fn row_of(line: Line, first: Line) -> Row {
   margin: Text = if added is some(written) and not written.is_empty() {
     written
   } else {
-    " ".repeat(max(line.column - first.column, 0))
+    " ".repeat(max(line.screen_column - first.screen_column, 0))
   }
 
   Row { margin, words: line.text.trim(), start: line.start.moved_by(indent) }

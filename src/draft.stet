@@ -7,10 +7,9 @@ pub data Place { line: Size, offset: Size }
 pub data Problem { place: Place, message: Text, severity: Severity = :error }
 pub type Severity = error | warning
 
-// A line of a block. `start` is where `text` begins, after the fence's indentation. `column`
-// is how far in the screen shows what follows all of its indentation, but never less than the
-// fence's `column`.
-pub data Line { start: Place, text: Text, column: Size }
+// A line of a block. `start` is where `text` begins, after the fence's indentation. `screen_column`
+// is how far in its first word is, with the screen's tab stops.
+pub data Line { start: Place, text: Text, screen_column: Size }
 
 // The blocks that a reader of the draft sees, and the problems in the prose between them. A
 // quotation is prose, so its fences make no blocks, and are only listed in `quoted`.
@@ -19,8 +18,8 @@ pub data Draft { blocks: List<Block>, quoted: List<(Place, Fence)>, problems: Li
 pub data Block { fence: Fence, first_line: Size, lines: List<Line>, is_closed: Bool }
 
 // `marks` is the run of backticks or tildes, and `words` is what follows it. What's before it takes
-// `indent` bytes, and is `column` wide.
-pub data Fence { indent: Size, column: Size, marks: Text, words: List<Text> }
+// `indent` bytes, and Markdown takes that for `markdown_column` spaces.
+pub data Fence { indent: Size, markdown_column: Size, marks: Text, words: List<Text> }
 
 pub fn Place.moved_by(self, bytes: Size) -> Place { Place { ..self, offset: @offset + bytes } }
 
@@ -100,7 +99,7 @@ fn read_fence(line: Str, indent: Size) -> Fence? {
   if text[0] == '`' and text[size..].has('`') { return none }
   Fence {
     indent,
-    column: width(line[..indent], markdown_tab),
+    markdown_column: width(line[..indent], markdown_tab),
     marks: text[..size],
     words: text[size..].words().map(word => copy word),
   }
@@ -110,13 +109,20 @@ fn read_fence(line: Str, indent: Size) -> Fence? {
 // of the block, except that Markdown lets any fence have three spaces.
 fn Fence.ending(self, line: Str) -> Fence? {
   other = try read_fence(line, indentation(line))
-  if other.marks.starts_with(@marks) and other.column <= max(@column, 3) { other } else { none }
+  if other.marks.starts_with(@marks) and other.markdown_column <= max(@markdown_column, 3) {
+    other
+  } else {
+    none
+  }
 }
 
 fn Fence.line_inside(self, number: Size, line: Str) -> Line {
-  offset = indentation_within(line, @column)
-  column = max(width(line[..indentation(line)], screen_tab), @column)
-  Line { start: Place { line: number, offset }, text: line[offset..], column }
+  offset = indentation_within(line, @markdown_column)
+
+  // Markdown removes up to that many spaces from each line, so a line with fewer is level with one
+  // that has them all. The two measures can be compared, since they agree on the width of a space.
+  screen_column = max(width(line[..indentation(line)], screen_tab), @markdown_column)
+  Line { start: Place { line: number, offset }, text: line[offset..], screen_column }
 }
 
 // A block that's still being typed mustn't swallow the rest of the draft. So if the next fence
@@ -164,7 +170,7 @@ pub fn read(text: Str) -> Draft {
 
 // Returns a file of bare ABNF as one block of rules.
 pub fn bare_rules(text: Str) -> Block {
-  fence = Fence { indent: 0, column: 0, marks: "", words: ["abnf"] }
+  fence = Fence { indent: 0, markdown_column: 0, marks: "", words: ["abnf"] }
   var lines = List<Line>()
   for number, line in split_lines(text) { lines.push(fence.line_inside(number, line)) }
   Block { fence, first_line: 0, lines, is_closed: true }

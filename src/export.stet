@@ -44,7 +44,7 @@ fn body(report: Report) -> Text fails Problem {
 
     // The caption takes the fence's place, after any list marker.
     margin: Text = lines[block.first_line][..block.fence.indent]
-    fence = " ".repeat(block.fence.column) + block.fence.marks
+    fence = " ".repeat(block.fence.markdown_column) + block.fence.marks
     follows_text = lines.get(block.first_line - 1) is some(before) and not before.is_blank()
     gap = if follows_text { "\n" } else { "" }
     lines[block.first_line] = "{gap}{margin}{caption(report, index)}\n\n{fence}"

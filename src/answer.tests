@@ -45,5 +45,5 @@ test "a name is never looked for in another document" {
 }
 
 test "a citation whose label isn't listed is prose" {
-  expect ask("a = <BIT, see [9], 1>", "a", "1") == :relies_on([:prose("BIT, see [9], 1")])
+  expect ask("a = <BIT, see [9], 1>", "a", "1") == :relies_on([:prose_in_draft("BIT, see [9], 1")])
 }

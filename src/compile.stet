@@ -5,7 +5,7 @@ import ./abnf { Case, Expression }
 import ./core_rules { CoreRule }
 import ./definition { Definition, Reading }
 import ./gaps
-import ./grammar { Gap, Grammar, Id, Node, Origin, Prose, Symbol, Unavailable }
+import ./grammar { Gap, Grammar, Id, Node, Origin, SourceProse, Symbol, Unavailable }
 import ./library { Key, Library, ScopeId, own }
 import ./meaning { Parse, Route }
 import ./rulebook { Rule }
@@ -126,16 +126,20 @@ fn rule_node(edit grammar: Grammar, library: Library, key: Key) -> Node {
 }
 
 fn broken(scope: ScopeId, rule: Rule, name: Str) -> Gap {
-  if scope == own { return :broken(name) }
+  if scope == own { return :broken_in_draft(name) }
   if rule.definitions.any(each => each.body is :unreadable(_)) {
-    :unreadable(name)
+    :unreadable_in_source(name)
   } else {
-    :conflicting(name)
+    :conflicting_in_source(name)
   }
 }
 
 fn prose(scope: ScopeId, words: Str, origin: Origin) -> Gap {
-  if scope == own { :prose(words) } else { :prose_in(Box.of(Prose { words, rule: origin.rule })) }
+  if scope == own {
+    :prose_in_draft(words)
+  } else {
+    :prose_in_source(Box.of(SourceProse { words, rule: origin.rule }))
+  }
 }
 
 // Each use of a core rule gets a copy, so that a message can say "DIGIT in year".
@@ -183,9 +187,9 @@ fn add_expression(
         if grammar.roots.get(Key(source, citation.name)) is some(id) { return id }
         :gap(:undefined(library.full_name(source, citation.name)))
       }
-      some(:unavailable(trouble)) => {
+      some(:unavailable(fault)) => {
         name = library.cited_name(scope, citation.value)
-        :gap(:unavailable(Box.of(Unavailable { name, trouble })))
+        :gap(:unavailable(Box.of(Unavailable { name, fault })))
       }
       none => :gap(prose(scope, citation.words, origin))
     }

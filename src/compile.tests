@@ -23,7 +23,7 @@ test "a core rule can be used, extended or replaced" {
 
 test "what has no meaning is a gap" {
   grammar = grammar_of("a = b\na =/ <words>\nc =/ a\nd = (\ne = a\ne = c")
-  expect options(grammar, "a") == [:gap(:undefined("b")), :gap(:prose("words"))]
+  expect options(grammar, "a") == [:gap(:undefined("b")), :gap(:prose_in_draft("words"))]
   expect ["c", "d", "e"].map(key => grammar.nodes[grammar.roots[Key.own(key)]])
-    == [:gap(:incomplete("c")), :gap(:broken("d")), :gap(:broken("e"))]
+    == [:gap(:incomplete("c")), :gap(:broken_in_draft("d")), :gap(:broken_in_draft("e"))]
 }

@@ -1,13 +1,13 @@
 // The proof that every item is true, so that whatever the parser accepts does match.
 part of earley
 
-spec fn is_endless(nodes: [Node], node: Id) -> Bool {
+spec fn is_unlimited_repeat(nodes: [Node], node: Id) -> Bool {
   nodes.get(node) is some(:repeat(_, times)) and times.most is none
 }
 
 spec fn is_shown_by(nodes: [Node], message: [u32], item: Item, at: Int, parse: Parse) -> Bool {
   count = part_count(parse)
-  is_saturated = is_endless(nodes, item.node) and is_enough(nodes, item.node, item.done)
+  is_saturated = is_unlimited_repeat(nodes, item.node) and is_enough(nodes, item.node, item.done)
   parts_fit(nodes, message, item.node, parse, item.origin, at)
     and (count == item.done or (count > item.done and is_saturated))
 }
@@ -22,7 +22,7 @@ spec fn awaits(nodes: [Node], message: [u32], item: Item, at: Int, part: Id) -> 
 
 // Whether `next` is the item with one more part.
 spec fn is_advanced(nodes: [Node], item: Item, next: Item) -> Bool {
-  is_saturated = is_endless(nodes, item.node) and is_enough(nodes, item.node, item.done)
+  is_saturated = is_unlimited_repeat(nodes, item.node) and is_enough(nodes, item.node, item.done)
   next.node == item.node
     and next.origin == item.origin
     and next.done == item.done + if is_saturated { 0 } else { 1 }

@@ -9,7 +9,7 @@ import ./rulebook { Rule, Rulebook }
 import ./sources
 
 // One rule as the appendix prints it.
-data Listing { key: Text, text: Text }
+data PrintedRule { key: Text, text: Text }
 
 pub data StillChecking {}
 
@@ -24,7 +24,7 @@ pub fn markdown(report: Report) -> Text fails Problem | StillChecking {
   }
 
   claim if succeeds {
-    result.contains(grammar_section(listings(report.outline.book.value)))
+    result.contains(grammar_section(printed_rules(report.outline.book.value)))
   }
 
   claim terminates
@@ -89,16 +89,18 @@ fn caption(report: Report, index: Size) -> Text fails Problem {
 }
 
 // The appendix's heading and its block, which has these rules and nothing else.
-spec fn grammar_section(rules: [Listing]) -> [u8] {
+spec fn grammar_section(rules: [PrintedRule]) -> [u8] {
   "## Appendix: Collected grammar\n\n```abnf\n".bytes
-    + rules.map(listing => listing.text.bytes + "\n".bytes).join("\n".bytes)
+    + rules.map(printed => printed.text.bytes + "\n".bytes).join("\n".bytes)
     + "```\n".bytes
 }
 
 fn appendix(book: Rulebook) -> Text fails Problem {
-  claim if succeeds { grammar_section(listings(book)).is_prefix_of(result.bytes) }
+  claim if succeeds {
+    grammar_section(printed_rules(book)).is_prefix_of(result.bytes)
+  }
 
-  rules = listings(book).map(listing => "{listing.text}\n").join("\n")
+  rules = printed_rules(book).map(printed => "{printed.text}\n").join("\n")
   var text = "## Appendix: Collected grammar\n\n```abnf\n{rules}```\n"
 
   outside = outside_names(book)
@@ -115,21 +117,21 @@ fn appendix(book: Rulebook) -> Text fails Problem {
   text
 }
 
-fn listings(book: Rulebook) -> List<Listing> fails Problem {
+fn printed_rules(book: Rulebook) -> List<PrintedRule> fails Problem {
   // Every rule is listed exactly once, and nothing else is.
-  claim if succeeds { result.map(listing => listing.key) == book.rules.keys() }
+  claim if succeeds { result.map(printed => printed.key) == book.rules.keys() }
   claim if succeeds {
-    every key, _ in book.rules { result.count(listing => listing.key == key) == 1 }
+    every key, _ in book.rules { result.count(printed => printed.key == key) == 1 }
   }
 
   // Each has its own rule's text.
   claim if succeeds {
-    every listing in result { states(listing.text, book.rules[listing.key]) }
+    every printed in result { states(printed.text, book.rules[printed.key]) }
   }
 
   claim succeeds == every _, rule in book.rules { rule.is_clear() }
 
-  book.rules.keys().map(key => Listing { key, text: merged(book.rules[key]) })
+  book.rules.keys().map(key => PrintedRule { key, text: merged(book.rules[key]) })
 }
 
 // Whether the text is the rule's first part as it's written, and then each other part just once, as

@@ -3,7 +3,7 @@ import file_changes { Snapshot }
 import file_details
 import io
 import system
-import ./library { Trouble }
+import ./library { SourceFault }
 
 const byte_order_mark = "\u{feff}"
 
@@ -173,15 +173,15 @@ pub fn is_same(one: Str, other: Str) -> Bool {
   one == other or (io.is_same_file(source_path(one), source_path(other)) catch _ { false })
 }
 
-pub fn read_source(location: Str) -> Text fails Trouble {
+pub fn read_source(location: Str) -> Text fails SourceFault {
   claim never uses files except [files.read]
 
   contents = read_ordinary_file(source_path(location)) catch e {
     fail match e.reason {
-      :missing | :not_folder => Trouble.missing
-      :is_folder | :not_file => Trouble.not_ordinary
-      :not_utf8 => Trouble.not_utf8
-      else => Trouble.unreadable
+      :missing | :not_folder => SourceFault.missing
+      :is_folder | :not_file => SourceFault.not_ordinary
+      :not_utf8 => SourceFault.not_utf8
+      else => SourceFault.unreadable
     }
   }
 

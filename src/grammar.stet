@@ -1,6 +1,6 @@
 // A grammar in the form that the parser runs: numbered nodes, which refer to each other.
 import ./abnf { Case, Times }
-import ./library { Key, Trouble }
+import ./library { Key, SourceFault }
 
 pub type Id = Size
 
@@ -21,30 +21,30 @@ pub type Gap =
   | undefined(Text)
   // The draft has only =/ for this name, as when it extends another document's rule.
   | incomplete(Text)
-  // Its definition can't be read, or two of them disagree.
-  | broken(Text)
-  | prose(Text)
   // A citation whose label leads to no document.
   | unavailable(Box<Unavailable>)
-  // A source has no marks to look at, so these say more than `broken` and `prose` do.
-  | unreadable(Text)
-  | conflicting(Text)
-  | prose_in(Box<Prose>)
+  // A rule of the draft's whose definition can't be read, or has two that disagree.
+  | broken_in_draft(Text)
+  | prose_in_draft(Text)
+  // A source has no marks to look at, so these say more than the two above.
+  | unreadable_in_source(Text)
+  | conflicting_in_source(Text)
+  | prose_in_source(Box<SourceProse>)
 
 // These are boxed in a Gap so that they don't make every node larger.
-pub data Unavailable { name: Text, trouble: Trouble }
-pub data Prose { words: Text, rule: Text }
+pub data Unavailable { name: Text, fault: SourceFault }
+pub data SourceProse { words: Text, rule: Text }
 
 pub fn Gap.description(self) -> Text {
   match self {
     :undefined(name) => "`{name}`, which isn't defined"
     :incomplete(name) => "`{name}`, which is added to but isn't defined"
-    :broken(name) => "`{name}`, whose definition has an error"
-    :prose(words) => "`<{words}>`, which is prose"
-    :unavailable(cited) => "`{cited.name}`, whose source {cited.trouble.words()}"
-    :unreadable(name) => "`{name}`, whose definition can't be read"
-    :conflicting(name) => "`{name}`, which has conflicting definitions"
-    :prose_in(prose) => "`<{prose.words}>` in `{prose.rule}`, which is prose"
+    :broken_in_draft(name) => "`{name}`, whose definition has an error"
+    :prose_in_draft(words) => "`<{words}>`, which is prose"
+    :unavailable(cited) => "`{cited.name}`, whose source {cited.fault.words()}"
+    :unreadable_in_source(name) => "`{name}`, whose definition can't be read"
+    :conflicting_in_source(name) => "`{name}`, which has conflicting definitions"
+    :prose_in_source(prose) => "`<{prose.words}>` in `{prose.rule}`, which is prose"
   }
 }
 

@@ -12,10 +12,10 @@ pub data Library { scopes: List<Scope> } where scopes.size > 0
 // `title` is what messages call a source, such as "[URI]". `links` has each label that it lists.
 pub data Scope { title: Text, book: Frozen<Rulebook>, links: Map<Text, Link> }
 
-pub type Link = found(ScopeId) | unavailable(Trouble)
+pub type Link = found(ScopeId) | unavailable(SourceFault)
 
 // Why a label leads to no document.
-pub type Trouble =
+pub type SourceFault =
   | missing
   | unreadable
   | not_utf8
@@ -26,7 +26,7 @@ pub type Trouble =
   | stray_line(line: Size)
 
 // The words follow "its source". They're exported, so they quote nothing from it.
-pub fn Trouble.words(self) -> Text {
+pub fn SourceFault.words(self) -> Text {
   match self {
     :missing => "is missing"
     :unreadable => "can't be read"

@@ -120,13 +120,13 @@ fn undefined_names(book: Rulebook, grammar: Grammar) -> List<Problem> {
 
 fn unavailable_sources(listing: Listing, library: Library) -> List<Problem> {
   library.scopes[own].links.filter_map((label, link) => {
-    :unavailable(trouble) = link else return none
+    :unavailable(fault) = link else return none
 
     // That's already an error.
-    if trouble is :two_paths { return none }
+    if fault is :two_paths { return none }
     Problem {
       place: listing.places[label],
-      message: "The source [{label}] {trouble.words()}.",
+      message: "The source [{label}] {fault.words()}.",
       severity: :warning,
     }
   })

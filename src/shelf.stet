@@ -1,6 +1,6 @@
 // The sources that a draft leads to, at any depth, as they were when they were last read.
 import ./files
-import ./library { Library, Link, Scope, ScopeId, Trouble, own }
+import ./library { Library, Link, Scope, ScopeId, SourceFault, own }
 import ./rulebook { Rulebook }
 import ./source_file { Identity, SourceFile, SourceFiles }
 import ./sources { PathsByLabel }
@@ -103,18 +103,18 @@ fn Search.follow_all(edit self, location: Str, paths: PathsByLabel, via: Str?) -
 fn Search.follow(edit self, take identity: Identity, label: Str, via: Str?) -> Link {
   if files.is_same(identity.location, @draft_location) { return :found(own) }
   if @by_identity.get(identity) is some(link) { return link }
-  link = Link.found(@add(identity, label, via)) catch trouble { :unavailable(trouble) }
+  link = Link.found(@add(identity, label, via)) catch fault { :unavailable(fault) }
   @by_identity[identity] = link
   link
 }
 
 // Reads a file that the search hasn't met, and gives it a scope if it's whole.
-fn Search.add(edit self, identity: Identity, label: Str, via: Str?) -> ScopeId fails Trouble {
+fn Search.add(edit self, identity: Identity, label: Str, via: Str?) -> ScopeId fails SourceFault {
   file = source_file.read(identity, @earlier).parsed()
   @files[identity] = file
   book = match file.rules {
     :whole(rules) => rules
-    :damaged(trouble) => fail trouble
+    :damaged(fault) => fail fault
   }
 
   index = @scopes.size

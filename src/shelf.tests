@@ -4,7 +4,7 @@ import system { FakeDisk }
 import ./disk { write }
 import ./draft
 import ./drafts { fenced }
-import ./library { Trouble }
+import ./library { SourceFault }
 
 with Fs, Disk, FileInfo, FileControl = FakeDisk.new()
 
@@ -76,23 +76,23 @@ test "a source that can't be read says why" {
   io.make_folders("folder")
   file_details.make_pipe("pipe", 0o600)
   file_details.make_symlink("knot", "knot")
-  (path, trouble) = each(
-    ("nothing", Trouble.missing),
-    ("no/folder", Trouble.missing),
-    ("early/below", Trouble.missing),
-    ("private", Trouble.unreadable),
-    ("knot", Trouble.unreadable),
-    ("a\0b", Trouble.unreadable),
-    ("early", Trouble.not_utf8),
-    ("late", Trouble.not_utf8),
-    ("folder", Trouble.not_ordinary),
-    ("/", Trouble.not_ordinary),
-    ("pipe", Trouble.not_ordinary),
-    ("/dev/null", Trouble.not_ordinary),
-    ("a\n[A] b", Trouble.two_paths),
+  (path, fault) = each(
+    ("nothing", SourceFault.missing),
+    ("no/folder", SourceFault.missing),
+    ("early/below", SourceFault.missing),
+    ("private", SourceFault.unreadable),
+    ("knot", SourceFault.unreadable),
+    ("a\0b", SourceFault.unreadable),
+    ("early", SourceFault.not_utf8),
+    ("late", SourceFault.not_utf8),
+    ("folder", SourceFault.not_ordinary),
+    ("/", SourceFault.not_ordinary),
+    ("pipe", SourceFault.not_ordinary),
+    ("/dev/null", SourceFault.not_ordinary),
+    ("a\n[A] b", SourceFault.two_paths),
   )
 
-  expect read_for("[A] {path}").links["A"] == :unavailable(trouble)
+  expect read_for("[A] {path}").links["A"] == :unavailable(fault)
 }
 
 test "a character may lie across any boundary in a source" {

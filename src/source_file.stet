@@ -2,7 +2,7 @@
 import ./definition
 import ./draft { Block }
 import ./files
-import ./library { Trouble }
+import ./library { SourceFault }
 import ./rulebook { Rulebook }
 import ./sources { Listing }
 
@@ -16,7 +16,7 @@ pub fn Identity.of(path: Str) -> Identity {
 pub data SourceFile { text: Text, listing: Listing, rules: Rules }
 
 // Damage could hide a part of any rule, so none of a damaged file's rules is used.
-pub type Rules = whole(Frozen<Rulebook>) | damaged(Trouble)
+pub type Rules = whole(Frozen<Rulebook>) | damaged(SourceFault)
 
 pub type SourceFiles = Map<Identity, Frozen<SourceFile>>
 
@@ -25,7 +25,7 @@ pub type SourceFiles = Map<Identity, Frozen<SourceFile>>
 pub type Found = as_before(Frozen<SourceFile>) | new_text(Text, List<Block>)
 
 // This always reads the file, since its size and time can hide a change.
-pub fn read(identity: Identity, earlier: SourceFiles) -> Found fails Trouble {
+pub fn read(identity: Identity, earlier: SourceFiles) -> Found fails SourceFault {
   text = files.read_source(identity.location)
   if earlier.get(identity) is some(file) and file.text == text { return :as_before(file) }
   blocks = if identity.is_draft { draft.read(text).blocks } else { [draft.bare_rules(text)] }

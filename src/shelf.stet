@@ -1,18 +1,37 @@
 // The sources that a draft leads to, at any depth, as they were when they were last read.
 import ./files
-import ./library { Library, Link, Scope, ScopeId, SourceFault, own }
+import ./library { Library, Link, Scope, ScopeId, own }
 import ./rulebook { Rulebook }
-import ./source_file { Identity, SourceFile, SourceFiles }
+import ./source_file { Found, Identity, SourceFile }
 import ./sources { PathsByLabel }
 
+// `paths` is what the draft listed, and `links` is where that led. `sources` has each file that was
+// read, whole or damaged. The scopes of the whole ones follow the draft's, in order.
 pub data Shelf {
-  // What the draft listed, and where that led.
   paths: PathsByLabel = Map(),
   links: Map<Text, Link> = Map(),
-  // One for each source that's whole. In a library they follow the draft's, in this order.
-  scopes: List<Scope> = [],
-  // Each file that was read, whole or damaged, so that it isn't parsed again until it changes.
-  files: SourceFiles = Map(),
+  sources: Map<Identity, Source> = Map(),
+}
+
+pub data Source {
+  file: Frozen<SourceFile>,
+  // What a label for it leads to. Maps are equal in any order, so it's this that tells shelves
+  // apart if their sources have only traded places.
+  link: Link,
+  // These are its scope's, so a damaged source has neither.
+  title: Text = "",
+  links: Map<Text, Link> = Map(),
+}
+
+// This is made when it's needed, since a shelf that held each rulebook twice is slower to compare.
+fn Source.scope(self) -> Scope? {
+  :whole(book) = @file.rules else return none
+  Scope { title: @title, book, links: @links }
+}
+
+// Reads a file again, and doesn't parse it if it has the text that's on this shelf.
+fn Shelf.reread(self, identity: Identity) -> Found {
+  source_file.read(identity, @sources.get(identity)?.file)
 }
 
 // If the draft now lists other sources, none of these is used, so that a label never leads to a
@@ -28,7 +47,7 @@ pub fn Shelf.library(self, book: Frozen<Rulebook>, paths: PathsByLabel) -> Libra
   }
 
   var scopes: List<Scope> = [Scope { title: "", book, links: copy @links }]
-  scopes.extend(@scopes)
+  scopes.append(@sources.filter_map((_, source) => source.scope()))
   Library { scopes }
 }
 
@@ -36,16 +55,17 @@ pub fn Shelf.library(self, book: Frozen<Rulebook>, paths: PathsByLabel) -> Libra
 pub fn read(draft_path: Path, paths: PathsByLabel, earlier: Shelf) -> Shelf {
   if paths.is_empty() { return Shelf {} }
   draft_location = files.locate(draft_path.display())
-  var search = Search { draft_location, earlier: earlier.files, labels: Set.of(paths.keys()) }
+  var search = Search { draft_location, earlier, labels: Set.of(paths.keys()) }
   links = search.follow_all(draft_location, paths, via: none)
 
   // Going level by level gives each source the label that's nearest to the draft.
-  while search.pending.pop_front() is some(next) {
-    found = search.follow_all(next.location, next.file.listing.paths, next.via)
-    search.scopes[next.index].links = found
+  while search.pending.pop_front() is some((identity, via)) {
+    file = copy search.sources[identity].file
+    found = search.follow_all(identity.location, file.listing.paths, via)
+    search.sources[identity].links = found
   }
 
-  Shelf { paths, links, scopes: search.scopes, files: search.files }
+  Shelf { paths, links, sources: search.sources }
 }
 
 // Returns the location of each of these paths of the draft's, and of every file that they list, at
@@ -58,7 +78,7 @@ pub fn listed_files(draft_path: Path, paths: [Text], earlier: Shelf) -> List<Tex
     identity = Identity.of(path)
     location = identity.location
     if seen.add(identity) and identity.is_draft and not files.is_same(location, draft_location) {
-      found = source_file.read(identity, earlier.files) catch _ { continue }
+      found = earlier.reread(identity) catch _ { continue }
       pending.append(found.all_paths().map(each => files.beside(location, each)))
     }
   }
@@ -68,20 +88,17 @@ pub fn listed_files(draft_path: Path, paths: [Text], earlier: Shelf) -> List<Tex
 
 data Search {
   draft_location: Str,
-  earlier: read SourceFiles,
+  earlier: read Shelf,
   // Those that already name a document.
   labels: Set<Text>,
-  // Where each has led. A path is remembered too, since it takes a while to find its identity.
-  by_path: Map<Text, Link> = Map(),
-  by_identity: Map<Identity, Link> = Map(),
-  pending: Deque<Pending> = Deque(),
-  scopes: List<Scope> = [],
-  files: SourceFiles = Map(),
+  sources: Map<Identity, Source> = Map(),
+  last_id: ScopeId = own,
+  // Where each path led, since it takes a while to find a path's identity.
+  followed: Map<Text, Link> = Map(),
+  // The sources whose own labels are yet to be followed, each with the draft's that first led
+  // there.
+  pending: Deque<(Identity, Text)> = Deque(),
 }
-
-// A source whose own labels are yet to be followed. `index` is its place in `scopes`, and `via` is
-// the draft's label that first led to it.
-data Pending { index: Size, location: Text, file: Frozen<SourceFile>, via: Text }
 
 // Returns where each label leads, for the document at `location`. `via` is none for the draft.
 fn Search.follow_all(edit self, location: Str, paths: PathsByLabel, via: Str?) -> Map<Text, Link> {
@@ -89,8 +106,8 @@ fn Search.follow_all(edit self, location: Str, paths: PathsByLabel, via: Str?) -
   for label, listed in paths {
     links[label] = if listed is some(relative) {
       path = files.beside(location, relative)
-      link = @by_path.get(path) else @follow(Identity.of(path), label, via)
-      @by_path[path] = link
+      link = @followed.get(path) else @follow(Identity.of(path), label, via)
+      @followed[path] = link
       link
     } else {
       :unavailable(:two_paths)
@@ -100,28 +117,32 @@ fn Search.follow_all(edit self, location: Str, paths: PathsByLabel, via: Str?) -
   links
 }
 
-fn Search.follow(edit self, take identity: Identity, label: Str, via: Str?) -> Link {
+fn Search.follow(edit self, identity: Identity, label: Str, via: Str?) -> Link {
   if files.is_same(identity.location, @draft_location) { return :found(own) }
-  if @by_identity.get(identity) is some(link) { return link }
-  link = Link.found(@add(identity, label, via)) catch fault { :unavailable(fault) }
-  @by_identity[identity] = link
-  link
+  if @sources.get(identity) is some(source) { return source.link }
+  found = @earlier.reread(identity) catch fault { return :unavailable(fault) }
+  @shelve(identity, found.parsed(), label, via)
 }
 
-// Reads a file that the search hasn't met, and gives it a scope if it's whole.
-fn Search.add(edit self, identity: Identity, label: Str, via: Str?) -> ScopeId fails SourceFault {
-  file = source_file.read(identity, @earlier).parsed()
-  @files[identity] = file
-  book = match file.rules {
-    :whole(rules) => rules
-    :damaged(fault) => fail fault
+fn Search.shelve(
+  edit self,
+  identity: Identity,
+  take file: Frozen<SourceFile>,
+  label: Str,
+  via: Str?,
+) -> Link {
+  source = match file.rules {
+    :damaged(fault) => Source { file, link: :unavailable(fault) }
+    :whole(_) => {
+      @last_id += 1
+      @pending.push_back((identity, via else label))
+      Source { file, link: :found(@last_id), title: @take_title(label, via) }
+    }
   }
 
-  index = @scopes.size
-  title = @take_title(label, via)
-  @scopes.push(Scope { title, book, links: Map() })
-  @pending.push_back(Pending { index, location: identity.location, file, via: via else label })
-  own + 1 + index
+  link = source.link
+  @sources[identity] = source
+  link
 }
 
 // If a source's label already names another document, the title says how the draft leads there.

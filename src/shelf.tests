@@ -14,9 +14,11 @@ fn read_for(lines: Str, draft_path: Path = "draft.md", earlier: Shelf = Shelf {}
   read(draft_path, sources.read(draft.read(listing(lines)).blocks).paths, earlier)
 }
 
+fn scopes(shelf: Shelf) -> List<Scope> { shelf.sources.filter_map((_, source) => source.scope()) }
+
 // Returns each source's title and the names of its rules.
 fn contents(shelf: Shelf) -> List<Text> {
-  shelf.scopes.map(scope => "{scope.title} {scope.book.rules.keys().join(" ")}")
+  scopes(shelf).map(scope => "{scope.title} {scope.book.rules.keys().join(" ")}")
 }
 
 test "a source is a draft if its name ends in .md, and otherwise is bare ABNF" {
@@ -45,7 +47,7 @@ test "a file is one source, however many paths and circles lead to it" {
   file_details.make_symlink(".", "loop")
   shelf = read_for("[A] a.md\n[B] loop/a.md")
   expect shelf.links.values() == [:found(1), :found(1)]
-  expect shelf.scopes.map(scope => scope.links.values()) == [List.filled(3, Link.found(1))]
+  expect scopes(shelf).map(scope => scope.links.values()) == [List.filled(3, Link.found(1))]
 }
 
 test "a file with a flaw has it by every path, until it's mended" {
@@ -53,7 +55,7 @@ test "a file with a flaw has it by every path, until it's mended" {
   listed = "[A] a\n[B] ./a"
   shelf = read_for(listed)
   expect shelf.links.values() == List.filled(2, Link.unavailable(:stray_line(1)))
-  expect shelf.files.size == 1 and shelf.scopes.is_empty()
+  expect shelf.sources.size == 1 and scopes(shelf).is_empty()
   expect read_for(listed, earlier: shelf) == shelf
 
   write("a", "a = BIT\n;Page 4]")
@@ -65,7 +67,7 @@ test "a circle comes back to the draft by any path, even if it has never been sa
   file_details.make_symlink("draft.md", "link")
   write("sub/b.md", listing("[A] " + each("../draft.md", "/here/sub/../draft.md", "../link")))
   shelf = read_for("[B] sub/b.md", if each(false, true) { "link" } else { "draft.md" })
-  expect shelf.scopes.map(scope => scope.links.values()) == [[:found(own)]]
+  expect scopes(shelf).map(scope => scope.links.values()) == [[:found(own)]]
 }
 
 test "a source that can't be read says why" {

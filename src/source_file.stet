@@ -18,16 +18,14 @@ pub data SourceFile { text: Text, listing: Listing, rules: Rules }
 // Damage could hide a part of any rule, so none of a damaged file's rules is used.
 pub type Rules = whole(Frozen<Rulebook>) | damaged(SourceFault)
 
-pub type SourceFiles = Map<Identity, Frozen<SourceFile>>
-
 // What a read finds. The rules of a new text are left until they're asked for, since they take the
 // longest to parse, and an export only needs the paths.
 pub type Found = as_before(Frozen<SourceFile>) | new_text(Text, List<Block>)
 
 // This always reads the file, since its size and time can hide a change.
-pub fn read(identity: Identity, earlier: SourceFiles) -> Found fails SourceFault {
+pub fn read(identity: Identity, earlier: read Frozen<SourceFile>?) -> Found fails SourceFault {
   text = files.read_source(identity.location)
-  if earlier.get(identity) is some(file) and file.text == text { return :as_before(file) }
+  if earlier is some(file) and file.text == text { return :as_before(file) }
   blocks = if identity.is_draft { draft.read(text).blocks } else { [draft.bare_rules(text)] }
   :new_text(text, blocks)
 }

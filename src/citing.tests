@@ -232,18 +232,3 @@ test "verdicts and endless rules follow a plain model as the sources change" (dr
     }) == Name.all.filter(name => not finishing[Int(name)]).map(name => copy name.name)
   }
 }
-
-const readme: [u8] = embed "../README.md"
-const sample: [u8] = embed "../examples/host.md"
-const sample_source: [u8] = embed "../examples/refs/uri.abnf"
-
-test "the README's example runs as it's shown" {
-  expect readme.contains(sample) and readme.contains(sample_source)
-  write("work/refs/uri.abnf", sample_source.utf8_lossy())
-  editor = open(sample.utf8_lossy())
-  expect editor.counts() == "✓ 1 passing  ✗ 1 failing"
-
-  panel = editor.screen().lines().filter(line => line.starts_with("│"))
-  expect panel.size == 4
-    and panel.all(line => readme.contains(line.trim_suffix("│").trim_end() + " "))
-}

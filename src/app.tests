@@ -60,6 +60,19 @@ test "unsaved text holds a reload back until it's undone" {
   expect app.says("Reloaded") and app.document.text() == "theirs"
 }
 
+test "a change that's held back takes the place of a message only when it's news" {
+  write("d.md", "old")
+  var app = open()
+  app.type_x()
+  app.go_to_next_trouble()
+  app.reload_as("theirs")
+  expect app.notice is none
+
+  app.go_to_next_trouble()
+  app.reload("d.md")
+  expect app.says("No problems")
+}
+
 test "unsaved text counts as saved if the file is changed to that very text" {
   write("d.md", "old")
   var app = open()

@@ -113,3 +113,14 @@ test "a source that's only listed in the draft's file, and not in the editor, do
   app.export(Paths { draft: "d.md", export: "d.export.md" })
   expect io.read_text("d.export.md").contains("## Appendix")
 }
+
+test "a source is spared even if it's listed two documents past damage or a label with two paths" {
+  write("d.md", fenced("sources", "[A] one.md"))
+  write("one.md", fenced("sources", "[B] two.md") + each("```abnf\n", fenced("sources", "[B] x")))
+  write("two.md", fenced("sources", "[E] d.export.md"))
+  write("d.export.md", "Earlier")
+  var app = App.new("d.md", files.load("d.md"))
+  app.export(Paths { draft: "d.md", export: "d.export.md" })
+  expect app.notice == some(:failure("Not exported: d.export.md is listed as a source."))
+  expect io.read_text("d.export.md") == "Earlier"
+}
